@@ -1,0 +1,81 @@
+// One elephant's body, and how it moves. Speeds are in units a second, and a grown elephant is
+// about 75 units long.
+import ./family { Member }
+import ./land { Land }
+import ./vector { Vector, approach, toward, turn_between }
+
+// A wire gives a little, so a body can press this close to it, as a share of its radius.
+const closest_press = 0.8
+
+// How quickly an elephant can change its heading and its speed.
+pub data Agility { turning: F64, quickening: F64 }
+
+pub const ponderous = Agility { turning: 1.05, quickening: 52.0 }
+pub const nimble = Agility { turning: 3.4, quickening: 190.0 }
+
+// Where an elephant wants to go, and how fast.
+pub data Intent { aim: Vector, speed: F64 }
+
+// Only `walk` can move an elephant.
+pub type Elephant {
+  pub readonly member: Member,
+  pub readonly position: Vector,
+  pub readonly heading: F64 = 0.0,
+  pub readonly speed: F64 = 0.0,
+  pub readonly distance_walked: F64 = 0.0,
+}
+
+pub fn Elephant.new(member: Member, position: Vector) -> Elephant { Elephant { member, position } }
+
+pub fn Elephant.stand_still(self) -> Intent {
+  Intent { aim: @position + toward(@heading), speed: 0.0 }
+}
+
+pub spec fn crossed_no_wire(land: Land, from: Vector, to: Vector) -> Bool {
+  identical(from, to) or land.fence.is_clear(from, to)
+}
+
+// `shove` is the speed at which others are pushing it aside.
+pub fn Elephant.walk(
+  edit self,
+  land: Land,
+  intent: Intent,
+  agility: Agility,
+  shove: Vector,
+  seconds: F64,
+) {
+  claim crossed_no_wire(land, old @position, @position) and @member == old @member
+
+  @steer(intent, agility, seconds)
+  wanted = @position + (toward(@heading) * @speed + shove) * seconds
+  next = land.confine(@pushed_off_wires(land, wanted))
+  if land.fence.is_clear(@position, next) {
+    @distance_walked += @position.distance_to(next)
+    @position = next
+  }
+}
+
+// An elephant slows for a sharp turn. Otherwise it would circle an aim that's close beside it.
+fn Elephant.steer(edit self, intent: Intent, agility: Agility, seconds: F64) {
+  turn = turn_between(@heading, (intent.aim - @position).angle())
+  @heading += approach(0.0, turn, agility.turning * seconds)
+  effort = max(0.15, 0.35 + 0.65 * turn.cos())
+  @speed = approach(@speed, intent.speed * effort, agility.quickening * seconds)
+}
+
+fn Elephant.pushed_off_wires(self, land: Land, wanted: Vector) -> Vector {
+  room = @member.radius * closest_press
+  var place = wanted
+  for index in land.fence.wires_within(room, wanted) {
+    foot = land.fence.wires[index].line.nearest_to(place)
+    if foot.distance_to(place) < room { place = foot + (place - foot).with_length(room) }
+  }
+
+  place
+}
+
+// The nearest of the wires that its body is against.
+pub fn Elephant.touched_wire(self, land: Land) -> Int? {
+  touched = land.fence.wires_within(@member.radius, @position)
+  touched.min_by(index => land.fence.wires[index].line.distance_to(@position).ordered_bits())
+}

@@ -1,0 +1,63 @@
+// The country that the family crosses: thorn scrub on three sides, farms in the middle, and the
+// river down the east.
+import ./fence { Fence }
+import ./route { Route }
+import ./vector { Vector, at }
+
+pub const scrub_depth = 64.0
+pub const river_width = 270.0
+const deepest_wade = 130.0
+
+// A ripe crop grows this far behind its wire, where a trunk can just get to it.
+const crop_setback = 24.0
+
+pub type Planting = maize | melons | beans | sunflowers | homestead
+
+// A field is fenced all the way round.
+pub data Field { planting: Planting, corners: List<Vector> }
+
+pub type Land {
+  pub readonly size: Vector,
+  pub readonly fields: List<Field>,
+  pub readonly fence: Fence,
+  pub readonly crops: List<Vector>,
+  turning_points: List<Vector>,
+}
+
+// `rows` are fences that enclose nothing. Each of `temptations` is a spot in a lane, and gets a
+// ripe crop behind the nearest wire.
+pub fn Land.new(
+  size: Vector,
+  take fields: List<Field> = [],
+  rows: List<List<Vector>> = [],
+  temptations: List<Vector> = [],
+) -> Land {
+  fence = Fence(fields.map(field => field.corners + [field.corners[0]]) + rows)
+  crops = temptations.filter_map(spot => behind_nearest_wire(fence, spot))
+  var land = Land { size, fields, fence, crops, turning_points: [] }
+  land.turning_points = route.turning_points(fence).filter(point => land.confine(point) == point)
+  land
+}
+
+fn behind_nearest_wire(fence: Fence, spot: Vector) -> Vector? {
+  wire = try fence.wires.min_by(wire => wire.line.distance_to(spot).ordered_bits())
+  foot = wire.line.nearest_to(spot)
+  foot + (foot - spot).with_length(crop_setback)
+}
+
+// How far east the water begins.
+pub fn Land.bank_at(self, y: F64) -> F64 {
+  @size.x - 350.0 + 34.0 * (y / 190.0).sin() + 11.0 * (y / 67.0 + 1.0).sin()
+}
+
+pub fn Land.is_at_water(self, place: Vector) -> Bool { place.x >= @bank_at(place.y) }
+
+// The nearest place that's out of the scrub and the deep water.
+pub fn Land.confine(self, place: Vector) -> Vector {
+  y = max(scrub_depth, min(place.y, @size.y - scrub_depth))
+  at(max(scrub_depth, min(place.x, @bank_at(y) + deepest_wade)), y)
+}
+
+pub fn Land.route(self, from: Vector, to: Vector) -> Route? {
+  route.shortest(@fence, @turning_points, from, to)
+}
