@@ -1,0 +1,71 @@
+// The hives that hang on the wires, and the bees in them.
+import ./fence { Fence }
+import ./nudge { Strength, loss_at_a_post, spread }
+import ./vector { Vector }
+
+// A hive that's shaken less than this swings, but its bees sleep on.
+pub const waking_strength = 30
+
+pub const swarm_seconds = 5.0
+const seconds_at_a_post = 0.16
+const settling_seconds = 3.5
+
+// `incoming` is a nudge that's on its way along the wires, and will arrive after `delay`. `swing`
+// runs from 0 to 1, and `swarming` is how many more seconds the bees will be out.
+pub type Hive {
+  pub readonly hardest_shake: Strength = 0,
+  pub readonly swing: F64 = 0.0,
+  pub readonly swarming: F64 = 0.0,
+  incoming: Strength = 0,
+  delay: F64 = 0.0,
+}
+
+pub fn Hive.new() -> Hive { Hive {} }
+
+pub fn Hive.is_disturbed(self) -> Bool { @hardest_shake >= waking_strength }
+
+// Sends a nudge along the fence from the wire at `touched`.
+pub fn send_nudge(edit hives: List<Hive>, fence: Fence, touched: Size, strength: Strength) {
+  require hives.size == fence.wires.size and touched < hives.size
+  claim hives.size == old hives.size
+
+  // Each hive gets what its own wire feels, and one whose wire feels nothing is left alone.
+  spec expected = spread(fence.wires, touched, strength)
+  claim every i in 0..hives.size {
+    hives[i].incoming == max((old hives)[i].incoming, expected[i])
+      and if expected[i] == 0 { identical(hives[i], (old hives)[i]) }
+  }
+
+  felt = spread(fence.wires, touched, strength)
+  for index in 0..hives.size {
+    if felt[index] <= hives[index].incoming { continue }
+    posts_passed = (strength - felt[index]) / loss_at_a_post
+    hives[index].incoming = felt[index]
+    hives[index].delay = F64(posts_passed) * seconds_at_a_post
+  }
+}
+
+pub fn Hive.advance(edit self, seconds: F64) {
+  // Only a nudge can disturb a hive, and once it's disturbed, that's never forgotten.
+  claim old @hardest_shake <= @hardest_shake <= max(old @hardest_shake, old @incoming)
+
+  @swing = max(0.0, @swing - seconds / settling_seconds)
+  @swarming = max(0.0, @swarming - seconds)
+  @delay = max(0.0, @delay - seconds)
+  if @incoming == 0 or @delay > 0.0 { return }
+
+  @swing = max(@swing, F64(@incoming) / 100.0)
+  @hardest_shake = max(@hardest_shake, @incoming)
+  if @incoming >= waking_strength { @swarming = swarm_seconds }
+  @incoming = 0
+}
+
+// Where the bees are out.
+pub fn swarms(hives: [Hive], fence: Fence) -> List<Vector> {
+  var places = List<Vector>()
+  for index, hive in hives {
+    if hive.swarming > 0.0 { places.push(fence.wires[index].hive()) }
+  }
+
+  places
+}
