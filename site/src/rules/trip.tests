@@ -1,0 +1,89 @@
+import ./walks { heading_for, trip_among, walk_for, walk_until }
+
+fn line_length(trip: Trip) -> F64 {
+  trip.leader().position.distance_to(trip.herd[trip.herd.size - 1].position)
+}
+
+// The leader turns south at (1000, 500). This is how near each comes to a spot inside that turn.
+fn clearances(is_rumbling: Bool) -> List<F64> {
+  var trip = trip_among([], 5), nearest = List.filled(5, F64.infinity())
+  walk_until(edit trip, heading_for(2000.0, 500.0, is_rumbling: is_rumbling), now => {
+    now.leader().position.x > 1000.0
+  })
+
+  for _ in 0..600 {
+    trip.advance(heading_for(1050.0, 1500.0, is_rumbling: is_rumbling), longest_step)
+    for i, elephant in trip.herd {
+      nearest[i] = min(nearest[i], elephant.position.distance_to(at(850.0, 700.0)))
+    }
+  }
+
+  nearest
+}
+
+test "the leader stops at her aim, and the family waits in line behind her" {
+  var trip = trip_among([], 4)
+  walk_for(edit trip, 15, heading_for(1000.0, 500.0))
+  expect trip.leader().position.distance_to(at(1000.0, 500.0)) < 30.0
+  expect trip.herd.all(elephant => elephant.speed < 0.5)
+  for i in 1..4 {
+    expect trip.herd[i].position.x < trip.herd[i - 1].position.x - 60.0
+  }
+}
+
+test "each follower cuts further inside a turn than the one ahead" {
+  nearest = clearances(false)
+  for i in 1..5 { expect nearest[i] < nearest[i - 1] - 3.0 }
+  expect nearest[0] - nearest[4] > 60.0
+}
+
+test "a rumble keeps the family closer to the leader's track" {
+  (loose, tight) = (clearances(false), clearances(true))
+  expect tight[0] - tight[4] < (loose[0] - loose[4]) * 0.7
+}
+
+test "a rumble bunches the family up at the cost of speed, and then wears off" {
+  var trip = trip_among([], 5)
+  walk_for(edit trip, 6, heading_for(1900.0, 500.0))
+  expect trip.leader().speed.is_near(76.0, 0.1) and line_length(trip).is_near(395.0, 12.0)
+  walk_for(edit trip, 6, heading_for(1900.0, 500.0, is_rumbling: true))
+  expect trip.leader().speed.is_near(36.0, 0.1) and line_length(trip).is_near(220.0, 12.0)
+  walk_for(edit trip, 6, heading_for(1900.0, 500.0))
+  expect trip.leader().speed.is_near(76.0, 0.1) and line_length(trip).is_near(395.0, 12.0)
+}
+
+test "the trip goes on after the leader reaches the water, until the last one does" {
+  var trip = trip_among([], 7)
+  order = heading_for(2400.0, 500.0)
+  for arrived in 1..7 {
+    walk_until(edit trip, order, now => now.count_at_water() >= arrived)
+    expect not trip.is_over()
+  }
+
+  walk_until(edit trip, order, now => now.count_at_water() == 7)
+  expect trip.is_over()
+}
+
+test "a leader who leaves the water again isn't counted" {
+  var trip = trip_among([], 7)
+  walk_until(edit trip, heading_for(2400.0, 500.0, is_rumbling: true), now => {
+    now.count_at_water() == 1
+  })
+
+  walk_for(edit trip, 20, heading_for(1200.0, 500.0))
+  expect not trip.land.is_at_water(trip.leader().position) and not trip.is_over()
+}
+
+test "followers find their way round a fence that the leader has doubled back behind" {
+  var trip = trip_among([[at(100.0, 560.0), at(900.0, 560.0)]], 7)
+  for (x, y) in [(1000.0, 520.0), (960.0, 640.0), (300.0, 620.0)] {
+    walk_until(
+      edit trip,
+      heading_for(x, y),
+      now => now.leader().position.distance_to(at(x, y)) < 40.0,
+    )
+  }
+
+  walk_for(edit trip, 10, heading_for(300.0, 1200.0))
+  expect trip.herd.all(elephant => elephant.position.y > 560.0)
+}

@@ -1,0 +1,31 @@
+// Helpers for tests that take a family for a walk.
+import ./land { Land }
+import ./trip { HerdSize, Order, Trip, longest_step }
+import ./vector { Vector, at }
+
+// The family starts at (500, 500), and the river begins at about x = 2050.
+pub fn trip_among(
+  rows: List<List<Vector>>,
+  size: HerdSize,
+  temptations: List<Vector> = [],
+) -> Trip {
+  Trip(Land(at(2400.0, 1600.0), rows: rows, temptations: temptations), at(500.0, 500.0), size)
+}
+
+pub fn walk_for(edit trip: Trip, seconds: Int, order: Order) {
+  for _ in 0..seconds * 30 { trip.advance(order, longest_step) }
+}
+
+// Walks until something is true, and panics if that takes over two minutes.
+pub fn walk_until(edit trip: Trip, order: Order, is_done: fn(Trip) -> Bool) {
+  for _ in 0..120 * 30 {
+    if is_done(trip) { return }
+    trip.advance(order, longest_step)
+  }
+
+  panic("it never happened")
+}
+
+pub fn heading_for(x: F64, y: F64, is_rumbling: Bool = false) -> Order {
+  Order { aim: at(x, y), is_rumbling }
+}
