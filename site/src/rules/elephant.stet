@@ -2,6 +2,7 @@
 // about 75 units long.
 import ./family { Member }
 import ./land { Land }
+import ./nudge { Strength }
 import ./vector { Vector, approach, toward, turn_between }
 
 // A wire gives a little, so a body can press this close to it, as a share of its radius.
@@ -78,4 +79,11 @@ fn Elephant.pushed_off_wires(self, land: Land, wanted: Vector) -> Vector {
 pub fn Elephant.touched_wire(self, land: Land) -> Int? {
   touched = land.fence.wires_within(@member.radius, @position)
   touched.min_by(index => land.fence.wires[index].line.distance_to(@position).ordered_bits())
+}
+
+pub fn Elephant.is_moving(self) -> Bool { @speed > 2.0 }
+
+// Weight and speed both count, and the lightest touch is enough to wake the nearest hive.
+pub fn Elephant.nudge_strength(self) -> Strength {
+  (20.0 + @member.radius * 1.5 + @speed * 0.4).to_int_clamped(0, 100)
 }

@@ -2,7 +2,11 @@
 import ./elephant { Elephant, Intent, crossed_no_wire, nimble, ponderous }
 import ./family { Member }
 import ./following
+import ./hives { Hive }
 import ./land { Land }
+import ./mind { Mind, Scene }
+import ./refuge
+import ./trail { Incident, Mishap, Trail }
 import ./vector { Vector, approach, at }
 
 // A longer step would make the elephants clumsy, so split the time into steps of at most this.
@@ -12,16 +16,24 @@ pub const longest_step = 1.0 / 30.0
 const hush_rising = 3.0
 const hush_fading = 1.1
 
+// An elephant that goes on rubbing along a fence nudges it again this often, in seconds.
+const nudge_interval = 1.5
+
 pub type HerdSize = Int where 1 <= it <= 7
 
 // What the player asks of the leader. With no aim, she comes to a stop.
 pub data Order { aim: Vector? = none, is_rumbling: Bool = false }
 
+// `minds` and `next_nudges` have an item for each of the herd, and `hives` has one for each wire.
 pub type Trip {
   pub readonly land: Land,
   pub readonly herd: List<Elephant>,
+  pub readonly minds: List<Mind>,
+  pub readonly hives: List<Hive>,
+  pub readonly trail: Trail = Trail(),
   pub readonly hush: F64 = 0.0,
   pub readonly seconds: F64 = 0.0,
+  next_nudges: List<F64>,
 }
   claim @herd.size >= 1
 
@@ -30,7 +42,13 @@ pub fn Trip.new(take land: Land, start: Vector, size: HerdSize) -> Trip {
   claim result.herd.size == size
 
   herd = List.filled_by(size, i => Elephant(Member.all[i], start - at(F64(i) * 66.0, 0.0)))
-  Trip { land, herd }
+  Trip {
+    herd,
+    minds: List.filled(size, Mind {}),
+    hives: List.filled(land.fence.wires.size, Hive()),
+    next_nudges: List.filled(size, 0.0),
+    land,
+  }
 }
 
 pub fn Trip.leader(self) -> Elephant { @herd[0] }
@@ -38,6 +56,8 @@ pub fn Trip.leader(self) -> Elephant { @herd[0] }
 pub fn Trip.count_at_water(self) -> Size {
   @herd.count(elephant => @land.is_at_water(elephant.position))
 }
+
+pub fn Trip.hives_disturbed(self) -> Size { @hives.count(hive => hive.is_disturbed()) }
 
 pub fn Trip.is_over(self) -> Bool {
   claim result == every elephant in @herd { @land.is_at_water(elephant.position) }
@@ -59,8 +79,11 @@ pub fn Trip.advance(edit self, order: Order, seconds: F64) {
     approach(@hush, 0.0, hush_fading * seconds)
   }
 
+  @change_minds(seconds)
   intents = List.filled_by(@herd.size, place => @intent_of(place, order))
   walk_all(@land, edit @herd, intents, seconds)
+  for place in 0..@herd.size { @brush_wires(place) }
+  for edit hive in @hives { hive.advance(seconds) }
 }
 
 spec fn stayed_together(land: Land, before: [Elephant], after: [Elephant]) -> Bool {
@@ -80,8 +103,49 @@ fn walk_all(land: Land, edit herd: List<Elephant>, intents: [Intent], seconds: F
   }
 }
 
+fn Trip.change_minds(edit self, seconds: F64) {
+  swarms = hives.swarms(@hives, @land.fence)
+  for place in 1..@herd.size {
+    before = @minds[place].mood
+    @minds[place] = @minds[place].after(seconds, Scene { land: @land, herd: @herd, swarms }, place)
+    if before != :startled and @minds[place].mood == :startled { @note(:took_fright, place) }
+  }
+}
+
 fn Trip.intent_of(self, place: Size, order: Order) -> Intent {
-  if place == 0 { return following.lead(@herd[0], order.aim, @hush) }
-  following.drink(@land, @herd, place)
-    else following.track(@land, @herd[place], @herd[place - 1], @hush)
+  // Whatever the player does, a startled calf makes for the nearest adult that it can reach.
+  claim if place > 0 and @minds[place].mood == :startled {
+    if refuge.nearest(@land, @herd, @herd[place].position) is some(safety) {
+      identical(result.aim, safety.route.next_stop()) and result.speed > 0.0
+    }
+  }
+
+  elephant = @herd[place]
+  if place == 0 { return following.lead(elephant, order.aim, @hush) }
+  match @minds[place].mood {
+    :startled => mind.bolt(@land, @herd, elephant)
+    :sheltering => mind.shelter(@land, @herd, elephant)
+    :following | :wary => {
+      following.drink(@land, @herd, place)
+        else following.track(@land, elephant, @herd[place - 1], @hush)
+    }
+  }
+}
+
+fn Trip.brush_wires(edit self, place: Size) {
+  if @seconds < @next_nudges[place] or not @herd[place].is_moving() { return }
+  wire = @herd[place].touched_wire(@land) else return
+  hives.send_nudge(edit @hives, @land.fence, wire, @herd[place].nudge_strength())
+  @next_nudges[place] = @seconds + nudge_interval
+  @note(:nudged_a_wire, place)
+}
+
+fn Trip.note(edit self, mishap: Mishap, place: Size) {
+  elephant = @herd[place]
+  @trail.note(Incident {
+    mishap,
+    member: elephant.member,
+    place: elephant.position,
+    seconds: @seconds,
+  })
 }

@@ -1,4 +1,4 @@
-import ./walks { heading_for, trip_among, walk_for, walk_until }
+import ./walks { heading_for, trip_among, walk_for, walk_to, walk_until }
 
 fn line_length(trip: Trip) -> F64 {
   trip.leader().position.distance_to(trip.herd[trip.herd.size - 1].position)
@@ -76,14 +76,35 @@ test "a leader who leaves the water again isn't counted" {
 
 test "followers find their way round a fence that the leader has doubled back behind" {
   var trip = trip_among([[at(100.0, 560.0), at(900.0, 560.0)]], 7)
-  for (x, y) in [(1000.0, 520.0), (960.0, 640.0), (300.0, 620.0)] {
-    walk_until(
-      edit trip,
-      heading_for(x, y),
-      now => now.leader().position.distance_to(at(x, y)) < 40.0,
-    )
-  }
-
+  for (x, y) in [(1000.0, 520.0), (960.0, 640.0), (300.0, 620.0)] { walk_to(edit trip, x, y) }
   walk_for(edit trip, 10, heading_for(300.0, 1200.0))
   expect trip.herd.all(elephant => elephant.position.y > 560.0)
+}
+
+// A field's corner is inside a right turn.
+fn round_a_corner(is_rumbling: Bool) -> Trip {
+  corner: List<Vector> = [at(700.0, 580.0), at(970.0, 580.0), at(970.0, 850.0)]
+  var trip = trip_among([corner], 4)
+  walk_to(edit trip, 1045.0, 500.0, is_rumbling: is_rumbling)
+  walk_to(edit trip, 1050.0, 1300.0, is_rumbling: is_rumbling)
+  trip
+}
+
+test "the last calf clips a corner that the leader cleared" {
+  trip = round_a_corner(false)
+  expect trip.trail.count(:nudged_a_wire, :zuri) == 0
+  expect trip.trail.count(:nudged_a_wire, :pili) >= 1
+  expect trip.hives[2].is_disturbed() and trip.hives[3].is_disturbed()
+}
+
+test "with a rumble, the same turn wakes nothing" {
+  trip = round_a_corner(true)
+  expect trip.hives_disturbed() == 0 and trip.trail.incidents.is_empty()
+}
+
+test "an elephant who stands against a wire doesn't go on nudging it" {
+  var trip = trip_among([[at(700.0, 300.0), at(700.0, 700.0)]], 1)
+  walk_until(edit trip, heading_for(900.0, 500.0), now => now.hives_disturbed() > 0)
+  walk_for(edit trip, 20, Order {})
+  expect trip.trail.count(:nudged_a_wire, :zuri) == 1
 }

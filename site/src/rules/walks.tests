@@ -29,3 +29,8 @@ pub fn walk_until(edit trip: Trip, order: Order, is_done: fn(Trip) -> Bool) {
 pub fn heading_for(x: F64, y: F64, is_rumbling: Bool = false) -> Order {
   Order { aim: at(x, y), is_rumbling }
 }
+
+pub fn walk_to(edit trip: Trip, x: F64, y: F64, is_rumbling: Bool = false) {
+  order = heading_for(x, y, is_rumbling: is_rumbling)
+  walk_until(edit trip, order, now => now.leader().position.distance_to(at(x, y)) < 40.0)
+}

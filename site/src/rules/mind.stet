@@ -1,0 +1,66 @@
+// What each elephant has on its mind, and what changes it.
+import ./elephant { Elephant, Intent }
+import ./land { Land }
+import ./refuge
+import ./vector { Vector }
+
+// A calf takes fright at bees within this distance.
+pub const fright_range = 135.0
+
+const bolting_speed = 140.0
+const sheltering_seconds = 1.6
+
+// A calf that has been comforted keeps its nerve for a while, so it can get past the same bees.
+const wary_seconds = 4.0
+
+pub type Mood = following | startled | sheltering | wary
+
+// `seconds` is how long it has been in this mood.
+pub data Mind { mood: Mood = :following, seconds: F64 = 0.0 }
+
+// What the family can see and hear.
+pub data Scene { land: read Land, herd: [Elephant], swarms: [Vector] }
+
+pub fn Mind.after(self, seconds: F64, scene: Scene, place: Size) -> Mind {
+  mood = @next_mood(scene, place)
+  if mood == @mood { Mind { mood, seconds: @seconds + seconds } } else { Mind { mood } }
+}
+
+fn Mind.next_mood(self, scene: Scene, place: Size) -> Mood {
+  elephant = scene.herd[place]
+  match @mood {
+    :following if takes_fright(elephant, scene.swarms) => :startled
+    :startled if is_beside_an_adult(elephant, scene) => :sheltering
+    :sheltering if @seconds > sheltering_seconds => :wary
+    :wary if @seconds > wary_seconds => :following
+    else => @mood
+  }
+}
+
+fn takes_fright(elephant: Elephant, swarms: [Vector]) -> Bool {
+  elephant.member.is_calf and swarms.any(bees => bees.distance_to(elephant.position) < fright_range)
+}
+
+// An adult on the other side of a wire is no comfort.
+fn is_beside_an_adult(calf: Elephant, scene: Scene) -> Bool {
+  scene.herd.any(other => {
+    not other.member.is_calf
+      and calf.position.distance_to(other.position)
+        < (calf.member.radius + other.member.radius) * 1.3
+      and scene.land.fence.is_clear(calf.position, other.position)
+  })
+}
+
+// The adults keep moving, so a calf chooses again at every step.
+pub fn bolt(land: Land, herd: [Elephant], calf: Elephant) -> Intent {
+  safety = refuge.nearest(land, herd, calf.position) else return calf.stand_still()
+  Intent { aim: safety.route.next_stop(), speed: bolting_speed }
+}
+
+// It keeps pace at the side of the adult that it ran to.
+pub fn shelter(land: Land, herd: [Elephant], calf: Elephant) -> Intent {
+  safety = refuge.nearest(land, herd, calf.position) else return calf.stand_still()
+  adult = herd[safety.adult]
+  lag = safety.route.length - (calf.member.radius + adult.member.radius) * 1.2
+  Intent { aim: safety.route.next_stop(), speed: (lag * 6.0).clamp(0.0, bolting_speed) }
+}
