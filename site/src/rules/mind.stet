@@ -2,6 +2,7 @@
 import ./elephant { Elephant, Intent }
 import ./land { Land }
 import ./refuge
+import ./temptation { Crop, commanding_hush }
 import ./vector { Vector }
 
 // A calf takes fright at bees within this distance.
@@ -13,13 +14,19 @@ const sheltering_seconds = 1.6
 // A calf that has been comforted keeps its nerve for a while, so it can get past the same bees.
 const wary_seconds = 4.0
 
-pub type Mood = following | startled | sheltering | wary
+// A follower gives up on a crop that it can't get to, and ignores the others while it catches up.
+const longest_reach = 3.5
+const catching_up_seconds = 1.5
+const tugging_seconds = 0.6
+
+// A crop is named by its index.
+pub type Mood = following | tempted(Int) | tugging(Int) | startled | sheltering | wary
 
 // `seconds` is how long it has been in this mood.
 pub data Mind { mood: Mood = :following, seconds: F64 = 0.0 }
 
 // What the family can see and hear.
-pub data Scene { land: read Land, herd: [Elephant], swarms: [Vector] }
+pub data Scene { land: read Land, herd: [Elephant], swarms: [Vector], crops: [Crop], hush: F64 }
 
 pub fn Mind.after(self, seconds: F64, scene: Scene, place: Size) -> Mind {
   mood = @next_mood(scene, place)
@@ -29,12 +36,29 @@ pub fn Mind.after(self, seconds: F64, scene: Scene, place: Size) -> Mind {
 fn Mind.next_mood(self, scene: Scene, place: Size) -> Mood {
   elephant = scene.herd[place]
   match @mood {
-    :following if takes_fright(elephant, scene.swarms) => :startled
+    :following | :tempted(_) | :tugging(_) if takes_fright(elephant, scene.swarms) => :startled
+    :following | :tempted(_) | :tugging(_) if scene.hush > commanding_hush => :following
+    :following if @seconds > catching_up_seconds => {
+      if temptation.noticed(elephant, scene.crops) is some(crop) {
+        :tempted(crop)
+      } else {
+        :following
+      }
+    }
+    :tempted(crop) | :tugging(crop) if scene.crops[crop].is_eaten => :following
+    :tempted(crop) if temptation.is_within_reach(elephant, scene.crops[crop].place) =>
+      :tugging(crop)
+    :tempted(_) if @seconds > longest_reach => :following
     :startled if is_beside_an_adult(elephant, scene) => :sheltering
     :sheltering if @seconds > sheltering_seconds => :wary
     :wary if @seconds > wary_seconds => :following
     else => @mood
   }
+}
+
+// The crop that it has tugged at for long enough to pull up.
+pub fn Mind.prize(self) -> Int? {
+  if @mood is :tugging(crop) and @seconds > tugging_seconds { crop } else { none }
 }
 
 fn takes_fright(elephant: Elephant, swarms: [Vector]) -> Bool {

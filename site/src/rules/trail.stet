@@ -2,7 +2,7 @@
 import ./family { Member }
 import ./vector { Vector }
 
-pub type Mishap = nudged_a_wire | took_fright
+pub type Mishap = nudged_a_wire | took_fright | took_a_crop
 
 pub data Incident { mishap: Mishap, member: Member, place: Vector, seconds: F64 }
 

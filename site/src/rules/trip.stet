@@ -6,6 +6,7 @@ import ./hives { Hive }
 import ./land { Land }
 import ./mind { Mind, Scene }
 import ./refuge
+import ./temptation { Crop }
 import ./trail { Incident, Mishap, Trail }
 import ./vector { Vector, approach, at }
 
@@ -30,6 +31,7 @@ pub type Trip {
   pub readonly herd: List<Elephant>,
   pub readonly minds: List<Mind>,
   pub readonly hives: List<Hive>,
+  pub readonly crops: List<Crop>,
   pub readonly trail: Trail = Trail(),
   pub readonly hush: F64 = 0.0,
   pub readonly seconds: F64 = 0.0,
@@ -46,6 +48,7 @@ pub fn Trip.new(take land: Land, start: Vector, size: HerdSize) -> Trip {
     herd,
     minds: List.filled(size, Mind {}),
     hives: List.filled(land.fence.wires.size, Hive()),
+    crops: land.crops.map(place => Crop { place }),
     next_nudges: List.filled(size, 0.0),
     land,
   }
@@ -58,6 +61,8 @@ pub fn Trip.count_at_water(self) -> Size {
 }
 
 pub fn Trip.hives_disturbed(self) -> Size { @hives.count(hive => hive.is_disturbed()) }
+
+pub fn Trip.crops_eaten(self) -> Size { @crops.count(crop => crop.is_eaten) }
 
 pub fn Trip.is_over(self) -> Bool {
   claim result == every elephant in @herd { @land.is_at_water(elephant.position) }
@@ -107,8 +112,13 @@ fn Trip.change_minds(edit self, seconds: F64) {
   swarms = hives.swarms(@hives, @land.fence)
   for place in 1..@herd.size {
     before = @minds[place].mood
-    @minds[place] = @minds[place].after(seconds, Scene { land: @land, herd: @herd, swarms }, place)
+    scene = Scene { land: @land, herd: @herd, swarms, crops: @crops, hush: @hush }
+    @minds[place] = @minds[place].after(seconds, scene, place)
     if before != :startled and @minds[place].mood == :startled { @note(:took_fright, place) }
+    if @minds[place].prize() is some(crop) {
+      @crops[crop].is_eaten = true
+      @note(:took_a_crop, place)
+    }
   }
 }
 
@@ -125,6 +135,7 @@ fn Trip.intent_of(self, place: Size, order: Order) -> Intent {
   match @minds[place].mood {
     :startled => mind.bolt(@land, @herd, elephant)
     :sheltering => mind.shelter(@land, @herd, elephant)
+    :tempted(crop) | :tugging(crop) => temptation.sidle(elephant, @crops[crop])
     :following | :wary => {
       following.drink(@land, @herd, place)
         else following.track(@land, elephant, @herd[place - 1], @hush)
