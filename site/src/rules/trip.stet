@@ -87,6 +87,7 @@ pub fn Trip.advance(edit self, order: Order, seconds: F64) {
   @change_minds(seconds)
   intents = List.filled_by(@herd.size, place => @intent_of(place, order))
   walk_all(@land, edit @herd, intents, seconds)
+  for elephant in @herd { @trail.track(elephant, @seconds) }
   for place in 0..@herd.size { @brush_wires(place) }
   for edit hive in @hives { hive.advance(seconds) }
 }
