@@ -16,6 +16,20 @@ pub type Planting = maize | melons | beans | sunflowers | homestead
 // A field is fenced all the way round.
 pub data Field { planting: Planting, corners: List<Vector> }
 
+// A point is inside if a line due east from it crosses the boundary an odd number of times.
+pub fn Field.contains(self, point: Vector) -> Bool {
+  var is_inside = false
+  for index, from in @corners {
+    to = @corners[(index + 1) % @corners.size]
+    if (from.y > point.y) == (to.y > point.y) { continue }
+    if point.x < from.blend(to, (point.y - from.y) / (to.y - from.y)).x {
+      is_inside = not is_inside
+    }
+  }
+
+  is_inside
+}
+
 pub type Land {
   pub readonly size: Vector,
   pub readonly fields: List<Field>,

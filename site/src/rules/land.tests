@@ -16,6 +16,7 @@ test "a field is closed, and its ripe crop is just inside the wire" {
   field = Field { planting: :melons, corners }
   land = Land(size, fields: [field], temptations: [at(200.0, 420.0)])
   expect land.crops == [at(324.0, 420.0)]
+  expect field.contains(land.crops[0]) and not field.contains(at(200.0, 420.0))
   expect land.route(at(200.0, 420.0), land.crops[0]) is none
 }
 

@@ -1,5 +1,6 @@
 // Helpers for tests that take a family for a walk.
 import ./land { Land }
+import ./night { Guide, Leg, Night }
 import ./trip { HerdSize, Order, Trip, longest_step }
 import ./vector { Vector, at }
 
@@ -33,4 +34,19 @@ pub fn heading_for(x: F64, y: F64, is_rumbling: Bool = false) -> Order {
 pub fn walk_to(edit trip: Trip, x: F64, y: F64, is_rumbling: Bool = false) {
   order = heading_for(x, y, is_rumbling: is_rumbling)
   walk_until(edit trip, order, now => now.leader().position.distance_to(at(x, y)) < 40.0)
+}
+
+// Follows a path to the river, or gives up after five minutes.
+pub fn follow(edit trip: Trip, path: List<Leg>, steps_a_second: Int = 30) {
+  var guide = Guide { path }
+  for _ in 0..300 * steps_a_second {
+    if trip.is_over() { return }
+    trip.advance(guide.next_order(trip), 1.0 / F64(steps_a_second))
+  }
+}
+
+pub fn guided(night: Night, path: List<Leg>, steps_a_second: Int = 30) -> Trip {
+  var trip = night.begin()
+  follow(edit trip, path, steps_a_second: steps_a_second)
+  trip
 }

@@ -1,0 +1,81 @@
+import math
+import random
+import ./night { Guide }
+import ./trip { Order, Trip, longest_step }
+import ./walks { guided }
+
+type NightNumber = Int where 0 <= it < 5
+
+fn night_of(number: NightNumber) -> Night {
+  match number {
+    0 => wide_lane()
+    1 => melon_row()
+    2 => hairpins()
+    3 => two_ways()
+    else => village()
+  }
+}
+
+fn old_path_with(night: Night, is_rumbling: Bool) -> List<Leg> {
+  night.old_path.map(leg => Leg { ..leg, is_rumbling })
+}
+
+test "each night can be walked without a mishap before sunrise, on a slow screen or a fast one" {
+  night = night_of(each(0..5))
+  trip = guided(night, night.old_path, steps_a_second: each(30, 60, 144))
+  expect trip.is_over() and trip.seconds < F64(night.sunrise)
+  expect trip.trail.incidents.is_empty() and trip.hives_disturbed() == 0
+}
+
+test "rumbling all the way is too slow" {
+  night = night_of(each(0..5))
+  trip = guided(night, old_path_with(night, true))
+  expect trip.is_over() and trip.seconds > F64(night.sunrise)
+}
+
+test "after the first night, never rumbling wakes the bees" {
+  night = night_of(each(1..5))
+  trip = guided(night, old_path_with(night, false))
+  expect trip.is_over() and trip.hives_disturbed() > 0
+}
+
+test "every ripe crop is in a field, and every fence is well back from the river" {
+  land = night_of(each(0..5)).land
+  for crop in land.crops { expect land.fields.any(field => field.contains(crop)) }
+  for post in land.fence.posts { expect post.x < land.bank_at(post.y) - 190.0 }
+}
+
+// The leader holds one direction for a few seconds, whatever is in the way.
+fn wander(edit trip: Trip, angle: F64, is_rumbling: Bool) {
+  for _ in 0..100 {
+    aim = trip.leader().position + vector.toward(angle) * 300.0
+    trip.advance(Order { aim, is_rumbling }, longest_step)
+    for elephant in trip.herd {
+      expect not trip.land.fields.any(field => field.contains(elephant.position))
+    }
+  }
+}
+
+// The leader takes the shortest way from wherever she is, whatever it brushes.
+fn blunder_to_the_river(edit trip: Trip) {
+  river = trip.land.confine(at(trip.land.size.x, trip.land.size.y / 2.0))
+  for _ in 0..1200 {
+    leader = trip.leader().position
+    route = trip.land.route(leader, river) else panic("the leader is trapped")
+    aim = leader + (route.next_stop() - leader).with_length(100.0)
+    for _ in 0..6 { trip.advance(Order { aim }, longest_step) }
+    if trip.is_over() { return }
+  }
+}
+
+test "however the family is mishandled, nobody gets into a field or is lost for good" {
+  set_time_limit(3m)
+  night = night_of(each(0..5))
+  var rng = random.new(each(0..12))
+  var trip = night.begin(), guide = Guide { path: night.old_path }
+  legs_first = rng.below(night.old_path.size)
+  while guide.legs_done < legs_first { trip.advance(guide.next_order(trip), longest_step) }
+  for _ in 0..5 { wander(edit trip, rng.float() * math.tau, rng.chance(0.3)) }
+  blunder_to_the_river(edit trip)
+  expect trip.is_over()
+}
