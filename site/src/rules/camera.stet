@@ -1,0 +1,41 @@
+// Which part of the land is on the screen.
+import ./trip { Trip }
+import ./vector { Vector, at, toward }
+
+// Any screen shows about as much land as a square of this side would.
+const field_of_view = 960.0
+
+// `screen` is the canvas's size in CSS pixels, and `zoom` is pixels to a unit of ground.
+pub data Camera { center: Vector, zoom: F64, screen: Vector }
+
+pub fn Camera.to_ground(self, pixel: Vector) -> Vector { @center + (pixel - @screen / 2.0) / @zoom }
+pub fn Camera.to_screen(self, place: Vector) -> Vector { (place - @center) * @zoom + @screen / 2.0 }
+
+pub fn Camera.shows(self, place: Vector, margin: F64) -> Bool {
+  half = @screen / (2.0 * @zoom) + margin
+  (place.x - @center.x).abs() < half.x and (place.y - @center.y).abs() < half.y
+}
+
+// Looks a little ahead of the leader and back along the line, but never so far that she's lost, and
+// never past the edge of the land. `shift` moves the family across the screen, by shares of it.
+pub fn framing(trip: Trip, screen: Vector, shift: Vector = Vector {}) -> Camera {
+  size = trip.land.size
+  zoom =
+    max((screen.x * screen.y).sqrt() / field_of_view, max(screen.x / size.x, screen.y / size.y))
+  half = screen / (2.0 * zoom)
+  leader = trip.leader()
+  back = trip.herd[trip.herd.size - 1].position - leader.position
+  lean = within(toward(leader.heading) * 50.0 + back * 0.3, half * 0.4)
+  wanted = leader.position + lean - at(shift.x * half.x, shift.y * half.y) * 2.0
+  Camera { center: size / 2.0 + within(wanted - size / 2.0, size / 2.0 - half), zoom, screen }
+}
+
+fn within(offset: Vector, most: Vector) -> Vector {
+  at(max(-most.x, min(offset.x, most.x)), max(-most.y, min(offset.y, most.y)))
+}
+
+pub fn Camera.drift_to(edit self, goal: Camera, seconds: F64) {
+  // A screen that has changed its size needs its new picture at once.
+  share = if goal.screen == @screen { min(1.0, seconds * 3.0) } else { 1.0 }
+  self = Camera { ..goal, center: @center.blend(goal.center, share) }
+}
