@@ -1,0 +1,53 @@
+// One frame of the game.
+import browser
+import ./elephants
+import ./pen { Pen, disc, oval, ring }
+import ../rules/camera { Camera }
+import ../rules/trip { Trip }
+import ../rules/vector { Vector }
+
+// Prints fade from the ground, though the map keeps them all.
+const footprint_seconds = 14.0
+
+// `time` is in seconds, and never stops.
+pub data Frame { trip: read Trip, camera: Camera, destination: Vector?, time: F64 }
+
+pub fn draw(pen: Pen, scenery: HTMLCanvasElement, frame: Frame) {
+  (trip, camera) = (frame.trip, frame.camera)
+  scale = camera.zoom * F64(pen.canvas.width) / camera.screen.x
+  corner = camera.to_ground(Vector {})
+  pen.set_transform(scale, 0, 0, scale, -corner.x * scale, -corner.y * scale)
+  pen.draw_image(scenery, 0, 0, trip.land.size.x, trip.land.size.y)
+
+  draw_footprints(pen, trip)
+  if frame.destination is some(place) { draw_destination(pen, place, frame.time) }
+  draw_rumble(pen, trip, frame.time)
+  elephants.draw_herd(pen, trip, frame.time)
+}
+
+fn draw_footprints(pen: Pen, trip: Trip) {
+  for _, print in reverse trip.trail.footprints {
+    freshness = 1.0 - (trip.seconds - print.seconds) / footprint_seconds
+    if freshness <= 0.0 { break }
+    if trip.land.is_at_water(print.foot) { continue }
+    size = print.member.radius * 0.22
+    pen.global_alpha = freshness * 0.42
+    oval(pen, print.foot, size * 1.15, size, print.heading, "#2c2646")
+  }
+
+  pen.global_alpha = 1
+}
+
+fn draw_destination(pen: Pen, place: Vector, time: F64) {
+  ring(pen, place, 13.0 + 2.0 * (time * 4.0).sin(), 2.0, "rgb(255 246 221 / 0.8)")
+  disc(pen, place, 3.0, "rgb(255 246 221 / 0.8)")
+}
+
+fn draw_rumble(pen: Pen, trip: Trip, time: F64) {
+  if trip.hush == 0.0 { return }
+  for wave in 0..4 {
+    age = (time * 0.7 + F64(wave) / 4.0).floor_mod(1.0)
+    color = "rgb(190 225 255 / {trip.hush * (1.0 - age) * 0.45})"
+    ring(pen, trip.leader().position, 30.0 + age * 250.0, 7.0 - age * 5.0, color)
+  }
+}

@@ -1,0 +1,49 @@
+// The canvas that fills the window, and the loop that keeps it moving.
+import browser
+import ./art/ground
+import ./art/scene { Frame }
+import ./game
+import ./rules/vector { Vector, at }
+
+// A longer gap between frames counts as this one, so that a stall doesn't walk anyone into a fence.
+const longest_frame = 0.25
+
+pub view Stage() {
+  <canvas
+    id="stage"
+    role="img"
+    aria-label="The elephant family among the farms"
+    on.mount={await animate(element)}
+    on.pointerdown={game.press_pointer(event)}
+    on.pointermove={game.move_pointer(event)}
+    on.pointerup={game.release_pointer(event)}
+    on.pointercancel={game.release_pointer(event)}
+  ></canvas>
+}
+
+fn animate(canvas: HTMLCanvasElement) {
+  pen = canvas.get_context("2d", alpha: false) else return
+  scenery = ground.paint(game.night.land)
+  var last_frame = await Window.next_frame()
+  loop {
+    now = await Window.next_frame()
+    game.advance(min((now - last_frame) / 1000.0, longest_frame), fit_to_window(canvas))
+    last_frame = now
+    frame = Frame { trip: game.trip, camera: game.camera, destination: game.controls.destination, time: now / 1000.0 }
+    scene.draw(pen, scenery, frame)
+  }
+}
+
+// Returns the canvas's size in CSS pixels.
+fn fit_to_window(canvas: HTMLCanvasElement) -> Vector {
+  (wide, high) = Window.size()
+  screen = at(F64(max(wide, 1)), F64(max(high, 1)))
+  pixels = screen * window.device_pixel_ratio.clamp(1.0, 2.0)
+  (width, height) = (pixels.x.to_int_clamped(), pixels.y.to_int_clamped())
+  if canvas.width != width or canvas.height != height {
+    canvas.width = width
+    canvas.height = height
+  }
+
+  screen
+}
