@@ -33,7 +33,9 @@ pub fn press_key(event: KeyEvent) {
 pub fn release_key(event: KeyEvent) { @controls.release_key(event.code) }
 
 pub fn press_pointer(event: PointerEvent) {
-  if event.button == 0 { @controls.press_pointer(event.id, at(event.x, event.y), @camera) }
+  if event.button == 0 {
+    @controls.press_pointer(event.id, at(event.x, event.y), @camera)
+  }
 }
 
 pub fn move_pointer(event: PointerEvent) {

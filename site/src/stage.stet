@@ -29,7 +29,13 @@ fn animate(canvas: HTMLCanvasElement) {
     now = await Window.next_frame()
     game.advance(min((now - last_frame) / 1000.0, longest_frame), fit_to_window(canvas))
     last_frame = now
-    frame = Frame { trip: game.trip, camera: game.camera, destination: game.controls.destination, time: now / 1000.0 }
+    frame = Frame {
+      trip: game.trip,
+      camera: game.camera,
+      destination: game.controls.destination,
+      time: now / 1000.0,
+    }
+
     scene.draw(pen, scenery, frame)
   }
 }

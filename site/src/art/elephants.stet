@@ -27,10 +27,16 @@ pub fn draw_herd(pen: Pen, trip: Trip, time: F64) {
   for place, elephant in trip.herd {
     pose = pose_of(trip, place, time + F64(place) * 1.7)
     hide = if elephant.member.is_calf { calf_hide } else { adult_hide }
-    placed(pen, elephant.position, elephant.heading + pose.gait * 0.03, elephant.member.radius, () => {
-      draw_body(pen, hide, pose)
-      draw_head(pen, hide, pose, not elephant.member.is_calf)
-    })
+    placed(
+      pen,
+      elephant.position,
+      elephant.heading + pose.gait * 0.03,
+      elephant.member.radius,
+      () => {
+        draw_body(pen, hide, pose)
+        draw_head(pen, hide, pose, not elephant.member.is_calf)
+      },
+    )
   }
 }
 
@@ -69,7 +75,9 @@ fn draw_body(pen: Pen, hide: Hide, pose: Pose) {
   stroke(pen, 0.07, hide.dark)
   oval(pen, at(-0.34, 0.0), 0.84, 0.48, 0.0, hide.light)
   line(pen, [at(-1.1, 0.0), at(0.3, 0.0)], 0.05, hide.skin)
-  for x in [-0.85, -0.55] { curve(pen, at(x, -0.4), at(x - 0.2, 0.0), at(x, 0.4), 0.04, hide.skin) }
+  for x in [-0.85, -0.55] {
+    curve(pen, at(x, -0.4), at(x - 0.2, 0.0), at(x, 0.4), 0.04, hide.skin)
+  }
 }
 
 fn draw_head(pen: Pen, hide: Hide, pose: Pose, has_tusks: Bool) {
@@ -92,8 +100,8 @@ fn draw_ear(pen: Pen, hide: Hide, side: F64, flare: F64) {
   placed(pen, at(0.78, side * 0.36), side * (flare - 0.75) * -0.9, 1.0, () => {
     pen.begin_path()
     pen.move_to(0.14, 0)
-    pen.bezier_curve_to(0.36, side * 0.6, 0.1, side * 1.08, -0.26, side * 1.0)
-    pen.bezier_curve_to(-0.66, side * 0.9, -0.7, side * 0.3, -0.3, side * -0.04)
+    pen.bezier_curve_to(0.46, side * 0.5, 0.3, side * 1.12, -0.24, side * 1.04)
+    pen.bezier_curve_to(-0.9, side * 1.0, -0.95, side * 0.25, -0.3, side * -0.06)
     fill(pen, hide.ear)
     stroke(pen, 0.06, hide.dark)
   })

@@ -2,6 +2,7 @@
 import browser
 import math { tau }
 import random { Rng }
+import ./fields
 import ./pen { Pen, curve, disc, fill, glow, line, outline, oval }
 import ../rules/land { Land, river_width, scrub_depth }
 import ../rules/vector { Vector, at, toward }
@@ -21,11 +22,14 @@ pub fn paint(land: Land) -> HTMLCanvasElement {
   var rng = random.new(land.fence.wires.size)
   paint_earth(pen, land.size, edit rng)
   paint_river(pen, land, edit rng)
+  for field in land.fields { fields.paint(pen, field, edit rng) }
   paint_scrub(pen, land, edit rng)
   canvas
 }
 
-fn anywhere(size: Vector, edit rng: Rng) -> Vector { at(rng.float() * size.x, rng.float() * size.y) }
+fn anywhere(size: Vector, edit rng: Rng) -> Vector {
+  at(rng.float() * size.x, rng.float() * size.y)
+}
 
 fn paint_earth(pen: Pen, size: Vector, edit rng: Rng) {
   pen.fill_style = earth

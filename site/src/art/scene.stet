@@ -1,6 +1,7 @@
 // One frame of the game.
 import browser
 import ./elephants
+import ./fences
 import ./pen { Pen, disc, oval, ring }
 import ../rules/camera { Camera }
 import ../rules/trip { Trip }
@@ -22,7 +23,10 @@ pub fn draw(pen: Pen, scenery: HTMLCanvasElement, frame: Frame) {
   draw_footprints(pen, trip)
   if frame.destination is some(place) { draw_destination(pen, place, frame.time) }
   draw_rumble(pen, trip, frame.time)
+  fences.draw_crops(pen, trip, frame.time)
+  fences.draw(pen, trip, camera, frame.time)
   elephants.draw_herd(pen, trip, frame.time)
+  fences.draw_bees(pen, trip, camera, frame.time)
 }
 
 fn draw_footprints(pen: Pen, trip: Trip) {

@@ -16,6 +16,12 @@ pub type Planting = maize | melons | beans | sunflowers | homestead
 // A field is fenced all the way round.
 pub data Field { planting: Planting, corners: List<Vector> }
 
+pub fn Field.middle(self) -> Vector {
+  var sum = Vector {}
+  for corner in @corners { sum += corner }
+  sum / F64(@corners.size)
+}
+
 // A point is inside if a line due east from it crosses the boundary an odd number of times.
 pub fn Field.contains(self, point: Vector) -> Bool {
   var is_inside = false

@@ -1,0 +1,16 @@
+import test_tabs { css, open_tab, wait }
+
+with test_tabs
+
+// On a screen of this size, a pixel is one unit of ground, and the top left corner is at (0, 540).
+test "fields, hives and the lane are drawn where the land has them" {
+  tab = open_tab("/")
+  tab.resize(1280, 720)
+  tab.set_frame_rate(4)
+  wait(1s)
+  hive = tab.color_at(css("#stage"), 606.0, 482.0)
+  expect hive.r > 200 and hive.g > 150 and hive.b < 100
+  (lane, field) =
+    (tab.color_at(css("#stage"), 800.0, 360.0), tab.color_at(css("#stage"), 800.0, 225.0))
+  expect lane.r > lane.g and field.g > field.r
+}
