@@ -33,6 +33,7 @@ fn animate(canvas: HTMLCanvasElement) {
       trip: game.trip,
       camera: game.camera,
       destination: game.controls.destination,
+      dawn: min(1.0, game.trip.seconds / F64(game.night.sunrise)),
       time: now / 1000.0,
     }
 

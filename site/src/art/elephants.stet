@@ -24,20 +24,22 @@ pub fn draw_herd(pen: Pen, trip: Trip, time: F64) {
     oval(pen, shadow, radius * 1.45, radius * 1.02, elephant.heading, "rgb(18 16 48 / 0.32)")
   }
 
-  for place, elephant in trip.herd {
-    pose = pose_of(trip, place, time + F64(place) * 1.7)
-    hide = if elephant.member.is_calf { calf_hide } else { adult_hide }
-    placed(
-      pen,
-      elephant.position,
-      elephant.heading + pose.gait * 0.03,
-      elephant.member.radius,
-      () => {
-        draw_body(pen, hide, pose)
-        draw_head(pen, hide, pose, not elephant.member.is_calf)
-      },
-    )
+  // The calves are drawn last, so that one who's pressed against an adult isn't hidden.
+  for is_calf in [false, true] {
+    for place, elephant in trip.herd {
+      if elephant.member.is_calf != is_calf { continue }
+      draw_elephant(pen, elephant, pose_of(trip, place, time + F64(place) * 1.7))
+    }
   }
+}
+
+fn draw_elephant(pen: Pen, elephant: Elephant, pose: Pose) {
+  member = elephant.member
+  hide = if member.is_calf { calf_hide } else { adult_hide }
+  placed(pen, elephant.position, elephant.heading + pose.gait * 0.03, member.radius, () => {
+    draw_body(pen, hide, pose)
+    draw_head(pen, hide, pose, not member.is_calf)
+  })
 }
 
 fn pose_of(trip: Trip, place: Size, time: F64) -> Pose {

@@ -2,7 +2,9 @@
 import browser
 import ./elephants
 import ./fences
+import ./light
 import ./pen { Pen, disc, oval, ring }
+import ./signs
 import ../rules/camera { Camera }
 import ../rules/trip { Trip }
 import ../rules/vector { Vector }
@@ -11,22 +13,27 @@ import ../rules/vector { Vector }
 const footprint_seconds = 14.0
 
 // `time` is in seconds, and never stops.
-pub data Frame { trip: read Trip, camera: Camera, destination: Vector?, time: F64 }
+pub data Frame { trip: read Trip, camera: Camera, destination: Vector?, dawn: F64, time: F64 }
 
 pub fn draw(pen: Pen, scenery: HTMLCanvasElement, frame: Frame) {
-  (trip, camera) = (frame.trip, frame.camera)
+  (trip, camera, time) = (frame.trip, frame.camera, frame.time)
   scale = camera.zoom * F64(pen.canvas.width) / camera.screen.x
   corner = camera.to_ground(Vector {})
   pen.set_transform(scale, 0, 0, scale, -corner.x * scale, -corner.y * scale)
   pen.draw_image(scenery, 0, 0, trip.land.size.x, trip.land.size.y)
 
   draw_footprints(pen, trip)
-  if frame.destination is some(place) { draw_destination(pen, place, frame.time) }
-  draw_rumble(pen, trip, frame.time)
-  fences.draw_crops(pen, trip, frame.time)
-  fences.draw(pen, trip, camera, frame.time)
-  elephants.draw_herd(pen, trip, frame.time)
-  fences.draw_bees(pen, trip, camera, frame.time)
+  light.draw_water(pen, trip, camera, time)
+  if frame.destination is some(place) { draw_destination(pen, place, time) }
+  draw_rumble(pen, trip, time)
+  fences.draw_crops(pen, trip, time)
+  fences.draw(pen, trip, camera, time)
+  elephants.draw_herd(pen, trip, time)
+  light.draw_spray(pen, trip, time)
+  light.draw_fireflies(pen, trip.land, camera, frame.dawn, time)
+  light.draw_dawn(pen, frame.dawn)
+  fences.draw_bees(pen, trip, camera, time)
+  signs.draw(pen, trip)
 }
 
 fn draw_footprints(pen: Pen, trip: Trip) {

@@ -14,3 +14,21 @@ test "fields, hives and the lane are drawn where the land has them" {
     (tab.color_at(css("#stage"), 800.0, 360.0), tab.color_at(css("#stage"), 800.0, 225.0))
   expect lane.r > lane.g and field.g > field.r
 }
+
+test "the ground grows lighter toward sunrise, but not before the first step" {
+  set_time_limit(2m)
+  tab = open_tab("/")
+  tab.resize(640, 360)
+  tab.set_frame_rate(4)
+  wait(1s)
+
+  // No firefly passes over this spot.
+  night = tab.color_at(css("#stage"), 120.0, 60.0).r
+  wait(30s)
+  expect tab.color_at(css("#stage"), 120.0, 60.0).r == night
+  tab.key_down("right")
+  wait(250ms)
+  tab.key_up("right")
+  wait(48s)
+  expect tab.color_at(css("#stage"), 120.0, 60.0).r > night + 10
+}
