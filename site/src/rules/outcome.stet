@@ -1,0 +1,45 @@
+// How a finished trip went.
+import ./trip { Trip }
+
+pub table Mark | title: Str {
+  quiet        | "No hive disturbed"
+  honest       | "No melon taken"
+  early        | "Before sunrise"
+}
+
+// Only `of` can make one, so whatever is given an Outcome knows that the trip is over. A part of a
+// second counts as a whole one.
+pub type Outcome {
+  pub readonly seconds: Int,
+  pub readonly sunrise: Int,
+  pub readonly hives_disturbed: Size,
+  pub readonly crops_eaten: Size,
+}
+
+pub fn of(trip: Trip, sunrise: Int) -> Outcome? {
+  // Neither the bees nor the sunrise can end a trip, and nor can the leader by herself.
+  claim (result is not none)
+    == every elephant in trip.herd { trip.land.is_at_water(elephant.position) }
+  claim if result is some(outcome) {
+    outcome.has(:quiet) == (every hive in trip.hives { not hive.is_disturbed() })
+      and outcome.has(:honest) == (every crop in trip.crops { not crop.is_eaten })
+  }
+
+  if not trip.is_over() { return none }
+  Outcome {
+    seconds: trip.seconds.ceil().to_int_clamped(),
+    sunrise,
+    hives_disturbed: trip.hives_disturbed(),
+    crops_eaten: trip.crops_eaten(),
+  }
+}
+
+pub fn Outcome.has(self, mark: Mark) -> Bool {
+  match mark {
+    :quiet => @hives_disturbed == 0
+    :honest => @crops_eaten == 0
+    :early => @seconds <= @sunrise
+  }
+}
+
+pub fn Outcome.marks(self) -> List<Mark> { Mark.all.filter(mark => @has(mark)) }

@@ -1,0 +1,69 @@
+// How the page puts a trip into words.
+import ./temptation
+import ./trail { Incident }
+import ./trip { Trip }
+
+const news_seconds = 4.0
+
+pub fn clock(seconds: Int) -> Text { "{seconds / 60}:{(seconds % 60).zero_pad(2)}" }
+
+pub fn time_to_sunrise(trip: Trip, sunrise: Int) -> Text {
+  left = F64(sunrise) - trip.seconds
+  if left < 0.0 { "Risen" } else { clock(left.ceil().to_int_clamped()) }
+}
+
+pub table Doing | label: Str {
+  leading       | "leading"
+  rumbling      | "rumbling"
+  following     | "in line"
+  tempted       | "tempted"
+  startled      | "startled"
+  sheltering    | "sheltering"
+  drinking      | "at the water"
+}
+
+pub fn doing(trip: Trip, place: Size) -> Doing {
+  if trip.land.is_at_water(trip.herd[place].position) { return :drinking }
+  if place == 0 {
+    return if trip.hush > temptation.commanding_hush { :rumbling } else { :leading }
+  }
+
+  match trip.minds[place].mood {
+    :following | :wary => :following
+    :tempted(_) | :tugging(_) => :tempted
+    :startled => :startled
+    :sheltering => :sheltering
+  }
+}
+
+// The one thing that the player most needs to hear, if there's anything.
+pub fn news(trip: Trip) -> Text? {
+  missing = trip.herd.size - trip.count_at_water()
+  if missing == 0 { return "Everyone is at the water." }
+  if doing(trip, 0) == :drinking { return "Zuri is in the river, with {missing} still to come." }
+
+  // A fright follows a nudge at once, and the player needs to know about the nudge.
+  for _, incident in reverse trip.trail.incidents {
+    if trip.seconds - incident.seconds > news_seconds { break }
+    if incident.mishap != :took_fright { return describe(incident) }
+  }
+
+  for place, elephant in trip.herd {
+    name = elephant.member.called
+    if doing(trip, place) == :startled { return "{name} is running for the nearest adult." }
+    if doing(trip, place) == :tempted { return "{name} smells a melon. Rumble!" }
+  }
+
+  none
+}
+
+fn describe(incident: Incident) -> Text {
+  name = incident.member.called
+  match incident.mishap {
+    :nudged_a_wire => "{name} nudged a wire, and the bees are out."
+    :took_a_crop => "{name} made off with a melon."
+    :took_fright => "{name} took fright."
+  }
+}
+
+expect clock(0) == "0:00" and clock(65) == "1:05" and clock(600) == "10:00"
