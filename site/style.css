@@ -3,12 +3,19 @@
 @palette { color: #f2b134; gray: cool }
 
 :root {
+  --honey: #f6bd3f;
+  --moon: #cfd2ea;
+  --night-glass: rgb(19 21 46 / 0.88);
   --radius: 12px;
   --font-heading: "Iowan Old Style", "Palatino Linotype", Palatino, Georgia, "Liberation Serif", serif;
 }
 
 body { background: #171a33 }
 
-main { position: fixed; inset: 0; overflow: hidden }
+main { position: fixed; inset: 0; overflow: hidden; outline: none; color: #f4f1ff }
 
 #stage { display: block; width: 100%; height: 100%; touch-action: none; cursor: crosshair }
+
+h1, h2 { font-family: var(--font-heading) }
+
+dialog { background: #1c1f40 }

@@ -1,22 +1,63 @@
-import test_tabs { BrowserTab, css, open_tab, wait }
+import test_tabs { css, role, wait }
+import ./playing { hold, open_game, set_out, shows_an_elephant_at }
 
 with test_tabs
 
-// An elephant's back is the only pale gray in the lane.
-fn shows_an_elephant_at(tab: BrowserTab, x: F64, y: F64) -> Bool {
-  color = tab.color_at(css("#stage"), x, y)
-  color.r > 150 and color.g > 160 and color.b > 190
+test "the leader walks while an arrow is held" {
+  tab = set_out()
+  expect shows_an_elephant_at(tab, 430.0, 360.0) and not shows_an_elephant_at(tab, 540.0, 360.0)
+  hold(tab, "right", 1500ms)
+  wait(2s)
+  expect shows_an_elephant_at(tab, 540.0, 360.0) and not shows_an_elephant_at(tab, 620.0, 360.0)
 }
 
-test "the leader walks while an arrow is held" {
-  tab = open_tab("/")
-  tab.resize(1280, 720)
-  tab.set_frame_rate(4)
-  wait(1s)
-  expect shows_an_elephant_at(tab, 430.0, 360.0) and not shows_an_elephant_at(tab, 540.0, 360.0)
+test "the leader walks to where the ground was pressed, and stops" {
+  tab = set_out()
+  tab.point_at(css("#stage"), 620.0, 360.0)
+  tab.pointer_down()
+  tab.pointer_up()
+  tab.point_at(css("#stage"), 620.0, 100.0)
+  wait(8s)
+  expect shows_an_elephant_at(tab, 600.0, 360.0)
+}
+
+test "a pause stops the family, and forgets a key that was let go meanwhile" {
+  tab = set_out()
   tab.key_down("right")
-  wait(1500ms)
+  wait(500ms)
+  tab.press("escape")
+  expect tab.is_visible(role(:dialog, "Paused"))
   tab.key_up("right")
+  wait(3s)
+  tab.click("Walk on")
+  wait(3s)
+  expect not tab.is_visible(role(:dialog, "Paused")) and shows_an_elephant_at(tab, 440.0, 360.0)
+
+  // The keys still work once the dialog has gone.
+  hold(tab, "d", 1500ms)
   wait(2s)
-  expect shows_an_elephant_at(tab, 540.0, 360.0)
+  expect shows_an_elephant_at(tab, 555.0, 360.0)
+}
+
+test "R puts the family back at the start" {
+  tab = set_out()
+  hold(tab, "right", 3s)
+  tab.press("r")
+  wait(1s)
+  expect shows_an_elephant_at(tab, 430.0, 360.0) and not shows_an_elephant_at(tab, 600.0, 360.0)
+}
+
+test "leaving the tab pauses the trip, from where another night can be chosen" {
+  tab = set_out()
+  tab.hide()
+  tab.show()
+  tab.click("Choose a night")
+  tab.click("The Hairpins")
+  expect tab.texts(css("[aria-pressed=true] .night-title")) == ["The Hairpins"]
+}
+
+test "the game's keys do nothing on the title" {
+  tab = open_game()
+  for key in ["r", "escape", "right"] { tab.press(key) }
+  expect tab.is_visible("Set out") and tab.is_focused("Set out")
 }

@@ -1,41 +1,112 @@
 // The state of the game, and everything that changes it.
-import ./rules/camera { framing }
+import ./rules/camera { Camera, framing }
+import ./rules/chapter { Chapter }
 import ./rules/controls { Controls, is_game_key }
-import ./rules/farms
-import ./rules/trip { longest_step }
+import ./rules/night { Guide }
+import ./rules/trip { Order, longest_step }
 import ./rules/vector { Vector, at }
 
-pub var night = farms.wide_lane()
+// Behind the title, a family walks the chosen night by itself. It starts this many seconds in.
+const head_start = 7.0
+
+pub type Phase = choosing | walking | paused
+
+pub var phase = Phase.choosing
+pub var chapter = Chapter.wide_lane
+pub var night = @chapter.night()
 pub var trip = @night.begin()
 pub var controls = Controls()
 pub var camera = framing(@trip, at(1280.0, 800.0))
+var guide = Guide { path: [] }
+
+// This goes up whenever the land changes, so that the stage knows to paint it again.
+pub var land_version = 0
+
+task open_on_the_title { show_title() }
+
+pub fn choose(choice: Chapter) {
+  if choice == @chapter { return }
+  @chapter = choice
+  @night = choice.night()
+  @land_version += 1
+  show_title()
+}
+
+pub fn show_title() {
+  @phase = :choosing
+  @controls = Controls()
+  @trip = @night.begin()
+  @guide = Guide { path: @night.old_path }
+  while @trip.seconds < head_start { @trip.advance(@guide.next_order(@trip), longest_step) }
+  @camera = wanted_camera(@camera.screen)
+}
+
+pub fn set_out() {
+  @phase = :walking
+  @controls = Controls()
+  @trip = @night.begin()
+  @camera = wanted_camera(@camera.screen)
+}
+
+// A key that's let go during a pause is never reported, so a pause lets go of everything.
+pub fn pause() {
+  if @phase != :walking { return }
+  @phase = :paused
+  @controls = Controls()
+}
+
+pub fn resume() {
+  if @phase == :paused { @phase = :walking }
+}
+
+task pause_when_left {
+  loop {
+    await Window.wait_for(["blur"])
+    pause()
+  }
+}
 
 // Moves the game on by one frame, on a canvas of this size.
 pub fn advance(seconds: F64, screen: Vector) {
   steps = (seconds / longest_step).ceil().to_int_clamped(0, 100)
   for _ in 0..steps { step(seconds / F64(steps)) }
-  @camera.drift_to(framing(@trip, screen), seconds)
+  @camera.drift_to(wanted_camera(screen), seconds)
 }
 
 fn step(seconds: F64) {
-  order = @controls.next_order(@trip.leader().position, @camera)
+  match @phase {
+    :choosing => if @trip.is_over() { show_title() } else { @trip.advance(@guide.next_order(@trip), seconds) }
+    :walking => walk(@controls.next_order(@trip.leader().position, @camera), seconds)
+    :paused => {}
+  }
+}
 
-  // The night's clock waits for the first step.
-  if @trip.seconds > 0.0 or order.aim is not none { @trip.advance(order, seconds) }
+fn walk(order: Order, seconds: F64) {
+  // The night's clock waits for the player's first move.
+  if @trip.seconds == 0.0 and order == Order {} { return }
+  @trip.advance(order, seconds)
+}
+
+// The title covers the left of a wide screen, and the bottom of a tall one.
+fn wanted_camera(screen: Vector) -> Camera {
+  if @phase != :choosing { return framing(@trip, screen) }
+  framing(@trip, screen, shift: if screen.x > 640.0 { at(0.17, 0.0) } else { at(0.0, -0.32) })
 }
 
 pub fn press_key(event: KeyEvent) {
-  if not is_game_key(event.code) or event.ctrl or event.meta or event.alt { return }
+  if @phase != :walking or not is_game_key(event.code) { return }
+  if event.ctrl or event.meta or event.alt { return }
   event.prevent_default()
   @controls.press_key(event.code)
 }
 
 pub fn release_key(event: KeyEvent) { @controls.release_key(event.code) }
 
+pub fn hold_rumble_button(is_held: Bool) { @controls.hold_rumble_button(is_held) }
+
 pub fn press_pointer(event: PointerEvent) {
-  if event.button == 0 {
-    @controls.press_pointer(event.id, at(event.x, event.y), @camera)
-  }
+  if @phase != :walking or event.button != 0 { return }
+  @controls.press_pointer(event.id, at(event.x, event.y), @camera)
 }
 
 pub fn move_pointer(event: PointerEvent) {

@@ -23,12 +23,17 @@ pub view Stage() {
 
 fn animate(canvas: HTMLCanvasElement) {
   pen = canvas.get_context("2d", alpha: false) else return
-  scenery = ground.paint(game.night.land)
+  var scenery = ground.paint(game.night.land), painted_version = game.land_version
   var last_frame = await Window.next_frame()
   loop {
     now = await Window.next_frame()
     game.advance(min((now - last_frame) / 1000.0, longest_frame), fit_to_window(canvas))
     last_frame = now
+    if painted_version != game.land_version {
+      scenery = ground.paint(game.night.land)
+      painted_version = game.land_version
+    }
+
     frame = Frame {
       trip: game.trip,
       camera: game.camera,

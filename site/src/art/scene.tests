@@ -1,13 +1,11 @@
-import test_tabs { css, open_tab, wait }
+import test_tabs { css, wait }
+import ../playing { set_out }
 
 with test_tabs
 
 // On a screen of this size, a pixel is one unit of ground, and the top left corner is at (0, 540).
 test "fields, hives and the lane are drawn where the land has them" {
-  tab = open_tab("/")
-  tab.resize(1280, 720)
-  tab.set_frame_rate(4)
-  wait(1s)
+  tab = set_out()
   hive = tab.color_at(css("#stage"), 606.0, 482.0)
   expect hive.r > 200 and hive.g > 150 and hive.b < 100
   (lane, field) =
@@ -17,10 +15,7 @@ test "fields, hives and the lane are drawn where the land has them" {
 
 test "the ground grows lighter toward sunrise, but not before the first step" {
   set_time_limit(2m)
-  tab = open_tab("/")
-  tab.resize(640, 360)
-  tab.set_frame_rate(4)
-  wait(1s)
+  tab = set_out(width: 640, height: 360)
 
   // No firefly passes over this spot.
   night = tab.color_at(css("#stage"), 120.0, 60.0).r

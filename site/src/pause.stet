@@ -1,0 +1,20 @@
+import widgets/dialog { Dialog }
+import widgets/shortcuts
+import ./commands
+import ./game
+import ./title { HowToPlay }
+
+pub view Pause() {
+  <Dialog aria-label="Paused" on.close={game.resume()}>
+    <div class="stack">
+      <h2>"Paused"</h2>
+      <HowToPlay/>
+      <shortcuts.Sheet commands={commands.while_walking}/>
+      <div class="row">
+        <button class="primary" autofocus on.click={game.resume()}>"Walk on"</button>
+        <button on.click={game.set_out()}>"Start again"</button>
+        <button on.click={game.show_title()}>"Choose a night"</button>
+      </div>
+    </div>
+  </Dialog>
+}

@@ -1,0 +1,31 @@
+// Helpers for tests that play the game.
+import test_tabs { BrowserTab, css, open_blank_tab, wait }
+
+// At this size a pixel is one unit of ground. A low frame rate makes a long walk quick to test.
+pub fn open_game(width: Int = 1280, height: Int = 720) -> BrowserTab {
+  tab = open_blank_tab()
+  tab.resize(width, height)
+  tab.visit("/")
+  tab.set_frame_rate(4)
+  wait(500ms)
+  tab
+}
+
+pub fn set_out(width: Int = 1280, height: Int = 720) -> BrowserTab {
+  tab = open_game(width: width, height: height)
+  tab.click("Set out")
+  wait(500ms)
+  tab
+}
+
+pub fn hold(tab: BrowserTab, key: Str, time: Duration) {
+  tab.key_down(key)
+  wait(time)
+  tab.key_up(key)
+}
+
+// An elephant's back is the only pale gray in the lane.
+pub fn shows_an_elephant_at(tab: BrowserTab, x: F64, y: F64) -> Bool {
+  color = tab.color_at(css("#stage"), x, y)
+  color.r > 150 and color.g > 160 and color.b > 190
+}

@@ -1,0 +1,42 @@
+// The first screen, where the player chooses a night.
+import ./game
+import ./rules/chapter { Chapter }
+
+pub view Title() {
+  <section class="title" aria-labelledby="title-heading">
+    <h1 id="title-heading">"Quietly Past " <em>"the Hives"</em></h1>
+    <p class="pitch">
+      "Lead an elephant family to the river, between farms fenced with beehives. One nudge sets a whole row swinging, and the calves cut every corner behind you."
+    </p>
+    <ol class="nights" aria-label="Nights">
+      for chapter in Chapter.all {
+        <li>
+          <button
+            class="plain"
+            aria-label={chapter.title}
+            aria-pressed={chapter == game.chapter}
+            on.click={game.choose(chapter)}
+          >
+            <span class="night-number">"{Int(chapter) + 1}"</span>
+            <span class="night-title">{chapter.title}</span>
+          </button>
+        </li>
+      }
+    </ol>
+    <button class="primary set-out" autofocus on.click={game.set_out()}>"Set out"</button>
+    <HowToPlay/>
+  </section>
+}
+
+pub view HowToPlay() {
+  <dl class="how">
+    <div>
+      <dt>"Steer"</dt>
+      <dd>"Press the ground" <span class="with-keys">", or use the arrow keys"</span></dd>
+    </div>
+    <div>
+      <dt>"Rumble"</dt>
+      <dd>"Hold " <span class="with-keys"><kbd>"Space"</kbd> " or "</span> "the button to bunch up, at half speed"</dd>
+    </div>
+  </dl>
+}
