@@ -19,3 +19,8 @@ main { position: fixed; inset: 0; overflow: hidden; outline: none; color: #f4f1f
 h1, h2 { font-family: var(--font-heading) }
 
 dialog { background: #1c1f40 }
+dialog h2 { font-size: 1.75rem; font-weight: 500 }
+dialog button:not(.primary) { background: #34386a }
+dialog::backdrop { background: rgb(12 13 34 / 0.55) }
+
+kbd { color: #fff; background: #34386a }

@@ -1,6 +1,8 @@
 // Quietly Past the Hives: lead an elephant family to water without waking the bees.
+import widgets/tooltips { Tooltips }
 import ./commands
 import ./game
+import ./hud { Hud }
 import ./pause { Pause }
 import ./stage { Stage }
 import ./title { Title }
@@ -8,10 +10,8 @@ import ./title { Title }
 view Page() {
   <main class="dark" on.keydown={commands.press_key(event)} on.keyup={game.release_key(event)}>
     <Stage/>
-    match game.phase {
-      :choosing => <Title/>
-      :walking => {}
-      :paused => <Pause/>
-    }
+    if game.phase == :choosing { <Title/> } else { <Hud/> }
+    if game.phase == :paused { <Pause/> }
+    <Tooltips/>
   </main>
 }

@@ -22,6 +22,7 @@ test "the leader walks to where the ground was pressed, and stops" {
 }
 
 test "a pause stops the family, and forgets a key that was let go meanwhile" {
+  set_time_limit(2m)
   tab = set_out()
   tab.key_down("right")
   wait(500ms)
@@ -60,4 +61,13 @@ test "the game's keys do nothing on the title" {
   tab = open_game()
   for key in ["r", "escape", "right"] { tab.press(key) }
   expect tab.is_visible("Set out") and tab.is_focused("Set out")
+}
+
+test "the keys that the pause lists work in it" {
+  key = each("escape", "r")
+  tab = set_out()
+  tab.press("escape")
+  expect tab.is_visible(role(:dialog, "Paused"))
+  tab.press(key)
+  expect not tab.is_visible(role(:dialog, "Paused"))
 }

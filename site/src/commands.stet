@@ -4,17 +4,17 @@ import ./game
 
 pub type Action = pause | start_again
 
-pub const while_walking: List<Command<Action>> = [
-  Command { id: :pause, label: "Pause", keys: "escape" },
+pub const all: List<Command<Action>> = [
+  Command { id: :pause, label: "Pause, or walk on", keys: "escape" },
   Command { id: :start_again, label: "Start again", keys: "r" },
 ]
 
 var listener = Listener()
 
 pub fn press_key(event: KeyEvent) {
-  if game.phase != :walking { return }
-  match @listener.press(event, while_walking) {
-    some(:pause) => game.pause()
+  if game.phase == :choosing { return }
+  match @listener.press(event, all) {
+    some(:pause) => if game.phase == :paused { game.resume() } else { game.pause() }
     some(:start_again) => game.set_out()
     none => game.press_key(event)
   }

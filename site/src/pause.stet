@@ -5,11 +5,11 @@ import ./game
 import ./title { HowToPlay }
 
 pub view Pause() {
-  <Dialog aria-label="Paused" on.close={game.resume()}>
+  <Dialog aria-label="Paused" on.close={game.resume()} on.keydown={commands.press_key(event)}>
     <div class="stack">
       <h2>"Paused"</h2>
       <HowToPlay/>
-      <shortcuts.Sheet commands={commands.while_walking}/>
+      <shortcuts.Sheet commands={commands.all}/>
       <div class="row">
         <button class="primary" autofocus on.click={game.resume()}>"Walk on"</button>
         <button on.click={game.set_out()}>"Start again"</button>

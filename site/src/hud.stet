@@ -1,0 +1,109 @@
+// What's shown over the stage during a trip.
+import browser
+import icons { Icon }
+import ./art/minimap
+import ./game
+import ./rules/words
+
+const minimap_width = 440.0
+
+pub view Hud() {
+  <div class="hud">
+    <Family/>
+    <Tally/>
+    <div class="buttons">
+      <button
+        class="icon"
+        aria-label="Pause"
+        data-tip="Pause"
+        data-tip-keys="Esc"
+        on.click={game.pause()}
+      >
+        <Icon name={icons.pause}/>
+      </button>
+    </div>
+    <Minimap/>
+    <News/>
+    <RumbleButton/>
+  </div>
+}
+
+view Family() {
+  <section class="family panel">
+    <h1>{game.chapter.title}</h1>
+    <ul aria-label="The family">
+      for place, elephant in game.trip.herd key place {
+        doing = words.doing(game.trip, place)
+        <li class="is-{doing.name}" class.calf={elephant.member.is_calf}>
+          <b>{elephant.member.called}</b> " " <span>{doing.label}</span>
+        </li>
+      }
+    </ul>
+  </section>
+}
+
+view Tally() {
+  live hives = game.trip.hives_disturbed()
+  live melons = game.trip.crops_eaten()
+
+  <dl class="tally panel">
+    <div class.spoiled={@hives > 0}><dt>"Hives disturbed"</dt><dd>"{@hives}"</dd></div>
+    <div class.spoiled={@melons > 0}><dt>"Melons taken"</dt><dd>"{@melons}"</dd></div>
+    <div class.spoiled={game.trip.seconds > F64(game.night.sunrise)}>
+      <dt>"Sunrise"</dt>
+      <dd>{words.time_to_sunrise(game.trip, game.night.sunrise)}</dd>
+    </div>
+  </dl>
+}
+
+view News() {
+  live is_waiting = game.trip.seconds == 0.0
+  live news = words.news(game.trip)
+
+  <div class="news" role="status">
+    if @is_waiting {
+      <p class="panel">
+        <b>"Press the ground to lead Zuri east, to the river."</b> " {game.chapter.advice}"
+      </p>
+    } else if @news is some(news) {
+      <p class="panel">{news}</p>
+    }
+  </div>
+}
+
+// Its empty on.pointermove makes it hear of a finger that slides off before it's lifted.
+view RumbleButton() {
+  <button
+    class="rumble plain"
+    style.--hush="{game.trip.hush}"
+    on.pointerdown={game.hold_rumble_button(true)}
+    on.pointermove={}
+    on.pointerup={game.hold_rumble_button(false)}
+    on.pointercancel={game.hold_rumble_button(false)}
+    on.contextmenu={event.prevent_default()}
+  >
+    <Icon name={icons.audio_lines}/>
+    "Rumble"
+  </button>
+}
+
+view Minimap() {
+  live size = game.night.land.size
+
+  <canvas
+    class="minimap"
+    width={minimap_width.to_int_clamped()}
+    height={(minimap_width * @size.y / @size.x).to_int_clamped()}
+    role="img"
+    aria-label="The farms from above, with the river in the east"
+    on.mount={await keep_drawn(element)}
+  ></canvas>
+}
+
+fn keep_drawn(canvas: HTMLCanvasElement) {
+  pen = canvas.get_context("2d") else return
+  loop {
+    minimap.draw(pen, game.trip, game.camera)
+    _ = await Window.next_frame()
+  }
+}

@@ -1,0 +1,67 @@
+import test_tabs { BrowserTab, becomes_true, css, role, wait }
+import ./playing { hold, set_out, shows_an_elephant_at }
+
+with test_tabs
+
+fn tally(tab: BrowserTab) -> List<Text> { tab.texts(css(".tally dd")) }
+fn family(tab: BrowserTab) -> List<Text> { tab.texts(css(".family li")) }
+
+test "the countdown waits for the first step, and stops during a pause" {
+  set_time_limit(2m)
+  tab = set_out()
+  wait(2s)
+  expect tally(tab) == ["0", "0", "0:48"] and tab.has_text(role(:status), "Swing wide")
+  hold(tab, "right", 2500ms)
+  expect tally(tab) == ["0", "0", "0:46"] and not tab.has_text(role(:status), "Swing wide")
+  tab.click("Pause")
+  wait(2s)
+  expect tally(tab) == ["0", "0", "0:46"]
+}
+
+test "Space rumbles while it's held, and halves the pace" {
+  tab = set_out()
+  tab.key_down("space")
+  hold(tab, "right", 4s)
+  expect family(tab) == ["Zuri rumbling", "Tumbo in line", "Neema in line", "Pili in line"]
+  expect shows_an_elephant_at(tab, 565.0, 360.0) and not shows_an_elephant_at(tab, 660.0, 360.0)
+  tab.key_up("space")
+  wait(1s)
+  expect family(tab)[0] == "Zuri leading"
+}
+
+test "the rumble button lets go when the pointer is lifted somewhere else" {
+  tab = set_out()
+  tab.point_at("Rumble", 50.0, 50.0)
+  tab.pointer_down()
+  wait(1s)
+  expect family(tab)[0] == "Zuri rumbling"
+  tab.point_at("Rumble", -300.0, -200.0)
+  tab.pointer_up()
+  wait(1s)
+  expect family(tab)[0] == "Zuri leading"
+}
+
+test "one thumb steers while the other rumbles, until the touch is canceled" {
+  tab = set_out()
+  tab.finger_down(css("#stage"), 900.0, 360.0, finger: 1)
+  tab.finger_down("Rumble", 50.0, 50.0, finger: 2)
+  wait(4s)
+  expect family(tab)[0] == "Zuri rumbling" and shows_an_elephant_at(tab, 565.0, 360.0)
+  tab.cancel_touch()
+  wait(1s)
+  expect family(tab)[0] == "Zuri leading"
+}
+
+// Zuri meets the wire at about 70 units a second, which is a nudge of 85. That wakes its own hive
+// and three more each way, and the field's corner is close enough to turn both ways round it.
+test "walking into a fence counts the hives along it, and says who did it" {
+  set_time_limit(2m)
+  tab = set_out()
+  tab.point_at(css("#stage"), 800.0, 520.0)
+  tab.pointer_down()
+  tab.pointer_up()
+  expect becomes_true(8s, () => tab.has_text(role(:status), "Zuri nudged a wire"))
+  wait(1s)
+  expect tally(tab)[0] == "7"
+  expect becomes_true(2s, () => family(tab).any(line => line.ends_with("sheltering")))
+}
