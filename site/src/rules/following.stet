@@ -54,7 +54,7 @@ pub fn drink(land: Land, herd: [Elephant], place: Size) -> Intent? {
 
   side = if place % 2 == 0 { 1.0 } else { -1.0 }
   y = land.confine(leader + at(0.0, side * F64((place + 1) / 2) * drinking_space)).y
-  spot = at(land.bank_at(y) + 44.0, y)
+  spot = at(land.bank_at(y) + 60.0, y)
   if follower.distance_to(spot) < 14.0 { return herd[place].stand_still() }
   Intent { aim: spot, speed: walking_speed }
 }

@@ -6,6 +6,10 @@ import ./vector { Vector, at }
 
 pub const scrub_depth = 64.0
 pub const river_width = 270.0
+
+// An elephant is at the water once its middle is this far in, and it goes no deeper than the
+// second.
+const shallowest_wade = 20.0
 const deepest_wade = 130.0
 
 // A ripe crop grows this far behind its wire, where a trunk can just get to it.
@@ -70,7 +74,9 @@ pub fn Land.bank_at(self, y: F64) -> F64 {
   @size.x - 350.0 + 34.0 * (y / 190.0).sin() + 11.0 * (y / 67.0 + 1.0).sin()
 }
 
-pub fn Land.is_at_water(self, place: Vector) -> Bool { place.x >= @bank_at(place.y) }
+pub fn Land.is_at_water(self, place: Vector) -> Bool {
+  place.x >= @bank_at(place.y) + shallowest_wade
+}
 
 // The nearest place that's out of the scrub and the deep water.
 pub fn Land.confine(self, place: Vector) -> Vector {
