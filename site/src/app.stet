@@ -3,15 +3,20 @@ import widgets/tooltips { Tooltips }
 import ./commands
 import ./game
 import ./hud { Hud }
+import ./journal { Journal }
 import ./pause { Pause }
 import ./stage { Stage }
 import ./title { Title }
 
 view Page() {
   <main class="dark" on.keydown={commands.press_key(event)} on.keyup={game.release_key(event)}>
-    <Stage/>
-    if game.phase == :choosing { <Title/> } else { <Hud/> }
-    if game.phase == :paused { <Pause/> }
+    if game.phase is :looking_back(outcome) {
+      <Journal outcome={outcome}/>
+    } else {
+      <Stage/>
+      if game.phase == :choosing { <Title/> } else { <Hud/> }
+      if game.phase == :paused { <Pause/> }
+    }
     <Tooltips/>
   </main>
 }

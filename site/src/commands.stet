@@ -12,7 +12,7 @@ pub const all: List<Command<Action>> = [
 var listener = Listener()
 
 pub fn press_key(event: KeyEvent) {
-  if game.phase == :choosing { return }
+  if game.phase is not (:walking | :paused) { return }
   match @listener.press(event, all) {
     some(:pause) => if game.phase == :paused { game.resume() } else { game.pause() }
     some(:start_again) => game.set_out()

@@ -3,13 +3,18 @@ import ./rules/camera { Camera, framing }
 import ./rules/chapter { Chapter }
 import ./rules/controls { Controls, is_game_key }
 import ./rules/night { Guide }
+import ./rules/outcome { Outcome }
 import ./rules/trip { Order, longest_step }
 import ./rules/vector { Vector, at }
 
 // Behind the title, a family walks the chosen night by itself. It starts this many seconds in.
 const head_start = 7.0
 
-pub type Phase = choosing | walking | paused
+// The family plays in the water for this long before the map is shown.
+const celebration = 2500ms
+
+// The last two need an Outcome, which exists only once everyone is at the water.
+pub type Phase = choosing | walking | paused | celebrating(Outcome) | looking_back(Outcome)
 
 pub var phase = Phase.choosing
 pub var chapter = Chapter.wide_lane
@@ -30,6 +35,11 @@ pub fn choose(choice: Chapter) {
   @night = choice.night()
   @land_version += 1
   show_title()
+}
+
+pub fn go_on_to(next: Chapter) {
+  choose(next)
+  set_out()
 }
 
 pub fn show_title() {
@@ -75,9 +85,13 @@ pub fn advance(seconds: F64, screen: Vector) {
 
 fn step(seconds: F64) {
   match @phase {
-    :choosing => if @trip.is_over() { show_title() } else { @trip.advance(@guide.next_order(@trip), seconds) }
+    :choosing => if @trip.is_over() {
+      show_title()
+    } else {
+      @trip.advance(@guide.next_order(@trip), seconds)
+    }
     :walking => walk(@controls.next_order(@trip.leader().position, @camera), seconds)
-    :paused => {}
+    :paused | :celebrating(_) | :looking_back(_) => {}
   }
 }
 
@@ -85,6 +99,19 @@ fn walk(order: Order, seconds: F64) {
   // The night's clock waits for the player's first move.
   if @trip.seconds == 0.0 and order == Order {} { return }
   @trip.advance(order, seconds)
+  if outcome.of(@trip, @night.sunrise) is some(result) { arrive(result) }
+}
+
+fn arrive(result: Outcome) {
+  @phase = :celebrating(result)
+  @controls = Controls()
+}
+
+task celebrate {
+  run while @phase is :celebrating(_)
+
+  await sleep(celebration)
+  if @phase is :celebrating(result) { @phase = :looking_back(result) }
 }
 
 // The title covers the left of a wide screen, and the bottom of a tall one.

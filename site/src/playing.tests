@@ -1,5 +1,5 @@
 // Helpers for tests that play the game.
-import test_tabs { BrowserTab, css, open_blank_tab, wait }
+import test_tabs { BrowserTab, becomes_true, css, open_blank_tab, wait }
 
 // At this size a pixel is one unit of ground. A low frame rate makes a long walk quick to test.
 pub fn open_game(width: Int = 1280, height: Int = 720) -> BrowserTab {
@@ -29,3 +29,16 @@ pub fn shows_an_elephant_at(tab: BrowserTab, x: F64, y: F64) -> Bool {
   color = tab.color_at(css("#stage"), x, y)
   color.r > 150 and color.g > 160 and color.b > 190
 }
+
+// Walks the first night by the keys, turning north after `first_leg`, until the map is shown.
+pub fn walk_the_wide_lane(tab: BrowserTab, first_leg: Duration) {
+  hold(tab, "right", first_leg)
+  hold(tab, "up", 6s)
+  tab.key_down("right")
+  expect becomes_true(30s, () => tab.is_visible("Try again"))
+  tab.key_up("right")
+}
+
+// Turning this late keeps the calves off the corner, and turning this early doesn't.
+pub const wide_turn = 9750ms
+pub const tight_turn = 8s

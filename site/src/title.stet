@@ -36,7 +36,11 @@ pub view HowToPlay() {
     </div>
     <div>
       <dt>"Rumble"</dt>
-      <dd>"Hold " <span class="with-keys"><kbd>"Space"</kbd> " or "</span> "the button to bunch up, at half speed"</dd>
+      <dd>
+        "Hold "
+        <span class="with-keys"><kbd>"Space"</kbd> " or "</span>
+        "the button to bunch up, at half speed"
+      </dd>
     </div>
   </dl>
 }

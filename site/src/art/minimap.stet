@@ -25,7 +25,10 @@ pub fn draw(pen: Pen, trip: Trip, camera: Camera) {
     if not crop.is_eaten { disc(pen, crop.place, 24.0, "#9fe06a") }
   }
 
-  for elephant in trip.herd { disc(pen, elephant.position, elephant.member.radius * 1.6, "#ffffff") }
+  for elephant in trip.herd {
+    disc(pen, elephant.position, elephant.member.radius * 1.6, "#ffffff")
+  }
+
   draw_view(pen, camera)
 }
 

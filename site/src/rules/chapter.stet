@@ -2,12 +2,12 @@
 import ./farms
 import ./night { Night }
 
-pub table Chapter | title: Str | advice: Str {
-  wide_lane | "The Wide Lane" | "Swing wide on the bends. The calves won't."
-  melon_row | "Melon Row" | "Keep to the far side of a melon, or rumble your way past it."
-  hairpins | "The Hairpins" | "Start rumbling before the turn. Bunching up takes a moment."
-  two_ways | "Two Ways Round" | "The north lane is narrow. The south one is long, and smells of melons."
-  village | "Through the Village" | "All seven are with you, and the last one cuts off the most."
+pub table Chapter | title: Str            | advice: Str {
+  wide_lane       | "The Wide Lane"       | "Swing wide on the bends. The calves won't."
+  melon_row       | "Melon Row"           | "Keep to the far side of a melon, or rumble your way past it."
+  hairpins        | "The Hairpins"        | "Start rumbling before the turn. Bunching up takes a moment."
+  two_ways        | "Two Ways Round"      | "The north lane is narrow. The south one is long, and smells of melons."
+  village         | "Through the Village" | "All seven are with you, and the last one cuts off the most."
 }
 
 pub fn Chapter.night(self) -> Night {

@@ -11,11 +11,13 @@ const seconds_at_a_post = 0.16
 const settling_seconds = 3.5
 
 // `incoming` is a nudge that's on its way along the wires, and will arrive after `delay`. `swing`
-// runs from 0 to 1, and `swarming` is how many more seconds the bees will be out.
+// runs from 0 to 1, and `swarming` is how many more seconds the bees will be out. `awake_for` is
+// how long ago it was first disturbed.
 pub type Hive {
   pub readonly hardest_shake: Strength = 0,
   pub readonly swing: F64 = 0.0,
   pub readonly swarming: F64 = 0.0,
+  pub readonly awake_for: F64 = 0.0,
   incoming: Strength = 0,
   delay: F64 = 0.0,
 }
@@ -49,6 +51,7 @@ pub fn Hive.advance(edit self, seconds: F64) {
   // Only a nudge can disturb a hive, and once it's disturbed, that's never forgotten.
   claim old @hardest_shake <= @hardest_shake <= max(old @hardest_shake, old @incoming)
 
+  if @is_disturbed() { @awake_for += seconds }
   @swing = max(0.0, @swing - seconds / settling_seconds)
   @swarming = max(0.0, @swarming - seconds)
   @delay = max(0.0, @delay - seconds)

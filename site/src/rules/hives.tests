@@ -36,6 +36,7 @@ test "the bees go back in, but the hive still counts as disturbed" {
   let_pass(edit hives, 60)
   expect swarms(hives, row()).is_empty() and hives.all(hive => hive.swing == 0.0)
   expect hives.count(hive => hive.is_disturbed()) == 3
+  expect hives[0].awake_for.is_near(5.9, 0.01) and hives[2].awake_for.is_near(5.6, 0.01)
 }
 
 test "where two nudges meet, the stronger one counts" {

@@ -3,7 +3,11 @@ import ./elephant { Elephant }
 import ./family { Member }
 import ./vector { Vector, toward }
 
-pub type Mishap = nudged_a_wire | took_fright | took_a_crop
+pub table Mishap | noun: Str {
+  nudged_a_wire  | "nudge"
+  took_fright    | "fright"
+  took_a_crop    | "melon"
+}
 
 pub data Incident { mishap: Mishap, member: Member, place: Vector, seconds: F64 }
 

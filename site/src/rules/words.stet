@@ -1,6 +1,8 @@
 // How the page puts a trip into words.
+import ./family { Member }
+import ./outcome { Mark, Outcome }
 import ./temptation
-import ./trail { Incident }
+import ./trail { Incident, Mishap, Trail }
 import ./trip { Trip }
 
 const news_seconds = 4.0
@@ -64,6 +66,37 @@ fn describe(incident: Incident) -> Text {
     :took_a_crop => "{name} made off with a melon."
     :took_fright => "{name} took fright."
   }
+}
+
+pub fn verdict(outcome: Outcome) -> Str {
+  if outcome.hives_disturbed >= 20 { return "The whole valley heard." }
+  if not outcome.has(:quiet) { return "The bees noticed." }
+  if not outcome.has(:honest) { return "Quiet, but sticky." }
+  if not outcome.has(:early) { return "Quiet, but late." }
+  "Not a bee stirred."
+}
+
+pub fn account_of(mark: Mark, outcome: Outcome) -> Text {
+  match mark {
+    :quiet => "{counted(outcome.hives_disturbed, "hive", "hives")} disturbed"
+    :honest => "{counted(outcome.crops_eaten, "melon", "melons")} taken"
+    :early => "Arrived at {clock(outcome.seconds)}, with sunrise at {clock(outcome.sunrise)}"
+  }
+}
+
+fn counted(count: Size, one: Str, many: Str) -> Text {
+  if count == 0 { "No {many}" } else { count.with_noun(one, many) }
+}
+
+// Such as "212 footprints, 1 nudge, 2 frights".
+pub fn doings_of(member: Member, trail: Trail) -> Text {
+  var parts: List<Text> = [trail.strides_by(member).with_noun("footprint", "footprints")]
+  for mishap in Mishap.all {
+    count = trail.count(mishap, member)
+    if count > 0 { parts.push(count.with_noun(mishap.noun, "{mishap.noun}s")) }
+  }
+
+  parts.join(", ")
 }
 
 expect clock(0) == "0:00" and clock(65) == "1:05" and clock(600) == "10:00"

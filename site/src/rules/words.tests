@@ -1,6 +1,6 @@
 import ./trip { Order }
 import ./vector { at }
-import ./walks { heading_for, trip_among, walk_for, walk_until }
+import ./walks { follow, heading_for, trip_among, walk_for, walk_until }
 
 test "the countdown rounds up, and ends with the sunrise" {
   var trip = trip_among([], 1)
@@ -31,4 +31,16 @@ test "at the river, the news counts who's missing" {
   var trip = trip_among([], 5)
   walk_until(edit trip, heading_for(2400.0, 500.0), now => now.count_at_water() == 2)
   expect news(trip) == "Zuri is in the river, with 3 still to come."
+}
+
+test "the account of a trip names each thing that went wrong" {
+  var trip =
+    trip_among([[at(700.0, 590.0), at(1300.0, 590.0)]], 2, temptations: [at(1000.0, 500.0)])
+  follow(edit trip, [])
+  result = outcome.of(trip, 5) else panic("it never ended")
+  expect verdict(result) == "Quiet, but sticky."
+  expect account_of(:honest, result) == "1 melon taken"
+  expect account_of(:quiet, result) == "No hives disturbed"
+  prints = trip.trail.footprints.count(print => print.member == :tumbo)
+  expect doings_of(:tumbo, trip.trail) == "{prints} footprints, 1 melon"
 }

@@ -1,0 +1,187 @@
+// The map of a finished trip, in ink on paper, with every footprint and every hive disturbed.
+import browser
+import ./fences { draw_melon }
+import ./ground { along_bank, fill_river_between }
+import ./pen { Pen, disc, fill, line, outline, oval, ring, scatter, stroke }
+import ../rules/elephant { Elephant }
+import ../rules/family { Member }
+import ../rules/land { Field, Land, Planting, river_width }
+import ../rules/trail { Incident }
+import ../rules/trip { Trip }
+import ../rules/vector { Vector, at }
+
+const paper = "#f6edd8"
+const ink = "#4a3b32"
+const alarm = "#d8431f"
+
+// The strip under the map, for its title and its key.
+const caption_height = 150.0
+
+// The map shows the trip as far as `seconds`. If there's a `chosen` one, the others' prints fade.
+pub data Chart { trip: read Trip, title: Str, seconds: F64, chosen: Member? = none }
+
+// A pixel of the canvas is one unit of ground.
+pub fn size_for(land: Land) -> (Int, Int) {
+  (land.size.x.to_int_clamped(), (land.size.y + caption_height).to_int_clamped())
+}
+
+pub fn draw(pen: Pen, chart: Chart) {
+  trip = chart.trip
+  pen.fill_style = paper
+  pen.fill_rect(0, 0, pen.canvas.width, pen.canvas.height)
+  draw_river(pen, trip.land)
+  for field in trip.land.fields { draw_field(pen, field) }
+  for wire in trip.land.fence.wires { line(pen, [wire.line.from, wire.line.to], 2.5, ink) }
+  for post in trip.land.fence.posts { disc(pen, post, 4.0, ink) }
+  draw_hives(pen, chart)
+  for crop in trip.crops {
+    if crop.is_eaten {
+      ring(pen, crop.place, 13.0, 3.0, "#35894a")
+    } else {
+      draw_melon(pen, crop.place, 0.4, 16.0)
+    }
+  }
+
+  for elephant in trip.herd.sorted_by(elephant => chart.chosen == elephant.member) {
+    draw_track(pen, chart, elephant)
+  }
+
+  draw_caption(pen, chart)
+}
+
+fn draw_river(pen: Pen, land: Land) {
+  fill_river_between(pen, land, 0.0, river_width, "#bfdbe0")
+  for offset in [0.0, river_width] { line(pen, along_bank(land, offset), 3.0, "#5b8ea3") }
+  for offset in [14.0, 34.0, river_width - 34.0, river_width - 14.0] {
+    line(pen, along_bank(land, offset), 1.5, "#93bccb")
+  }
+}
+
+table wash_of(planting: Planting) -> Literal {
+  :maize      => "#dfe0b4"
+  :melons     => "#d0deb8"
+  :beans      => "#d5dcc6"
+  :sunflowers => "#efe0a8"
+  :homestead  => "#ead6ba"
+}
+
+fn draw_field(pen: Pen, field: Field) {
+  middle = field.middle()
+  slant = vector.toward(scatter(middle.x.to_int_clamped(), 1.0) * 3.0)
+  outline(pen, field.corners)
+  fill(pen, wash_of(field.planting))
+  pen.save()
+  pen.clip()
+  for row in -40..=40 {
+    through = middle + slant.right() * (F64(row) * 22.0)
+    line(pen, [through - slant * 900.0, through + slant * 900.0], 1.5, "rgb(74 59 50 / 0.1)")
+  }
+
+  pen.restore()
+}
+
+// The harder a hive was shaken, the larger its blot.
+fn draw_hives(pen: Pen, chart: Chart) {
+  for index, hive in chart.trip.hives {
+    place = chart.trip.land.fence.wires[index].hive()
+    is_disturbed = hive.is_disturbed() and chart.trip.seconds - hive.awake_for <= chart.seconds
+    if is_disturbed {
+      disc(pen, place, 12.0 + F64(hive.hardest_shake) * 0.42, "rgb(216 67 31 / 0.22)")
+    }
+
+    draw_hive(pen, place, is_disturbed)
+  }
+}
+
+fn draw_hive(pen: Pen, place: Vector, is_disturbed: Bool) {
+  if is_disturbed { disc(pen, place, 13.0, alarm) } else { disc(pen, place, 8.0, "#eab545") }
+  stroke(pen, 2.0, ink)
+}
+
+fn draw_track(pen: Pen, chart: Chart, elephant: Elephant) {
+  (member, trail) = (elephant.member, chart.trip.trail)
+  prints =
+    trail.footprints.filter(print => print.member == member and print.seconds <= chart.seconds)
+  strength = if chart.chosen is none or chart.chosen == member { 1.0 } else { 0.12 }
+  pen.global_alpha = strength * 0.4
+  line(pen, prints.map(print => print.body), 1.5, member.color)
+  pen.global_alpha = strength * 0.85
+  size = 1.2 + member.radius * 0.17
+  for print in prints {
+    oval(pen, print.foot, size * 1.2, size, print.heading, member.color)
+  }
+
+  pen.global_alpha = strength
+  for incident in trail.incidents {
+    if incident.member == member and incident.seconds <= chart.seconds {
+      draw_incident(pen, incident)
+    }
+  }
+
+  // Each elephant is a dot at the head of its track.
+  head = if chart.seconds < chart.trip.seconds { prints.last()?.body } else { some(elephant.position) }
+  if head is some(place) {
+    disc(pen, place, member.radius * 0.8, member.color)
+    stroke(pen, 4.0, paper)
+  }
+
+  pen.global_alpha = 1
+}
+
+fn draw_incident(pen: Pen, incident: Incident) {
+  (place, color) = (incident.place, incident.member.color)
+  match incident.mishap {
+    :nudged_a_wire => draw_cross(pen, place, color)
+    :took_fright => draw_fright(pen, place, color)
+    :took_a_crop => draw_theft(pen, place, color)
+  }
+}
+
+fn draw_theft(pen: Pen, place: Vector, color: Str) {
+  disc(pen, place, 19.0, paper)
+  stroke(pen, 3.5, color)
+  draw_melon(pen, place, 0.4, 12.0)
+}
+
+fn draw_cross(pen: Pen, place: Vector, color: Str) {
+  for (width, paint) in [(13.0, paper[..]), (6.0, color)] {
+    for arm in [at(12.0, 12.0), at(12.0, -12.0)] {
+      line(pen, [place - arm, place + arm], width, paint)
+    }
+  }
+}
+
+fn draw_fright(pen: Pen, place: Vector, color: Str) {
+  disc(pen, place, 15.0, paper)
+  stroke(pen, 3.0, color)
+  line(pen, [place + at(0.0, -8.0), place + at(0.0, 1.0)], 4.0, color)
+  disc(pen, place + at(0.0, 8.0), 2.4, color)
+}
+
+fn draw_caption(pen: Pen, chart: Chart) {
+  size = chart.trip.land.size
+  pen.fill_style = paper
+  pen.fill_rect(0, size.y, size.x, caption_height)
+  line(pen, [at(0.0, size.y), size], 3.0, ink)
+  middle = size.y + caption_height / 2.0
+  _ = write(pen, chart.title, at(50.0, middle), "italic 60px")
+
+  var x = size.x - 1250.0
+  draw_hive(pen, at(x, middle), true)
+  x += write(pen, "hive disturbed", at(x + 30.0, middle), "38px") + 100.0
+  draw_cross(pen, at(x, middle), ink)
+  x += write(pen, "wire nudged", at(x + 30.0, middle), "38px") + 100.0
+  draw_fright(pen, at(x, middle), ink)
+  x += write(pen, "calf startled", at(x + 30.0, middle), "38px") + 100.0
+  draw_theft(pen, at(x, middle), ink)
+  _ = write(pen, "melon taken", at(x + 30.0, middle), "38px")
+}
+
+// Returns the width of what it wrote.
+fn write(pen: Pen, words: Str, place: Vector, font: Str) -> F64 {
+  pen.font = "{font} Georgia, serif"
+  pen.text_baseline = :middle
+  pen.fill_style = ink
+  pen.fill_text(words, place.x, place.y)
+  pen.measure_text(words).width
+}

@@ -1,0 +1,126 @@
+// The page that's shown at the river: the map of the trip, and how it went.
+import browser
+import icons { Icon }
+import extra/zoomable { Zoomable }
+import ./art/chart { Chart }
+import ./game
+import ./rules/family { Member }
+import ./rules/outcome { Mark, Outcome }
+import ./rules/words
+
+// The route is drawn from start to finish in this many milliseconds.
+const drawing_time = 4000.0
+
+pub view Journal(outcome: Outcome) {
+  var chosen: Member? = none
+
+  <section class="journal light">
+    <div class="sheet"><RouteMap chosen={@chosen}/></div>
+    <div class="notes">
+      <hgroup>
+        <p>"All {game.trip.herd.size} are at the water"</p>
+        <h1 tabindex="-1" autofocus>{words.verdict(outcome)}</h1>
+      </hgroup>
+      <Marks outcome={outcome}/>
+      <Actions/>
+      <Walkers chosen={edit @chosen}/>
+    </div>
+  </section>
+}
+
+view RouteMap(chosen: Member?) {
+  var share_drawn = 0.0
+  live size = chart.size_for(game.trip.land)
+
+  task retrace {
+    started = await Window.next_frame()
+    if Window.matches_media("(prefers-reduced-motion: reduce)") { @share_drawn = 1.0 }
+    while @share_drawn < 1.0 {
+      @share_drawn = min(1.0, (await Window.next_frame() - started) / drawing_time)
+    }
+  }
+
+  task redraw {
+    restart on @share_drawn, chosen
+
+    await next_draw()
+    draw_on(document.element("canvas#chart"), @share_drawn, chosen)
+  }
+
+  <Zoomable label="Map of the trip" fills wheel_zooms most={5.0}>
+    <canvas
+      id="chart"
+      width={@size.0}
+      height={@size.1}
+      role="img"
+      aria-label="The route, with {game.trip.trail.footprints.size.with_noun("footprint", "footprints")}"
+    ></canvas>
+  </Zoomable>
+}
+
+fn draw_on(canvas: HTMLCanvasElement, share: F64, chosen: Member?) {
+  pen = canvas.get_context("2d") else return
+  seconds = game.trip.seconds * share
+  chart.draw(pen, Chart { trip: game.trip, title: game.chapter.title, seconds, chosen })
+}
+
+view Marks(outcome: Outcome) {
+  <ul class="marks" aria-label="Stars">
+    for mark in Mark.all {
+      is_earned = outcome.has(mark)
+      <li class.earned={is_earned}>
+        <span role="img" aria-label={if is_earned { "Star earned" } else { "Star missed" }}>
+          <Icon name={icons.star}/>
+        </span>
+        {words.account_of(mark, outcome)}
+      </li>
+    }
+  </ul>
+}
+
+view Walkers(edit chosen: Member?) {
+  <div>
+    <h2>"Pick out one set of tracks"</h2>
+    <ul class="walkers">
+      for elephant in game.trip.herd key elephant.member {
+        member = elephant.member
+        <li>
+          <button
+            class="plain"
+            aria-pressed={@chosen == member}
+            style.--track={member.color}
+            on.click={@chosen = if @chosen == member { none } else { member }}
+          >
+            <span><b>{member.called}</b> ", {member.part}"</span>
+            <small>{words.doings_of(member, game.trip.trail)}</small>
+          </button>
+        </li>
+      }
+    </ul>
+  </div>
+}
+
+view Actions() {
+  <div class="actions">
+    if game.chapter.next() is some(next) {
+      <button class="primary" on.click={game.go_on_to(next)}>"Next: {next.title}"</button>
+    }
+    <button on.click={game.set_out()}>"Try again"</button>
+    <button on.click={game.show_title()}>"All nights"</button>
+    <button on.click={save_map()}>"Save map"</button>
+  </div>
+}
+
+// The map is drawn afresh, since the one on the page may be only half done.
+action save_map() {
+  skip if running
+
+  canvas = document.create_element("canvas")
+  (width, height) = chart.size_for(game.trip.land)
+  canvas.width = width
+  canvas.height = height
+  draw_on(canvas, 1.0, none)
+  name = "{game.chapter.title}.png"
+  picture = await canvas.blob("image/png") else panic("the map couldn't be made into a picture")
+  Files.download(File([picture], name, type: "image/png"))
+}

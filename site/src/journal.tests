@@ -1,0 +1,81 @@
+import test_tabs { BrowserTab, TestColor, css, role, wait }
+import ./playing { hold, set_out, tight_turn, walk_the_wide_lane, wide_turn }
+import ./rules/farms
+import ./rules/vector { Vector, at }
+
+with test_tabs
+
+fn ink_at(tab: BrowserTab, place: Vector) -> TestColor {
+  scale = tab.bounding_box(css("#chart")).width / 2300.0
+  tab.color_at(css("#chart"), place.x * scale, place.y * scale)
+}
+
+fn red_hives(tab: BrowserTab) -> List<(F64, F64)> {
+  places = farms.wide_lane().land.fence.wires.map(wire => wire.hive())
+  places
+    .filter(place => ink_at(tab, place).g < 110)
+    .map(place => (place.x.round(), place.y.round()))
+}
+
+test "a clean trip earns three stars, and its map has every footprint and no red hive" {
+  set_time_limit(3m)
+  tab = set_out()
+  walk_the_wide_lane(tab, wide_turn)
+  wait(5s)
+  expect tab.texts(role(:heading))[0] == "Not a bee stirred." and tab.count(css(".earned")) == 3
+
+  // Zuri walks about 2,000 units at 76 a second, her turns cost two more, and Pili is four behind.
+  expect tab.texts(css(".marks li"))
+    == ["No hives disturbed", "No melons taken", "Arrived at 0:32, with sunrise at 0:48"]
+  expect red_hives(tab).is_empty()
+
+  // Pili starts furthest back, so her first print has the paper to itself.
+  pili = at(255.0, 895.0)
+  expect ink_at(tab, pili).g < 110
+  tab.click(css("button", showing: "Zuri"))
+  expect ink_at(tab, pili).g > 190
+
+  // Zuri sets out from (440, 900), and leaves a print to her left and her right every 22.5 units.
+  for stride in 1..=26 {
+    (x, side) = (441.0 + F64(stride) * 22.5, if stride % 2 == 1 { -9.0 } else { 9.0 })
+    expect ink_at(tab, at(x, 900.0 + side)).r < 120 and ink_at(tab, at(x, 900.0 - side)).r > 170
+  }
+
+  tab.click(css("button", showing: "Zuri"))
+  expect ink_at(tab, pili).g < 110
+}
+
+test "a cut corner shows as a run of red hives round that corner, and nowhere else" {
+  set_time_limit(3m)
+  tab = set_out()
+  walk_the_wide_lane(tab, tight_turn)
+  expect red_hives(tab).is_empty()
+  wait(5s)
+  expect tab.texts(css(".marks li"))[0] == "9 hives disturbed" and tab.count(css(".earned")) == 2
+
+  // Five are on the maize field's east side, and four are on its south.
+  expect red_hives(tab) == [
+    (1019.0, 374.0), (1017.0, 462.0), (1015.0, 550.0), (1013.0, 638.0), (1011.0, 726.0),
+    (967.0, 771.0), (881.0, 773.0), (795.0, 775.0), (709.0, 777.0),
+  ]
+  lines = tab.texts(css(".walkers small"))
+  expect not lines[0].contains("nudge") and lines[1].ends_with("footprints, 1 nudge, 1 fright")
+}
+
+test "the map can be saved, and the next night starts afresh" {
+  set_time_limit(3m)
+  tab = set_out(width: 390, height: 800)
+  walk_the_wide_lane(tab, tight_turn)
+  expect not tab.overflows_horizontally(css(".notes"))
+  tab.click("Save map")
+  wait(1s)
+  [picture] = tab.downloads() else panic("there should be one download")
+  expect picture.name == "The Wide Lane.png"
+  expect picture.body.be32(16) == 2300 and picture.body.be32(20) == 1450
+
+  tab.click("Next: Melon Row")
+  wait(2s)
+  expect tab.texts(css(".tally dd")) == ["0", "0", "1:00"] and tab.count(css(".family li")) == 5
+  hold(tab, "right", 1500ms)
+  expect tab.texts(css(".tally dd"))[2] == "0:59"
+}
