@@ -1,9 +1,11 @@
 // The state of the game, and everything that changes it.
+import storage
 import ./rules/camera { Camera, framing }
 import ./rules/chapter { Chapter }
 import ./rules/controls { Controls, is_game_key }
 import ./rules/night { Guide }
 import ./rules/outcome { Outcome }
+import ./rules/records { Records, Score }
 import ./rules/trip { Order, longest_step }
 import ./rules/vector { Vector, at }
 
@@ -26,6 +28,10 @@ var guide = Guide { path: [] }
 
 // This goes up whenever the land changes, so that the stage knows to paint it again.
 pub var land_version = 0
+
+live records = storage.slot("records", Records {})
+
+pub fn best_on(choice: Chapter) -> Score? { @records.value.bests.get(choice.name) }
 
 task open_on_the_title { show_title() }
 
@@ -105,6 +111,8 @@ fn walk(order: Order, seconds: F64) {
 fn arrive(result: Outcome) {
   @phase = :celebrating(result)
   @controls = Controls()
+  (name, score) = (@chapter.name, result.score())
+  @records.change(it => it.enter(name, score))
 }
 
 task celebrate {

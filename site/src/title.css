@@ -38,6 +38,11 @@ h1 em { display: block; color: var(--honey) }
 .night-number { width: 1ch; color: var(--honey); font-family: var(--font-heading) }
 .night-title { flex: 1; font: 1.15rem var(--font-heading); text-align: start }
 
+.nights small { color: var(--moon) }
+
+.stars { display: flex; gap: 2px; color: #686ca0 }
+.stars .earned { color: var(--honey); fill: currentColor }
+
 .set-out { min-height: 3rem; font-size: 1.1rem }
 
 .how { display: grid; gap: 0.35rem; margin: 0; font-size: 0.875rem }

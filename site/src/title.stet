@@ -1,6 +1,9 @@
 // The first screen, where the player chooses a night.
+import icons { Icon }
 import ./game
 import ./rules/chapter { Chapter }
+import ./rules/records { Score }
+import ./rules/words
 
 pub view Title() {
   <section class="title" aria-labelledby="title-heading">
@@ -13,12 +16,12 @@ pub view Title() {
         <li>
           <button
             class="plain"
-            aria-label={chapter.title}
             aria-pressed={chapter == game.chapter}
             on.click={game.choose(chapter)}
           >
             <span class="night-number">"{Int(chapter) + 1}"</span>
             <span class="night-title">{chapter.title}</span>
+            <Best score={game.best_on(chapter)}/>
           </button>
         </li>
       }
@@ -26,6 +29,15 @@ pub view Title() {
     <button class="primary set-out" autofocus on.click={game.set_out()}>"Set out"</button>
     <HowToPlay/>
   </section>
+}
+
+view Best(score: Score?) {
+  live stars = score?.stars else 0
+
+  if score is some(best) { <small>{words.clock(best.seconds)}</small> }
+  <span class="stars" role="img" aria-label="{@stars} of 3 stars">
+    for star in 0..3 { <Icon name={icons.star} class.earned={star < @stars}/> }
+  </span>
 }
 
 pub view HowToPlay() {

@@ -1,16 +1,14 @@
 // How a finished trip went.
+import ./records { Score }
 import ./trip { Trip }
 
-pub table Mark | title: Str {
-  quiet        | "No hive disturbed"
-  honest       | "No melon taken"
-  early        | "Before sunrise"
-}
+// Each is worth a star: no hive disturbed, no melon taken, and arriving by sunrise.
+pub type Mark = quiet | honest | early
 
 // Only `of` can make one, so whatever is given an Outcome knows that the trip is over. A part of a
 // second counts as a whole one.
 pub type Outcome {
-  pub readonly seconds: Int,
+  pub readonly seconds: Size,
   pub readonly sunrise: Int,
   pub readonly hives_disturbed: Size,
   pub readonly crops_eaten: Size,
@@ -27,7 +25,7 @@ pub fn of(trip: Trip, sunrise: Int) -> Outcome? {
 
   if not trip.is_over() { return none }
   Outcome {
-    seconds: trip.seconds.ceil().to_int_clamped(),
+    seconds: trip.seconds.ceil().to_int_clamped(0, 1_000_000_000),
     sunrise,
     hives_disturbed: trip.hives_disturbed(),
     crops_eaten: trip.crops_eaten(),
@@ -43,3 +41,5 @@ pub fn Outcome.has(self, mark: Mark) -> Bool {
 }
 
 pub fn Outcome.marks(self) -> List<Mark> { Mark.all.filter(mark => @has(mark)) }
+
+pub fn Outcome.score(self) -> Score { Score { stars: @marks().size, seconds: @seconds } }

@@ -1,0 +1,30 @@
+// The best trip on each night.
+import json { Json }
+
+pub type Stars = Int where 0 <= it <= 3
+
+pub data Score { stars: Stars, seconds: Size }
+pub Score is Json
+
+// Stars come first, and time only settles a tie.
+pub fn Score.beats(self, other: Score) -> Bool {
+  @stars > other.stars or (@stars == other.stars and @seconds < other.seconds)
+}
+
+// The keys are the nights' names.
+pub data Records { bests: Map<Text, Score> = Map() }
+pub Records is Json
+
+pub fn Records.enter(edit self, night: Str, score: Score) {
+  claim @bests.get(night) is some(best)
+    and not score.beats(best)
+    and (best == score or (old @bests).get(night) == best)
+
+  // No trip can cost the player a star that they've earned, on this night or any other.
+  claim every name, before in old @bests {
+    @bests.get(name) is some(after) and after.stars >= before.stars
+  }
+
+  if @bests.get(night) is some(best) and not score.beats(best) { return }
+  @bests[night] = score
+}

@@ -1,0 +1,45 @@
+import test_tabs { BrowserTab, css, wait }
+import ./playing { open_game, set_out, tight_turn, walk_the_wide_lane, wide_turn }
+
+with test_tabs
+
+fn stars_on(tab: BrowserTab, night: Int) -> Int { tab.count(css("li:nth-child({night}) .earned")) }
+
+test "the best trip is kept after a worse one, and after a reload" {
+  set_time_limit(4m)
+  tab = set_out(width: 640, height: 360)
+  walk_the_wide_lane(tab, wide_turn)
+  tab.click("Try again")
+  wait(500ms)
+  walk_the_wide_lane(tab, tight_turn)
+  tab.click("All nights")
+  expect stars_on(tab, 1) == 3
+  tab.reload()
+  expect stars_on(tab, 1) == 3 and stars_on(tab, 2) == 0
+  expect tab.texts(css(".nights small")) == ["0:32"]
+}
+
+test "the family that walks behind the title earns nothing" {
+  set_time_limit(3m)
+  tab = open_game(width: 320, height: 240)
+  wait(45s)
+  expect tab.count(css(".earned")) == 0 and tab.stored(:local, "records") is none
+  expect tab.is_visible("Set out")
+}
+
+test "saved records are shown beside their own nights, and damaged ones are ignored" {
+  tab = open_game()
+  tab.store(:local, "records", `{"bests":{"hairpins":{"stars":2,"seconds":75}}}`)
+  expect stars_on(tab, 3) == 2 and tab.count(css(".earned")) == 2
+  expect tab.texts(css(".nights small")) == ["1:15"]
+  tab.store(:local, "records", `{"bests":{"hairpins":{"stars":9,"seconds":75}}}`)
+  tab.reload()
+  expect tab.count(css(".earned")) == 0 and tab.is_visible("Set out")
+}
+
+test "the title fits a small phone" {
+  tab = open_game(width: 340, height: 640)
+  expect not tab.overflows_horizontally(css(".title"))
+  button = tab.bounding_box("Set out")
+  expect button.y + button.height <= 640.0
+}
