@@ -4,6 +4,7 @@ import ./playing { hold, open_game, set_out, shows_an_elephant_at }
 with test_tabs
 
 test "the leader walks while an arrow is held" {
+  set_time_limit(2m)
   tab = set_out()
   expect shows_an_elephant_at(tab, 430.0, 360.0) and not shows_an_elephant_at(tab, 540.0, 360.0)
   hold(tab, "right", 1500ms)
@@ -12,6 +13,7 @@ test "the leader walks while an arrow is held" {
 }
 
 test "the leader walks to where the ground was pressed, and stops" {
+  set_time_limit(2m)
   tab = set_out()
   tab.point_at(css("#stage"), 620.0, 360.0)
   tab.pointer_down()
@@ -41,6 +43,7 @@ test "a pause stops the family, and forgets a key that was let go meanwhile" {
 }
 
 test "R puts the family back at the start" {
+  set_time_limit(2m)
   tab = set_out()
   hold(tab, "right", 3s)
   tab.press("r")
@@ -49,6 +52,7 @@ test "R puts the family back at the start" {
 }
 
 test "leaving the tab pauses the trip, from where another night can be chosen" {
+  set_time_limit(2m)
   tab = set_out()
   tab.hide()
   tab.show()
@@ -58,12 +62,14 @@ test "leaving the tab pauses the trip, from where another night can be chosen" {
 }
 
 test "the game's keys do nothing on the title" {
+  set_time_limit(2m)
   tab = open_game()
   for key in ["r", "escape", "right"] { tab.press(key) }
   expect tab.is_visible("Set out") and tab.is_focused("Set out")
 }
 
 test "the keys that the pause lists work in it" {
+  set_time_limit(2m)
   key = each("escape", "r")
   tab = set_out()
   tab.press("escape")

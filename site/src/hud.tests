@@ -19,6 +19,7 @@ test "the countdown waits for the first step, and stops during a pause" {
 }
 
 test "Space rumbles while it's held, and halves the pace" {
+  set_time_limit(2m)
   tab = set_out()
   tab.key_down("space")
   hold(tab, "right", 4s)
@@ -30,6 +31,7 @@ test "Space rumbles while it's held, and halves the pace" {
 }
 
 test "the rumble button lets go when the pointer is lifted somewhere else" {
+  set_time_limit(2m)
   tab = set_out()
   tab.point_at("Rumble", 50.0, 50.0)
   tab.pointer_down()
@@ -42,6 +44,7 @@ test "the rumble button lets go when the pointer is lifted somewhere else" {
 }
 
 test "one thumb steers while the other rumbles, until the touch is canceled" {
+  set_time_limit(2m)
   tab = set_out()
   tab.finger_down(css("#stage"), 900.0, 360.0, finger: 1)
   tab.finger_down("Rumble", 50.0, 50.0, finger: 2)

@@ -8,6 +8,11 @@ import ./rules/vector { Vector, at }
 // A longer gap between frames counts as this one, so that a stall doesn't walk anyone into a fence.
 const longest_frame = 0.25
 
+// Painting the ground takes a moment, so it's kept for as long as the land stays the same.
+data Scenery { land_version: Int, picture: HTMLCanvasElement }
+
+var scenery: Scenery? = none
+
 pub view Stage() {
   <canvas
     id="stage"
@@ -23,17 +28,11 @@ pub view Stage() {
 
 fn animate(canvas: HTMLCanvasElement) {
   pen = canvas.get_context("2d", alpha: false) else return
-  var scenery = ground.paint(game.night.land), painted_version = game.land_version
   var last_frame = await Window.next_frame()
   loop {
     now = await Window.next_frame()
     game.advance(min((now - last_frame) / 1000.0, longest_frame), fit_to_window(canvas))
     last_frame = now
-    if painted_version != game.land_version {
-      scenery = ground.paint(game.night.land)
-      painted_version = game.land_version
-    }
-
     frame = Frame {
       trip: game.trip,
       camera: game.camera,
@@ -42,8 +41,15 @@ fn animate(canvas: HTMLCanvasElement) {
       time: now / 1000.0,
     }
 
-    scene.draw(pen, scenery, frame)
+    scene.draw(pen, current_scenery(), frame)
   }
+}
+
+fn current_scenery() -> HTMLCanvasElement {
+  if @scenery is some(kept) and kept.land_version == game.land_version { return kept.picture }
+  picture = ground.paint(game.night.land)
+  @scenery = Scenery { land_version: game.land_version, picture }
+  picture
 }
 
 // Returns the canvas's size in CSS pixels.

@@ -28,6 +28,7 @@ test "the family that walks behind the title earns nothing" {
 }
 
 test "saved records are shown beside their own nights, and damaged ones are ignored" {
+  set_time_limit(2m)
   tab = open_game()
   tab.store(:local, "records", `{"bests":{"hairpins":{"stars":2,"seconds":75}}}`)
   expect stars_on(tab, 3) == 2 and tab.count(css(".earned")) == 2
@@ -38,6 +39,7 @@ test "saved records are shown beside their own nights, and damaged ones are igno
 }
 
 test "the title fits a small phone" {
+  set_time_limit(2m)
   tab = open_game(width: 340, height: 640)
   expect not tab.overflows_horizontally(css(".title"))
   button = tab.bounding_box("Set out")

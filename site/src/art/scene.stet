@@ -22,7 +22,7 @@ pub fn draw(pen: Pen, scenery: HTMLCanvasElement, frame: Frame) {
   pen.set_transform(scale, 0, 0, scale, -corner.x * scale, -corner.y * scale)
   pen.draw_image(scenery, 0, 0, trip.land.size.x, trip.land.size.y)
 
-  draw_footprints(pen, trip)
+  draw_footprints(pen, trip, camera)
   light.draw_water(pen, trip, camera, time)
   if frame.destination is some(place) { draw_destination(pen, place, time) }
   draw_rumble(pen, trip, time)
@@ -36,11 +36,11 @@ pub fn draw(pen: Pen, scenery: HTMLCanvasElement, frame: Frame) {
   signs.draw(pen, trip)
 }
 
-fn draw_footprints(pen: Pen, trip: Trip) {
+fn draw_footprints(pen: Pen, trip: Trip, camera: Camera) {
   for _, print in reverse trip.trail.footprints {
     freshness = 1.0 - (trip.seconds - print.seconds) / footprint_seconds
     if freshness <= 0.0 { break }
-    if trip.land.is_at_water(print.foot) { continue }
+    if not camera.shows(print.foot, 10.0) or trip.land.is_at_water(print.foot) { continue }
     size = print.member.radius * 0.22
     pen.global_alpha = freshness * 0.42
     oval(pen, print.foot, size * 1.15, size, print.heading, "#2c2646")

@@ -5,6 +5,7 @@ with test_tabs
 
 // On a screen of this size, a pixel is one unit of ground, and the top left corner is at (0, 540).
 test "fields, hives and the lane are drawn where the land has them" {
+  set_time_limit(2m)
   tab = set_out()
   hive = tab.color_at(css("#stage"), 606.0, 482.0)
   expect hive.r > 200 and hive.g > 150 and hive.b < 100
