@@ -5,11 +5,12 @@ import ./game
 import ./hud { Hud }
 import ./journal { Journal }
 import ./pause { Pause }
+import ./sound
 import ./stage { Stage }
 import ./title { Title }
 
 view Page() {
-  <main class="dark" on.keydown={commands.press_key(event)} on.keyup={game.release_key(event)}>
+  <main class="dark" on.click={sound.wake()} on.keydown={commands.press_key(event)} on.keyup={game.release_key(event)}>
     if game.phase is :looking_back(outcome) {
       <Journal outcome={outcome}/>
     } else {

@@ -1,21 +1,25 @@
 // The keys that are pressed once. Those that are held down are in rules/controls.stet.
 import widgets/shortcuts { Command, Listener }
 import ./game
+import ./sound
 
-pub type Action = pause | start_again
+pub type Action = pause | start_again | toggle_sound
 
 pub const all: List<Command<Action>> = [
   Command { id: :pause, label: "Pause, or walk on", keys: "escape" },
   Command { id: :start_again, label: "Start again", keys: "r" },
+  Command { id: :toggle_sound, label: "Sound on or off", keys: "m" },
 ]
 
 var listener = Listener()
 
 pub fn press_key(event: KeyEvent) {
+  sound.wake()
   if game.phase is not (:walking | :paused) { return }
   match @listener.press(event, all) {
     some(:pause) => if game.phase == :paused { game.resume() } else { game.pause() }
     some(:start_again) => game.set_out()
+    some(:toggle_sound) => sound.toggle()
     none => game.press_key(event)
   }
 }

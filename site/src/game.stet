@@ -135,7 +135,11 @@ pub fn press_key(event: KeyEvent) {
   @controls.press_key(event.code)
 }
 
-pub fn release_key(event: KeyEvent) { @controls.release_key(event.code) }
+pub fn release_key(event: KeyEvent) {
+  // Some browsers press the focused button when Space comes up.
+  if @phase == :walking and is_game_key(event.code) { event.prevent_default() }
+  @controls.release_key(event.code)
+}
 
 pub fn hold_rumble_button(is_held: Bool) { @controls.hold_rumble_button(is_held) }
 

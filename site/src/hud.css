@@ -33,7 +33,7 @@
 .spoiled dd { color: #ff8a66 }
 
 .buttons { grid-area: buttons; place-self: start end; display: flex; gap: 0.4rem }
-.buttons :global(button) { width: 2.75rem; height: 2.75rem; border: 0; background: var(--night-glass); pointer-events: auto }
+.buttons button { width: 2.75rem; height: 2.75rem; border: 0; background: var(--night-glass) }
 
 .minimap { grid-area: minimap; place-self: end start; width: 13.75rem; height: auto; border: 3px solid var(--night-glass); border-radius: 12px }
 

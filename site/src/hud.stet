@@ -4,6 +4,7 @@ import icons { Icon }
 import ./art/minimap
 import ./game
 import ./rules/words
+import ./sound
 
 const minimap_width = 440.0
 
@@ -11,17 +12,7 @@ pub view Hud() {
   <div class="hud">
     <Family/>
     <Tally/>
-    <div class="buttons">
-      <button
-        class="icon"
-        aria-label="Pause"
-        data-tip="Pause"
-        data-tip-keys="Esc"
-        on.click={game.pause()}
-      >
-        <Icon name={icons.pause}/>
-      </button>
-    </div>
+    <Buttons/>
     <Minimap/>
     <News/>
     <RumbleButton/>
@@ -54,6 +45,31 @@ view Tally() {
       <dd>{words.time_to_sunrise(game.trip, game.night.sunrise)}</dd>
     </div>
   </dl>
+}
+
+view Buttons() {
+  live sound_label = if sound.is_muted { "Turn the sound on" } else { "Turn the sound off" }
+
+  <div class="buttons">
+    <button
+      class="icon"
+      aria-label={@sound_label}
+      data-tip={@sound_label}
+      data-tip-keys="M"
+      on.click={sound.toggle()}
+    >
+      <Icon name={if sound.is_muted { icons.volume_x } else { icons.volume_2 }}/>
+    </button>
+    <button
+      class="icon"
+      aria-label="Pause"
+      data-tip="Pause"
+      data-tip-keys="Esc"
+      on.click={game.pause()}
+    >
+      <Icon name={icons.pause}/>
+    </button>
+  </div>
 }
 
 view News() {

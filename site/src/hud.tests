@@ -68,3 +68,18 @@ test "walking into a fence counts the hives along it, and says who did it" {
   expect tally(tab)[0] == "7"
   expect becomes_true(2s, () => family(tab).any(line => line.ends_with("sheltering")))
 }
+
+test "the sound stays off after a reload, and M turns it back on" {
+  set_time_limit(2m)
+  tab = set_out()
+  tab.click("Turn the sound off")
+
+  // Space is a rumble, even though that button now has the focus.
+  hold(tab, "space", 500ms)
+  expect tab.is_visible("Turn the sound on")
+  tab.reload()
+  tab.click("Set out")
+  expect tab.is_visible("Turn the sound on")
+  tab.press("m")
+  expect tab.is_visible("Turn the sound off")
+}
