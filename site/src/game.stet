@@ -20,7 +20,7 @@ pub type Phase = choosing | walking | paused | celebrating(Outcome) | looking_ba
 
 pub var phase = Phase.choosing
 pub var chapter = Chapter.wide_lane
-pub var night = @chapter.night()
+pub var night = @chapter.night(0)
 pub var trip = @night.begin()
 pub var controls = Controls()
 pub var camera = framing(@trip, at(1280.0, 800.0))
@@ -36,15 +36,19 @@ pub fn best_on(choice: Chapter) -> Score? { @records.value.bests.get(choice.name
 task open_on_the_title { show_title() }
 
 pub fn choose(choice: Chapter) {
-  if choice == @chapter { return }
-  @chapter = choice
-  @night = choice.night()
-  @land_version += 1
+  if choice == @chapter and choice != :uncharted { return }
+  load(choice)
   show_title()
 }
 
-pub fn go_on_to(next: Chapter) {
-  choose(next)
+fn load(choice: Chapter) {
+  @chapter = choice
+  @night = choice.night(Random.below(1_000_000_000))
+  @land_version += 1
+}
+
+pub fn go_on() {
+  load(@chapter.next())
   set_out()
 }
 
@@ -111,6 +115,9 @@ fn walk(order: Order, seconds: F64) {
 fn arrive(result: Outcome) {
   @phase = :celebrating(result)
   @controls = Controls()
+
+  // No two uncharted nights are alike, so they have no record.
+  if @chapter == :uncharted { return }
   (name, score) = (@chapter.name, result.score())
   @records.change(it => it.enter(name, score))
 }

@@ -102,9 +102,7 @@ view Walkers(edit chosen: Member?) {
 
 view Actions() {
   <div class="actions">
-    if game.chapter.next() is some(next) {
-      <button class="primary" on.click={game.go_on_to(next)}>"Next: {next.title}"</button>
-    }
+    <button class="primary" on.click={game.go_on()}>"Next: {game.chapter.next().title}"</button>
     <button on.click={game.set_out()}>"Try again"</button>
     <button on.click={game.show_title()}>"All nights"</button>
     <button on.click={save_map()}>"Save map"</button>

@@ -21,7 +21,11 @@ pub view Title() {
           >
             <span class="night-number">"{Int(chapter) + 1}"</span>
             <span class="night-title">{chapter.title}</span>
-            <Best score={game.best_on(chapter)}/>
+            if chapter == :uncharted {
+              <small>"new each time"</small>
+            } else {
+              <Best score={game.best_on(chapter)}/>
+            }
           </button>
         </li>
       }

@@ -16,7 +16,7 @@ test "the best trip is kept after a worse one, and after a reload" {
   expect stars_on(tab, 1) == 3
   tab.reload()
   expect stars_on(tab, 1) == 3 and stars_on(tab, 2) == 0
-  expect tab.texts(css(".nights small")) == ["0:32"]
+  expect tab.texts(css(".nights small")) == ["0:32", "new each time"]
 }
 
 test "the family that walks behind the title earns nothing" {
@@ -32,7 +32,7 @@ test "saved records are shown beside their own nights, and damaged ones are igno
   tab = open_game()
   tab.store(:local, "records", `{"bests":{"hairpins":{"stars":2,"seconds":75}}}`)
   expect stars_on(tab, 3) == 2 and tab.count(css(".earned")) == 2
-  expect tab.texts(css(".nights small")) == ["1:15"]
+  expect tab.texts(css(".nights small")) == ["1:15", "new each time"]
   tab.store(:local, "records", `{"bests":{"hairpins":{"stars":9,"seconds":75}}}`)
   tab.reload()
   expect tab.count(css(".earned")) == 0 and tab.is_visible("Set out")
@@ -44,4 +44,27 @@ test "the title fits a small phone" {
   expect not tab.overflows_horizontally(css(".title"))
   button = tab.bounding_box("Set out")
   expect button.y + button.height <= 640.0
+}
+
+// The colors at a row of spots across the minimap, which tell one layout from another.
+fn layout(tab: BrowserTab) -> List<Int> {
+  List.filled_by(120, i => tab.color_at(css(".minimap"), 60.0 + F64(i), 42.0).g)
+}
+
+test "the uncharted farms are new each time they're chosen, but not when the trip starts again" {
+  set_time_limit(3m)
+  tab = open_game()
+  tab.click(css("button", showing: "Uncharted Farms"))
+  tab.click("Set out")
+  wait(1s)
+  first = layout(tab)
+  tab.press("r")
+  wait(1s)
+  expect layout(tab) == first
+  tab.click("Pause")
+  tab.click("Choose a night")
+  tab.click(css("button", showing: "Uncharted Farms"))
+  tab.click("Set out")
+  wait(1s)
+  expect layout(tab) != first
 }
