@@ -12,9 +12,15 @@
 
 body { background: #171a33 }
 
-main { position: fixed; inset: 0; overflow: hidden; outline: none; color: #f4f1ff }
+main { position: fixed; inset: 0; display: flex; overflow: hidden; outline: none; color: #f4f1ff }
 
-#stage { display: block; width: 100%; height: 100%; touch-action: none; cursor: crosshair }
+/* The stage takes whatever room the title leaves, and its own size in pixels doesn't count. */
+#stage { flex: 1 1 0; min-width: 0; min-height: 0; width: 100%; height: 100%; touch-action: none }
+#stage:has(~ .hud) { cursor: crosshair }
+
+@media (orientation: portrait) {
+  main { flex-direction: column }
+}
 
 h1, h2 { font-family: var(--font-heading) }
 

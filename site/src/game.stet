@@ -9,7 +9,7 @@ import ./rules/records { Records, Score }
 import ./rules/trip { Order, longest_step }
 import ./rules/vector { Vector, at }
 
-// Behind the title, a family walks the chosen night by itself. It starts this many seconds in.
+// Beside the title, a family walks the chosen night by itself. It starts this many seconds in.
 const head_start = 7.0
 
 // The family plays in the water for this long before the map is shown.
@@ -57,7 +57,7 @@ pub fn show_title() {
   @controls = Controls()
   @trip = @night.begin()
   @guide = Guide { path: @night.old_path }
-  while @trip.seconds < head_start { @trip.advance(@guide.next_order(@trip), longest_step) }
+  while @trip.seconds < head_start { demonstrate(longest_step) }
   @camera = wanted_camera(@camera.screen)
 }
 
@@ -95,15 +95,13 @@ pub fn advance(seconds: F64, screen: Vector) {
 
 fn step(seconds: F64) {
   match @phase {
-    :choosing => if @trip.is_over() {
-      show_title()
-    } else {
-      @trip.advance(@guide.next_order(@trip), seconds)
-    }
+    :choosing => if @trip.is_over() { show_title() } else { demonstrate(seconds) }
     :walking => walk(@controls.next_order(@trip.leader().position, @camera), seconds)
     :paused | :celebrating(_) | :looking_back(_) => {}
   }
 }
+
+fn demonstrate(seconds: F64) { @trip.advance(@guide.next_order(@trip), seconds) }
 
 fn walk(order: Order, seconds: F64) {
   // The night's clock waits for the player's first move.
@@ -129,10 +127,9 @@ task celebrate {
   if @phase is :celebrating(result) { @phase = :looking_back(result) }
 }
 
-// The title covers the left of a wide screen, and the bottom of a tall one.
+// The title leaves less room for the stage, so the camera moves in.
 fn wanted_camera(screen: Vector) -> Camera {
-  if @phase != :choosing { return framing(@trip, screen) }
-  framing(@trip, screen, shift: if screen.x > 640.0 { at(0.17, 0.0) } else { at(0.0, -0.32) })
+  framing(@trip, screen, closeness: if @phase == :choosing { 1.35 } else { 1.0 })
 }
 
 pub fn press_key(event: KeyEvent) {

@@ -1,4 +1,4 @@
-// The canvas that fills the window, and the loop that keeps it moving.
+// The canvas that the game is drawn on, and the loop that keeps it moving.
 import browser
 import ./art/ground
 import ./art/scene { Frame }
@@ -31,7 +31,7 @@ fn animate(canvas: HTMLCanvasElement) {
   var last_frame = await Window.next_frame()
   loop {
     now = await Window.next_frame()
-    game.advance(min((now - last_frame) / 1000.0, longest_frame), fit_to_window(canvas))
+    game.advance(min((now - last_frame) / 1000.0, longest_frame), fit_to_its_box(canvas))
     last_frame = now
     frame = Frame {
       trip: game.trip,
@@ -53,9 +53,8 @@ fn current_scenery() -> HTMLCanvasElement {
 }
 
 // Returns the canvas's size in CSS pixels.
-fn fit_to_window(canvas: HTMLCanvasElement) -> Vector {
-  (wide, high) = Window.size()
-  screen = at(F64(max(wide, 1)), F64(max(high, 1)))
+fn fit_to_its_box(canvas: HTMLCanvasElement) -> Vector {
+  screen = at(F64(max(canvas.client_width, 1)), F64(max(canvas.client_height, 1)))
   pixels = screen * window.device_pixel_ratio.clamp(1.0, 2.0)
   (width, height) = (pixels.x.to_int_clamped(), pixels.y.to_int_clamped())
   if canvas.width != width or canvas.height != height {

@@ -1,16 +1,16 @@
 .title {
-  position: absolute;
-  inset: 0 auto 0 0;
-  width: min(28rem, 55vw);
+  flex: none;
+  order: -1;
+  width: min(28rem, 58vw);
   padding: 1.5rem 2.25rem;
   display: flex;
   flex-direction: column;
   justify-content: safe center;
   gap: 1rem;
   overflow-y: auto;
-  background: var(--night-glass);
-  backdrop-filter: blur(10px);
-  box-shadow: 0 0 60px 20px rgb(16 17 40 / 0.5);
+  background: linear-gradient(#14162f, #25234a);
+  box-shadow: 0 0 50px 10px rgb(16 17 40 / 0.55);
+  z-index: 1;
 }
 
 .title > * { flex: none; margin: 0 }
@@ -54,10 +54,22 @@ h1 em { display: block; color: var(--honey) }
   .with-keys { display: none }
 }
 
-@media (max-width: 640px) {
-  .title { inset: auto 0 0; width: auto; max-height: 78%; padding: 1.1rem 1.25rem; gap: 0.7rem; border-radius: 20px 20px 0 0 }
-  h1 { font-size: 1.8rem }
+@media (max-width: 640px), (max-height: 600px) {
+  .title { padding: 0.9rem 1.25rem; gap: 0.6rem }
+  h1 { font-size: 1.7rem }
   h1 em { display: inline }
-  .pitch { font-size: 0.875rem }
-  .nights button { padding-block: 0.3rem }
+  .pitch { font-size: 0.8125rem; line-height: 1.4 }
+  .nights button { padding-block: 0.25rem }
+  .night-title { font-size: 1.05rem }
+  .set-out { min-height: 2.6rem }
+}
+
+@media (orientation: portrait) {
+  .title { order: 0; width: auto; max-height: 77% }
+}
+
+/* A phone on its side has no room for the pitch. */
+@media (max-height: 460px) {
+  .pitch { display: none }
+  .nights { gap: 0 }
 }

@@ -55,7 +55,7 @@ pub view HowToPlay() {
       <dd>
         "Hold "
         <span class="with-keys"><kbd>"Space"</kbd> " or "</span>
-        "the button to bunch up, at half speed"
+        "the button. The family bunches up, but walks at half speed"
       </dd>
     </div>
   </dl>

@@ -1,4 +1,4 @@
-import test_tabs { BrowserTab, css, wait }
+import test_tabs { BrowserTab, css, role, wait }
 import ./playing { open_game, set_out, tight_turn, walk_the_wide_lane, wide_turn }
 
 with test_tabs
@@ -19,7 +19,7 @@ test "the best trip is kept after a worse one, and after a reload" {
   expect tab.texts(css(".nights small")) == ["0:32", "new each time"]
 }
 
-test "the family that walks behind the title earns nothing" {
+test "the family that walks beside the title earns nothing" {
   set_time_limit(3m)
   tab = open_game(width: 320, height: 240)
   wait(45s)
@@ -38,12 +38,15 @@ test "saved records are shown beside their own nights, and damaged ones are igno
   expect tab.count(css(".earned")) == 0 and tab.is_visible("Set out")
 }
 
-test "the title fits a small phone" {
+test "the title fits a small phone either way up, and leaves the family in view" {
   set_time_limit(2m)
-  tab = open_game(width: 340, height: 640)
+  (width, height) = each((340, 640), (740, 360))
+  tab = open_game(width: width, height: height)
   expect not tab.overflows_horizontally(css(".title"))
-  button = tab.bounding_box("Set out")
-  expect button.y + button.height <= 640.0
+  (heading, button) = (tab.bounding_box(role(:heading)), tab.bounding_box("Set out"))
+  expect heading.y >= 0.0 and button.y + button.height <= F64(height)
+  stage = tab.bounding_box(css("#stage"))
+  expect stage.height >= 140.0 and not stage.overlaps(tab.bounding_box(css(".title")))
 }
 
 // The colors at a row of spots across the minimap, which tell one layout from another.

@@ -119,7 +119,12 @@ fn draw_track(pen: Pen, chart: Chart, elephant: Elephant) {
   }
 
   // Each elephant is a dot at the head of its track.
-  head = if chart.seconds < chart.trip.seconds { prints.last()?.body } else { some(elephant.position) }
+  head = if chart.seconds < chart.trip.seconds {
+    prints.last()?.body
+  } else {
+    some(elephant.position)
+  }
+
   if head is some(place) {
     disc(pen, place, member.radius * 0.8, member.color)
     stroke(pen, 4.0, paper)

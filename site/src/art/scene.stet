@@ -26,12 +26,12 @@ pub fn draw(pen: Pen, scenery: HTMLCanvasElement, frame: Frame) {
   light.draw_water(pen, trip, camera, time)
   if frame.destination is some(place) { draw_destination(pen, place, time) }
   draw_rumble(pen, trip, time)
+  light.draw_dawn(pen, frame.dawn)
   fences.draw_crops(pen, trip, time)
   fences.draw(pen, trip, camera, time)
   elephants.draw_herd(pen, trip, time)
   light.draw_spray(pen, trip, time)
   light.draw_fireflies(pen, trip.land, camera, frame.dawn, time)
-  light.draw_dawn(pen, frame.dawn)
   fences.draw_bees(pen, trip, camera, time)
   signs.draw(pen, trip)
 }

@@ -17,16 +17,16 @@ pub fn Camera.shows(self, place: Vector, margin: F64) -> Bool {
 }
 
 // Looks a little ahead of the leader and back along the line, but never so far that she's lost, and
-// never past the edge of the land. `shift` moves the family across the screen, by shares of it.
-pub fn framing(trip: Trip, screen: Vector, shift: Vector = Vector {}) -> Camera {
+// never past the edge of the land.
+pub fn framing(trip: Trip, screen: Vector, closeness: F64 = 1.0) -> Camera {
   size = trip.land.size
-  zoom =
-    max((screen.x * screen.y).sqrt() / field_of_view, max(screen.x / size.x, screen.y / size.y))
+  least_zoom = max(screen.x / size.x, screen.y / size.y)
+  zoom = max((screen.x * screen.y).sqrt() / field_of_view * closeness, least_zoom)
   half = screen / (2.0 * zoom)
   leader = trip.leader()
   back = trip.herd[trip.herd.size - 1].position - leader.position
   lean = within(toward(leader.heading) * 50.0 + back * 0.3, half * 0.4)
-  wanted = leader.position + lean - at(shift.x * half.x, shift.y * half.y) * 2.0
+  wanted = leader.position + lean
   Camera { center: size / 2.0 + within(wanted - size / 2.0, size / 2.0 - half), zoom, screen }
 }
 
