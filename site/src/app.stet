@@ -5,14 +5,12 @@ import ./game
 import ./hud { Hud }
 import ./journal { Journal }
 import ./pause { Pause }
-import ./sound
 import ./stage { Stage }
 import ./title { Title }
 
 view Page() {
   <main
     class="dark"
-    on.click={sound.wake()}
     on.keydown={commands.press_key(event)}
     on.keyup={game.release_key(event)}
   >

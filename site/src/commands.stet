@@ -14,7 +14,6 @@ pub const all: List<Command<Action>> = [
 var listener = Listener()
 
 pub fn press_key(event: KeyEvent) {
-  sound.wake()
   if game.phase is not (:walking | :paused) { return }
   match @listener.press(event, all) {
     some(:pause) => if game.phase == :paused { game.resume() } else { game.pause() }

@@ -13,7 +13,7 @@ pub live is_muted = @muted.value
 
 pub fn toggle() { @muted.set(not @is_muted) }
 
-// A browser allows sound only from a click or a key press, so every one of those calls this.
+// A browser allows sound only from a click or a key press, so the button that sets out calls this.
 pub fn wake() {
   if @band is not none or not window.supports("AudioContext") { return }
   audio = AudioContext()

@@ -4,6 +4,7 @@ import ./game
 import ./rules/chapter { Chapter }
 import ./rules/records { Score }
 import ./rules/words
+import ./sound
 
 pub view Title() {
   <section class="title" aria-labelledby="title-heading">
@@ -30,9 +31,14 @@ pub view Title() {
         </li>
       }
     </ol>
-    <button class="primary set-out" autofocus on.click={game.set_out()}>"Set out"</button>
+    <button class="primary set-out" autofocus on.click={begin()}>"Set out"</button>
     <HowToPlay/>
   </section>
+}
+
+fn begin() {
+  sound.wake()
+  game.set_out()
 }
 
 view Best(score: Score?) {
