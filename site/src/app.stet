@@ -9,11 +9,7 @@ import ./stage { Stage }
 import ./title { Title }
 
 view Page() {
-  <main
-    class="dark"
-    on.keydown={commands.press_key(event)}
-    on.keyup={game.release_key(event)}
-  >
+  <main class="dark" on.keydown={commands.press_key(event)} on.keyup={game.release_key(event)}>
     if game.phase is :looking_back(outcome) {
       <Journal outcome={outcome}/>
     } else {

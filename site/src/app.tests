@@ -1,5 +1,5 @@
-import test_tabs { css, role, wait }
-import ./playing { hold, open_game, set_out, shows_an_elephant_at }
+import test_tabs { becomes_true, css, role, wait }
+import ./playing { hold, open_game, set_out, shows_an_elephant_at, wide_turn }
 
 with test_tabs
 
@@ -76,4 +76,28 @@ test "the keys that the pause lists work in it" {
   expect tab.is_visible(role(:dialog, "Paused"))
   tab.press(key)
   expect not tab.is_visible(role(:dialog, "Paused"))
+}
+
+test "the map waits for the last calf" {
+  set_time_limit(3m)
+  tab = set_out(width: 640, height: 360)
+  hold(tab, "right", wide_turn)
+  hold(tab, "up", 6s)
+  tab.key_down("right")
+  expect becomes_true(20s, () => tab.is_visible("Zuri is in the river, with 3 still to come."))
+  expect becomes_true(10s, () => tab.is_visible("Zuri is in the river, with 1 still to come."))
+  expect tab.count(css(".is-drinking")) == 3 and not tab.is_visible("Try again")
+  expect becomes_true(10s, () => tab.is_visible("Everyone is at the water."))
+  expect tab.count(css(".is-drinking")) == 4
+
+  // Nothing can interrupt the celebration, and so lose the map.
+  for key in ["r", "escape"] { tab.press(key) }
+  expect becomes_true(3s, () => tab.is_visible("Try again"))
+}
+
+test "pressing things at random breaks nothing" {
+  set_time_limit(4m)
+  tab = set_out(width: 640, height: 360)
+  tab.run_random_steps(30)
+  expect tab.is_visible(css("#stage"))
 }

@@ -1,5 +1,5 @@
-import test_tabs { BrowserTab, becomes_true, css, role, wait }
-import ./playing { hold, set_out, shows_an_elephant_at }
+import test_tabs { BrowserTab, TestColor, becomes_true, css, role, wait }
+import ./playing { hold, open_game, set_out, shows_an_elephant_at }
 
 with test_tabs
 
@@ -82,4 +82,28 @@ test "the sound stays off after a reload, and M turns it back on" {
   expect tab.is_visible("Turn the sound on")
   tab.press("m")
   expect tab.is_visible("Turn the sound off")
+}
+
+// The minimap shows the land's 2,900 units across its width, inside a border of 3 pixels.
+fn minimap_at(tab: BrowserTab, x: F64, y: F64) -> TestColor {
+  scale = (tab.bounding_box(css(".minimap")).width - 6.0) / 2900.0
+  tab.color_at(css(".minimap"), 3.0 + x * scale, 3.0 + y * scale)
+}
+
+test "a melon that's taken is counted, and goes from the minimap" {
+  set_time_limit(2m)
+  tab = open_game()
+  tab.click(css("button", showing: "Melon Row"))
+  tab.click("Set out")
+  wait(500ms)
+
+  // Zuri is a white dot at the start, and the first melon is a green one.
+  expect minimap_at(tab, 440.0, 650.0).r > 240 and minimap_at(tab, 779.0, 516.0).g > 200
+  tab.key_down("right")
+  expect becomes_true(8s, () => family(tab)[1] == "Tumbo tempted")
+  tab.key_up("right")
+  expect tally(tab)[..2] == ["0", "0"] and tab.is_visible("Tumbo smells a melon. Rumble!")
+  expect becomes_true(5s, () => tab.is_visible("Tumbo made off with a melon."))
+  wait(500ms)
+  expect tally(tab)[..2] == ["0", "1"] and minimap_at(tab, 779.0, 510.0).g < 150
 }

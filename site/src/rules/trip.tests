@@ -108,3 +108,11 @@ test "an elephant who stands against a wire doesn't go on nudging it" {
   walk_for(edit trip, 20, Order {})
   expect trip.trail.count(:nudged_a_wire, :zuri) == 1
 }
+
+test "a nudge leaves alone a fence that stands close behind, but isn't joined" {
+  var trip =
+    trip_among([[at(700.0, 300.0), at(700.0, 700.0)], [at(730.0, 300.0), at(730.0, 700.0)]], 1)
+  walk_for(edit trip, 10, heading_for(900.0, 500.0))
+  expect trip.hives[..5].all(hive => hive.is_disturbed())
+  expect trip.hives[5..].all(hive => hive.hardest_shake == 0)
+}
