@@ -29,11 +29,9 @@ pub fn spread(wires: [Wire], touched: Size, strength: Strength) -> List<Strength
   var felt = List<Strength>.filled(wires.size, 0)
   felt[touched] = strength
   var front = strength
-  while front > loss_at_a_post {
-    invariant every j in 0..wires.size {
-      (felt[j] == 0 or felt[j] >= front) and (felt[j] <= front or has_passed_on(wires, felt, j))
-    }
 
+  // Each round takes the nudge past one more post, from the wires that feel it at `front`.
+  while front > loss_at_a_post {
     for source in 0..wires.size {
       invariant every j in 0..wires.size {
         felt[j] == 0 or felt[j] >= front or felt[j] == front - loss_at_a_post

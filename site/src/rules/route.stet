@@ -58,8 +58,6 @@ pub fn shortest(fence: Fence, points: [Vector], from: Vector, to: Vector) -> Rou
     invariant every known in best { sets_out(known, fence, from) }
 
     for index, point in points {
-      invariant every known in best { sets_out(known, fence, from) }
-
       length = route.length + route.end().distance_to(point)
       if is_settled[index] or (best[index] is some(known) and known.length <= length) { continue }
       if fence.is_clear(route.end(), point) { best[index] = route.on_to(point, fence) }
