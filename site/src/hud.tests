@@ -1,10 +1,17 @@
 import test_tabs { BrowserTab, TestColor, becomes_true, css, role, wait }
 import ./playing { hold, open_game, set_out, shows_an_elephant_at }
+import ./rules/vector { Vector, at }
 
 with test_tabs
 
 fn tally(tab: BrowserTab) -> List<Text> { tab.texts(css(".tally dd")) }
 fn family(tab: BrowserTab) -> List<Text> { tab.texts(css(".family li")) }
+
+// The minimap shows the whole width of the land, inside a border of 3 pixels.
+fn minimap_at(tab: BrowserTab, land_width: F64, place: Vector) -> TestColor {
+  pixel = place * ((tab.bounding_box(css(".minimap")).width - 6.0) / land_width) + 3.0
+  tab.color_at(css(".minimap"), pixel.x, pixel.y)
+}
 
 test "the countdown waits for the first step, and stops during a pause" {
   set_time_limit(2m)
@@ -67,6 +74,10 @@ test "walking into a fence counts the hives along it, and says who did it" {
   wait(1s)
   expect tally(tab)[0] == "7"
   expect becomes_true(2s, () => family(tab).any(line => line.ends_with("sheltering")))
+
+  // On the minimap, that stretch of wire is red, and the far end of the same fence isn't.
+  expect minimap_at(tab, 2300.0, at(900.0, 1015.0)).r > 240
+  expect minimap_at(tab, 2300.0, at(1200.0, 1011.0)).r < 215
 }
 
 test "the sound stays off after a reload, and M turns it back on" {
@@ -84,12 +95,6 @@ test "the sound stays off after a reload, and M turns it back on" {
   expect tab.is_visible("Turn the sound off")
 }
 
-// The minimap shows the land's 2,900 units across its width, inside a border of 3 pixels.
-fn minimap_at(tab: BrowserTab, x: F64, y: F64) -> TestColor {
-  scale = (tab.bounding_box(css(".minimap")).width - 6.0) / 2900.0
-  tab.color_at(css(".minimap"), 3.0 + x * scale, 3.0 + y * scale)
-}
-
 test "a melon that's taken is counted, and goes from the minimap" {
   set_time_limit(2m)
   tab = open_game()
@@ -98,12 +103,13 @@ test "a melon that's taken is counted, and goes from the minimap" {
   wait(500ms)
 
   // Zuri is a white dot at the start, and the first melon is a green one.
-  expect minimap_at(tab, 440.0, 650.0).r > 240 and minimap_at(tab, 779.0, 516.0).g > 200
+  expect minimap_at(tab, 2900.0, at(440.0, 650.0)).r > 240
+    and minimap_at(tab, 2900.0, at(779.0, 516.0)).g > 200
   tab.key_down("right")
   expect becomes_true(8s, () => family(tab)[1] == "Tumbo tempted")
   tab.key_up("right")
   expect tally(tab)[..2] == ["0", "0"] and tab.is_visible("Tumbo smells a melon. Rumble!")
   expect becomes_true(5s, () => tab.is_visible("Tumbo made off with a melon."))
   wait(500ms)
-  expect tally(tab)[..2] == ["0", "1"] and minimap_at(tab, 779.0, 510.0).g < 150
+  expect tally(tab)[..2] == ["0", "1"] and minimap_at(tab, 2900.0, at(779.0, 510.0)).g < 150
 }
