@@ -56,6 +56,20 @@ pub fn Elephant.walk(
   }
 }
 
+// `walk`, in a form that a claim can call.
+pub fn Elephant.walked(
+  self,
+  land: Land,
+  intent: Intent,
+  agility: Agility,
+  shove: Vector,
+  seconds: F64,
+) -> Elephant {
+  var elephant = copy self
+  elephant.walk(land, intent, agility, shove, seconds)
+  elephant
+}
+
 // An elephant slows for a sharp turn. Otherwise it would circle an aim that's close beside it.
 fn Elephant.steer(edit self, intent: Intent, agility: Agility, seconds: F64) {
   turn = turn_between(@heading, (intent.aim - @position).angle())

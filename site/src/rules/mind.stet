@@ -8,7 +8,7 @@ import ./vector { Vector }
 // A calf takes fright at bees within this distance.
 pub const fright_range = 135.0
 
-const bolting_speed = 140.0
+pub const bolting_speed = 140.0
 const sheltering_seconds = 1.6
 
 // A calf that has been comforted keeps its nerve for a while, so it can get past the same bees.

@@ -35,6 +35,7 @@ pub fn nearest(land: Land, herd: [Elephant], from: Vector) -> Refuge? {
 spec fn leads_to_adult(refuge: Refuge, land: Land, herd: [Elephant], from: Vector) -> Bool {
   refuge.adult < herd.size
     and not herd[refuge.adult].member.is_calf
+    and refuge.route.stops.size >= 2
     and identical(refuge.route.stops[0], from)
     and identical(refuge.route.end(), herd[refuge.adult].position)
     and is_open(refuge.route, land.fence)

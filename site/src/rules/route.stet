@@ -45,7 +45,10 @@ pub fn turning_points(fence: Fence) -> List<Vector> {
 // The shortest route that turns only at `points`, if there is one. This is an A* search.
 pub fn shortest(fence: Fence, points: [Vector], from: Vector, to: Vector) -> Route? {
   claim if result is some(route) {
-    is_open(route, fence) and identical(route.stops[0], from) and identical(route.end(), to)
+    route.stops.size >= 2
+      and is_open(route, fence)
+      and identical(route.stops[0], from)
+      and identical(route.end(), to)
   }
 
   claim if fence.is_clear(from, to) { result is some(route) and identical(route.stops, [from, to]) }

@@ -25,7 +25,6 @@ pub type HerdSize = Int where 1 <= it <= 7
 // What the player asks of the leader. With no aim, she comes to a stop.
 pub data Order { aim: Vector? = none, is_rumbling: Bool = false }
 
-// `minds` and `next_nudges` have an item for each of the herd, and `hives` has one for each wire.
 pub type Trip {
   pub readonly land: Land,
   pub readonly herd: List<Elephant>,
@@ -37,7 +36,10 @@ pub type Trip {
   pub readonly seconds: F64 = 0.0,
   next_nudges: List<F64>,
 }
-  claim @herd.size >= 1
+  claim 1 <= @herd.size <= Member.all.size
+  claim every place, elephant in @herd { elephant.member == Member.all[place] }
+  claim @minds.size == @herd.size and @next_nudges.size == @herd.size
+  claim @hives.size == @land.fence.wires.size
 
 // The family sets out in a line, facing east.
 pub fn Trip.new(take land: Land, start: Vector, size: HerdSize) -> Trip {
@@ -76,6 +78,13 @@ pub fn Trip.advance(edit self, order: Order, seconds: F64) {
   // Nobody is ever dropped from the family, and nobody steps across a wire.
   claim identical(@land, old @land) and stayed_together(@land, old @herd, @herd)
 
+  // Whatever the player does, a startled calf's step is toward the nearest adult that it can reach.
+  claim every place in 1..@herd.size {
+    if not old @is_over() and @minds[place].mood == :startled {
+      ran_for_refuge(@land, old @herd, @herd, place, seconds)
+    }
+  }
+
   if @is_over() { return }
   @seconds += seconds
   @hush = if order.is_rumbling {
@@ -99,8 +108,38 @@ spec fn stayed_together(land: Land, before: [Elephant], after: [Elephant]) -> Bo
   }
 }
 
+spec fn ran_for_refuge(
+  land: Land,
+  before: [Elephant],
+  after: [Elephant],
+  place: Size,
+  seconds: F64,
+) -> Bool {
+  if refuge.nearest(land, before, before[place].position) is some(safety) {
+    intent = Intent { aim: safety.route.stops[1], speed: mind.bolting_speed }
+    took_a_step(land, before, after, place, intent, seconds)
+  }
+}
+
+// They walk in turn, so each is jostled by those ahead from where they've got to.
+spec fn took_a_step(
+  land: Land,
+  before: [Elephant],
+  after: [Elephant],
+  place: Size,
+  intent: Intent,
+  seconds: F64,
+) -> Bool {
+  shove = following.jostle(after[..place] + before[place..], place)
+  identical(after[place], before[place].walked(land, intent, nimble, shove, seconds))
+}
+
 fn walk_all(land: Land, edit herd: List<Elephant>, intents: [Intent], seconds: F64) {
+  proved require herd.size == intents.size <= Member.all.size
   claim stayed_together(land, old herd, herd)
+  claim every place in 1..herd.size {
+    took_a_step(land, old herd, herd, place, intents[place], seconds)
+  }
 
   for place in 0..herd.size {
     shove = following.jostle(herd, place)
@@ -127,7 +166,7 @@ fn Trip.intent_of(self, place: Size, order: Order) -> Intent {
   // Whatever the player does, a startled calf makes for the nearest adult that it can reach.
   claim if place > 0 and @minds[place].mood == :startled {
     if refuge.nearest(@land, @herd, @herd[place].position) is some(safety) {
-      identical(result.aim, safety.route.next_stop()) and result.speed > 0.0
+      identical(result.aim, safety.route.stops[1]) and result.speed == mind.bolting_speed > 0.0
     }
   }
 

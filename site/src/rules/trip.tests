@@ -116,3 +116,39 @@ test "a nudge leaves alone a fence that stands close behind, but isn't joined" {
   expect trip.hives[..5].all(hive => hive.is_disturbed())
   expect trip.hives[5..].all(hive => hive.hardest_shake == 0)
 }
+
+// The calf is at (1000, 800), facing east. `near` is 200 to its south, and one of the other adults
+// is just 60 to its north, behind a long fence. The last adult is far off, and the other calves are
+// nearer than `near` is.
+fn startled_among_adults(calf: Member, near: Member, hidden: Member) -> Trip {
+  var trip = trip_among([[at(300.0, 770.0), at(1700.0, 770.0)]], 7)
+  for place, member in Member.all {
+    position = match member {
+      _ if member == calf => at(1000.0, 800.0)
+      _ if member == near => at(1000.0, 1000.0)
+      _ if member == hidden => at(1000.0, 740.0)
+      _ if member.is_calf => at(890.0 - F64(place) * 10.0, 810.0)
+      else => at(1500.0, 800.0)
+    }
+
+    trip.herd[place] = Elephant(member, position)
+  }
+
+  trip.minds[Int(calf)] = Mind { mood: :startled }
+  trip
+}
+
+test "each calf runs to whichever adult is nearest on its own side, and is comforted there" {
+  calf = each(Member.tumbo, :pili, :kito, :dogo)
+  (near, hidden) = each((Member.zuri, Member.neema), (:neema, :imara), (:imara, :zuri))
+  var trip = startled_among_adults(calf, near, hidden)
+  order = each(Order {}, Order { is_rumbling: true })
+  walk_for(edit trip, 1, order)
+  (runner, adult) = (trip.herd[Int(calf)], trip.herd[Int(near)])
+  bearing = (adult.position - runner.position).angle()
+  expect vector.turn_between(runner.heading, bearing).abs() < 0.1 and runner.speed > 120.0
+
+  walk_until(edit trip, order, now => now.minds[Int(calf)].mood != :startled)
+  expect trip.minds[Int(calf)].mood == :sheltering and trip.seconds < 4.0
+  expect trip.herd[Int(calf)].position.distance_to(trip.herd[Int(near)].position) < 60.0
+}
