@@ -65,6 +65,19 @@ pub fn Hive.advance(edit self, seconds: F64) {
 
 // Where the bees are out.
 pub fn swarms(hives: [Hive], fence: Fence) -> List<Vector> {
+  proved require hives.size == fence.wires.size
+  claim every i, hive in hives {
+    if hive.swarming > 0.0 {
+      any place in result { identical(place, fence.wires[i].hive()) }
+    }
+  }
+
+  claim every place in result {
+    any i, hive in hives {
+      hive.swarming > 0.0 and identical(place, fence.wires[i].hive())
+    }
+  }
+
   var places = List<Vector>()
   for index, hive in hives {
     if hive.swarming > 0.0 { places.push(fence.wires[index].hive()) }

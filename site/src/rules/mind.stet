@@ -29,8 +29,33 @@ pub data Mind { mood: Mood = :following, seconds: F64 = 0.0 }
 pub data Scene { land: read Land, herd: [Elephant], swarms: [Vector], crops: [Crop], hush: F64 }
 
 pub fn Mind.after(self, seconds: F64, scene: Scene, place: Size) -> Mind {
+  claim (result.mood == :startled)
+    == is_afraid(@mood, scene.herd[place], scene.herd, scene.land, scene.swarms)
+
   mood = @next_mood(scene, place)
   if mood == @mood { Mind { mood, seconds: @seconds + seconds } } else { Mind { mood } }
+}
+
+// Bees startle a calf, unless it has just been comforted. It stays startled, wherever the bees are,
+// until it's beside an adult with no wire between them.
+pub spec fn is_afraid(
+  was: Mood,
+  elephant: Elephant,
+  herd: [Elephant],
+  land: Land,
+  swarms: [Vector],
+) -> Bool {
+  here = elephant.position
+  match was {
+    :sheltering | :wary => false
+    :startled => every other in herd {
+      other.member.is_calf
+        or not land.fence.is_clear(here, other.position)
+        or not (here.distance_to(other.position)
+          < (elephant.member.radius + other.member.radius) * 1.3)
+    }
+    else => elephant.member.is_calf and any bees in swarms { bees.distance_to(here) < fright_range }
+  }
 }
 
 fn Mind.next_mood(self, scene: Scene, place: Size) -> Mood {

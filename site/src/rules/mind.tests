@@ -1,3 +1,4 @@
+import ./family { Member }
 import ./trip { Order }
 import ./vector { at }
 import ./walks { heading_for, trip_among, walk_for, walk_until }
@@ -32,4 +33,19 @@ test "a startled calf runs to the nearer adult, and then goes back to its place 
   walk_for(edit trip, 8, heading_for(300.0, 1000.0))
   expect trip.minds[1].mood == :following and trip.trail.count(:took_fright, :tumbo) == 1
   expect trip.herd[1].position.distance_to(trip.herd[0].position) > 90.0
+}
+
+test "a comforted calf shelters, and then keeps its nerve for four seconds, among the same bees" {
+  bees = [at(500.0, 520.0)]
+  expect mood_after(Mind { mood: :sheltering, seconds: 1.5 }, [], bees, 1) == :sheltering
+  expect mood_after(Mind { mood: :sheltering, seconds: 1.7 }, [], bees, 1) == :wary
+  expect mood_after(Mind { mood: :wary, seconds: 3.9 }, [], bees, 1) == :wary
+  expect mood_after(Mind { mood: :wary, seconds: 4.1 }, [], bees, 1) == :following
+}
+
+test "when the whole family files past the bees, the four calves take fright and no adult does" {
+  var trip = trip_among([[at(700.0, 520.0), at(1300.0, 520.0)]], 7)
+  walk_for(edit trip, 20, heading_for(1900.0, 500.0))
+  frightened = Member.all.filter(member => trip.trail.count(:took_fright, member) > 0)
+  expect frightened == [:tumbo, :pili, :kito, :dogo]
 }

@@ -78,6 +78,9 @@ pub fn Trip.advance(edit self, order: Order, seconds: F64) {
   // Nobody is ever dropped from the family, and nobody steps across a wire.
   claim identical(@land, old @land) and stayed_together(@land, old @herd, @herd)
 
+  // Bees startle every calf that's near them, and only reaching an adult calms it.
+  claim if not old @is_over() { took_fright_or_comfort(old self, @minds) }
+
   // Whatever the player does, a startled calf's step is toward the nearest adult that it can reach.
   claim every place in 1..@herd.size {
     if not old @is_over() and @minds[place].mood == :startled {
@@ -105,6 +108,19 @@ spec fn stayed_together(land: Land, before: [Elephant], after: [Elephant]) -> Bo
   after.size == before.size and every i in 0..after.size {
     after[i].member == before[i].member
       and crossed_no_wire(land, before[i].position, after[i].position)
+  }
+}
+
+spec fn took_fright_or_comfort(before: Trip, minds: [Mind]) -> Bool {
+  swarms = hives.swarms(before.hives, before.land.fence)
+  every place in 1..before.herd.size {
+    (minds[place].mood == :startled) == mind.is_afraid(
+      before.minds[place].mood,
+      before.herd[place],
+      before.herd,
+      before.land,
+      swarms,
+    )
   }
 }
 
@@ -149,6 +165,8 @@ fn walk_all(land: Land, edit herd: List<Elephant>, intents: [Intent], seconds: F
 }
 
 fn Trip.change_minds(edit self, seconds: F64) {
+  claim took_fright_or_comfort(old self, @minds)
+
   swarms = hives.swarms(@hives, @land.fence)
   for place in 1..@herd.size {
     before = @minds[place].mood
