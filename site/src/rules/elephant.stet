@@ -1,6 +1,7 @@
 // One elephant's body, and how it moves. Speeds are in units a second, and a grown elephant is
 // about 75 units long.
 import ./family { Member }
+import ./fence { Wire }
 import ./land { Land }
 import ./nudge { Strength }
 import ./vector { Vector, approach, toward, turn_between }
@@ -89,8 +90,18 @@ fn Elephant.pushed_off_wires(self, land: Land, wanted: Vector) -> Vector {
   place
 }
 
+pub spec fn Elephant.touches(self, wire: Wire) -> Bool { wire.is_within(@member.radius, @position) }
+
 // The nearest of the wires that its body is against.
 pub fn Elephant.touched_wire(self, land: Land) -> Int? {
+  claim if result is some(wire) {
+    0 <= wire < land.fence.wires.size and @touches(land.fence.wires[wire])
+  }
+
+  claim if result is none {
+    every wire in land.fence.wires { not @touches(wire) }
+  }
+
   touched = land.fence.wires_within(@member.radius, @position)
   touched.min_by(index => land.fence.wires[index].line.distance_to(@position).ordered_bits())
 }

@@ -62,8 +62,20 @@ pub fn Fence.is_clear(self, from: Vector, to: Vector) -> Bool {
   not @wires.any(wire => wire.line.crosses(way))
 }
 
+pub spec fn Wire.is_within(self, radius: F64, center: Vector) -> Bool {
+  @line.distance_to(center) < radius and @line.may_be_within(radius, center)
+}
+
 // The indexes of the wires that a round body touches.
 pub fn Fence.wires_within(self, radius: F64, center: Vector) -> List<Int> {
+  claim every index in result {
+    0 <= index < @wires.size and @wires[index].is_within(radius, center)
+  }
+
+  claim every index, wire in @wires {
+    if wire.is_within(radius, center) { result.has(index) }
+  }
+
   var found = List<Int>()
   for index, wire in @wires {
     if wire.line.may_be_within(radius, center) and wire.line.distance_to(center) < radius {

@@ -21,10 +21,15 @@ pub type Hive {
   incoming: Strength = 0,
   delay: F64 = 0.0,
 }
+  // The bees are never out of a hive that isn't counted.
+  claim if @swarming > 0.0 { @hardest_shake >= waking_strength }
 
 pub fn Hive.new() -> Hive { Hive {} }
 
 pub fn Hive.is_disturbed(self) -> Bool { @hardest_shake >= waking_strength }
+
+// The hardest nudge that it has been sent, whether or not that has arrived yet.
+pub spec fn Hive.hardest_sent(self) -> Strength { max(@hardest_shake, @incoming) }
 
 // Sends a nudge along the fence from the wire at `touched`.
 pub fn send_nudge(edit hives: List<Hive>, fence: Fence, touched: Size, strength: Strength) {
@@ -35,6 +40,7 @@ pub fn send_nudge(edit hives: List<Hive>, fence: Fence, touched: Size, strength:
   spec expected = spread(fence.wires, touched, strength)
   claim every i in 0..hives.size {
     hives[i].incoming == max((old hives)[i].incoming, expected[i])
+      and hives[i].hardest_shake == (old hives)[i].hardest_shake
       and if expected[i] == 0 { identical(hives[i], (old hives)[i]) }
   }
 
@@ -48,8 +54,17 @@ pub fn send_nudge(edit hives: List<Hive>, fence: Fence, touched: Size, strength:
 }
 
 pub fn Hive.advance(edit self, seconds: F64) {
+  require seconds >= 0.0
+
   // Only a nudge can disturb a hive, and once it's disturbed, that's never forgotten.
   claim old @hardest_shake <= @hardest_shake <= max(old @hardest_shake, old @incoming)
+
+  // No nudge is lost on the way. When its delay is up, it shakes the hive, and may wake the bees.
+  claim @hardest_sent() == old @hardest_sent()
+  claim if old @delay <= seconds <= 1.0 {
+    @hardest_shake == old @hardest_sent()
+      and if old @incoming >= waking_strength { @swarming == swarm_seconds }
+  }
 
   if @is_disturbed() { @awake_for += seconds }
   @swing = max(0.0, @swing - seconds / settling_seconds)
@@ -61,6 +76,16 @@ pub fn Hive.advance(edit self, seconds: F64) {
   @hardest_shake = max(@hardest_shake, @incoming)
   if @incoming >= waking_strength { @swarming = swarm_seconds }
   @incoming = 0
+}
+
+pub fn advance_all(edit hives: List<Hive>, seconds: F64) {
+  claim hives.size == old hives.size
+  claim every i, hive in hives {
+    hive.hardest_sent() == (old hives)[i].hardest_sent()
+      and hive.hardest_shake >= (old hives)[i].hardest_shake
+  }
+
+  for edit hive in hives { hive.advance(seconds) }
 }
 
 // Where the bees are out.

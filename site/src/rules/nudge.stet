@@ -74,11 +74,15 @@ pub proof fn stays_out(
 ) {
   require touched < wires.size and wire < wires.size
   require farm.has(wire) and not farm.has(touched)
-  require every i in 0..wires.size {
+  require stands_apart(wires, farm)
+
+  claim spread(wires, touched, strength)[wire] == 0
+}
+
+pub spec fn stands_apart(wires: [Wire], farm: Set<Int>) -> Bool {
+  every i in 0..wires.size {
     every j in 0..wires.size {
       if wires[j].shares_a_post_with(wires[i]) { farm.has(i) == farm.has(j) }
     }
   }
-
-  claim spread(wires, touched, strength)[wire] == 0
 }

@@ -5,6 +5,7 @@ import ./following
 import ./hives { Hive }
 import ./land { Land }
 import ./mind { Mind, Scene }
+import ./nudge { Strength, spread }
 import ./refuge
 import ./temptation { Crop }
 import ./trail { Incident, Mishap, Trail }
@@ -88,6 +89,17 @@ pub fn Trip.advance(edit self, order: Order, seconds: F64) {
     }
   }
 
+  // A hive is shaken only by a nudge that has spread to it from a wire that an elephant is
+  // touching.
+  claim shaken_only_by(@herd, @land, old @hives, @hives)
+
+  // Whoever moves against a wire does nudge it, unless it has only just nudged one.
+  claim every place, elephant in @herd {
+    if not old @is_over() and elephant.is_moving() and @seconds >= (old @next_nudges)[place] {
+      has_nudged(elephant, @land, @hives)
+    }
+  }
+
   if @is_over() { return }
   @seconds += seconds
   @hush = if order.is_rumbling {
@@ -100,8 +112,8 @@ pub fn Trip.advance(edit self, order: Order, seconds: F64) {
   intents = List.filled_by(@herd.size, place => @intent_of(place, order))
   walk_all(@land, edit @herd, intents, seconds)
   for elephant in @herd { @trail.track(elephant, @seconds) }
-  for place in 0..@herd.size { @brush_wires(place) }
-  for edit hive in @hives { hive.advance(seconds) }
+  @brush_all_wires()
+  hives.advance_all(edit @hives, seconds)
 }
 
 spec fn stayed_together(land: Land, before: [Elephant], after: [Elephant]) -> Bool {
@@ -148,6 +160,60 @@ spec fn took_a_step(
 ) -> Bool {
   shove = following.jostle(after[..place] + before[place..], place)
   identical(after[place], before[place].walked(land, intent, nimble, shove, seconds))
+}
+
+spec fn shaken_only_by(herd: [Elephant], land: Land, before: [Hive], after: [Hive]) -> Bool {
+  after.size == before.size and every i, hive in after {
+    hive.hardest_shake >= before[i].hardest_shake
+      and hive.hardest_sent() >= before[i].hardest_sent()
+      and if hive.hardest_sent() > before[i].hardest_sent() {
+        any elephant in herd { sends(elephant, land, i, hive.hardest_sent()) }
+      }
+  }
+}
+
+// So a farm that's joined to no other is left in peace for as long as nobody touches it, whatever
+// happens to the fence next door.
+pub proof fn leaves_in_peace(
+  herd: [Elephant],
+  land: Land,
+  before: [Hive],
+  after: [Hive],
+  farm: Set<Int>,
+  hive: Size,
+) {
+  require shaken_only_by(herd, land, before, after) and after.size == land.fence.wires.size
+  require nudge.stands_apart(land.fence.wires, farm) and farm.has(hive) and hive < after.size
+  require every i, wire in land.fence.wires {
+    if farm.has(i) {
+      every elephant in herd { not elephant.touches(wire) }
+    }
+  }
+
+  claim after[hive].hardest_sent() == before[hive].hardest_sent()
+
+  prove every elephant in herd {
+    if sends(elephant, land, hive, after[hive].hardest_sent()) { after[hive].hardest_sent() == 0 }
+  } by {
+    if elephant.touched_wire(land) is some(wire) {
+      nudge.stays_out(land.fence.wires, wire, elephant.nudge_strength(), farm, hive)
+    }
+  }
+}
+
+// The elephant is touching a wire, and its nudge has this strength when it gets to this hive.
+spec fn sends(elephant: Elephant, land: Land, hive: Size, strength: Strength) -> Bool {
+  wires = land.fence.wires
+  elephant.touched_wire(land) is some(wire)
+    and elephant.touches(wires[wire])
+    and strength == spread(wires, wire, elephant.nudge_strength())[hive]
+}
+
+spec fn has_nudged(elephant: Elephant, land: Land, hives: [Hive]) -> Bool {
+  if elephant.touched_wire(land) is some(wire) {
+    felt = spread(land.fence.wires, wire, elephant.nudge_strength())
+    every i, hive in hives { hive.hardest_sent() >= felt[i] }
+  }
 }
 
 fn walk_all(land: Land, edit herd: List<Elephant>, intents: [Intent], seconds: F64) {
@@ -198,6 +264,29 @@ fn Trip.intent_of(self, place: Size, order: Order) -> Intent {
       following.drink(@land, @herd, place)
         else following.track(@land, elephant, @herd[place - 1], @hush)
     }
+  }
+}
+
+fn Trip.brush_all_wires(edit self) {
+  claim shaken_only_by(@herd, @land, old @hives, @hives)
+  claim every place, elephant in @herd {
+    if elephant.is_moving() and @seconds >= (old @next_nudges)[place] {
+      has_nudged(elephant, @land, @hives)
+    }
+  }
+
+  for place in 0..@herd.size {
+    invariant every later in place..@herd.size {
+      identical(@next_nudges[later], (old @next_nudges)[later])
+    }
+
+    invariant every done in 0..place {
+      if @herd[done].is_moving() and @seconds >= (old @next_nudges)[done] {
+        has_nudged(@herd[done], @land, @hives)
+      }
+    }
+
+    @brush_wires(place)
   }
 }
 
