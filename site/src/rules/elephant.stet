@@ -2,6 +2,7 @@
 // about 75 units long.
 import ./family { Member }
 import ./fence { Wire }
+import ./hives
 import ./land { Land }
 import ./nudge { Strength }
 import ./vector { Vector, approach, toward, turn_between }
@@ -110,5 +111,7 @@ pub fn Elephant.is_moving(self) -> Bool { @speed > 2.0 }
 
 // Weight and speed both count, and the lightest touch is enough to wake the nearest hive.
 pub fn Elephant.nudge_strength(self) -> Strength {
+  claim if @is_moving() { result >= hives.waking_strength }
+
   (20.0 + @member.radius * 1.5 + @speed * 0.4).to_int_clamped(0, 100)
 }

@@ -12,6 +12,21 @@ const post_width = 2.0
 pub data Wire { first_post: Int, last_post: Int, line: Segment }
 
 pub type Fence { pub readonly posts: List<Vector>, pub readonly wires: List<Wire> }
+  // A wire lies between the posts that it names, so wires that share a post really do meet there.
+  claim every wire in @wires {
+    0 <= wire.first_post < @posts.size
+      and 0 <= wire.last_post < @posts.size
+      and identical(wire.line, Segment {
+        from: @posts[wire.first_post],
+        to: @posts[wire.last_post],
+      })
+  }
+  // No two posts stand in one spot, so wires that end there have the same post.
+  claim every later in 0..@posts.size {
+    every earlier in 0..later {
+      not (@posts[earlier].distance_to(@posts[later]) < post_width)
+    }
+  }
 
 // Runs wire along each line, from corner to corner, with posts at even spaces in between.
 pub fn Fence.new(lines: [List<Vector>]) -> Fence {
@@ -50,6 +65,9 @@ fn Fence.add_wire(edit self, first_post: Int, last_post: Int) {
 pub fn Wire.ends_at(self, post: Int) -> Bool { @first_post == post or @last_post == post }
 
 pub fn Wire.shares_a_post_with(self, other: Wire) -> Bool {
+  claim result
+    == any post in [@first_post, @last_post] { [other.first_post, other.last_post].has(post) }
+
   other.ends_at(@first_post) or other.ends_at(@last_post)
 }
 
