@@ -84,6 +84,11 @@ pub fn Land.confine(self, place: Vector) -> Vector {
   at(max(scrub_depth, min(place.x, @bank_at(y) + deepest_wade)), y)
 }
 
+// Whether some walk that turns only at the turning points gets there without crossing a wire.
+pub spec fn Land.can_reach(self, from: Vector, to: Vector) -> Bool {
+  any turns: List<Size> { route.is_a_way(@fence, @turning_points, from, turns, to) }
+}
+
 pub fn Land.route(self, from: Vector, to: Vector) -> Route? {
   route.shortest(@fence, @turning_points, from, to)
 }

@@ -21,6 +21,11 @@ pub fn nearest(land: Land, herd: [Elephant], from: Vector) -> Refuge? {
     if not other.member.is_calf and land.fence.is_clear(from, other.position) { result is not none }
   }
 
+  // Nor is it left alone while there's a way round to one.
+  claim every other in herd {
+    if not other.member.is_calf and land.can_reach(from, other.position) { result is not none }
+  }
+
   var best: Refuge? = none
   for index, elephant in herd {
     if elephant.member.is_calf { continue }
