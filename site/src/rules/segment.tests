@@ -34,6 +34,27 @@ test "every pair of segments on a grid crosses just when exact arithmetic says s
   }
 }
 
+type Coordinate = Int where 0 <= it <= 3000
+
+// The grid is stretched and sheared, which changes no crossing, until it's as large as a land.
+test "so does a pair that's as long as a route's legs, or far from the origin" (
+  corner: (Coordinate, Coordinate),
+  stretch: (Coordinate, Coordinate),
+  shear: Coordinate,
+) {
+  for pair in 0..65536 by 37 {
+    ends = [pair % 16, pair / 16 % 16, pair / 256 % 16, pair / 4096]
+    places = ends.map(end => {
+      x = corner.0 + end % 4 * (stretch.0 + 1) + end / 4 * shear
+      at(F64(x), F64(corner.1 + end / 4 * (stretch.1 + 1))) / 4.0
+    })
+
+    (first, second) =
+      (Segment { from: places[0], to: places[1] }, Segment { from: places[2], to: places[3] })
+    expect first.crosses(second) == meet_exactly(ends[0], ends[1], ends[2], ends[3])
+  }
+}
+
 test "the nearest point is beside the segment, or else one of its ends" {
   wire = Segment { from: at(0.0, 0.0), to: at(10.0, 0.0) }
   expect wire.nearest_to(at(5.0, 3.0)) == at(5.0, 0.0)
