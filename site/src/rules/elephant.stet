@@ -38,6 +38,13 @@ pub spec fn crossed_no_wire(land: Land, from: Vector, to: Vector) -> Bool {
   identical(from, to) or land.fence.is_clear(from, to)
 }
 
+// Footprints are left by distance, so all of it has to be counted.
+pub spec fn counted_the_step(before: Elephant, after: Elephant) -> Bool {
+  step = before.position.distance_to(after.position)
+  identical(after.distance_walked, before.distance_walked + step)
+    or identical((after.position, after.distance_walked), (before.position, before.distance_walked))
+}
+
 // `shove` is the speed at which others are pushing it aside.
 pub fn Elephant.walk(
   edit self,
@@ -48,6 +55,7 @@ pub fn Elephant.walk(
   seconds: F64,
 ) {
   claim crossed_no_wire(land, old @position, @position) and @member == old @member
+  claim counted_the_step(old self, self)
 
   @steer(intent, agility, seconds)
   wanted = @position + (toward(@heading) * @speed + shove) * seconds

@@ -1,4 +1,7 @@
+import ./elephant { Intent, nimble }
+import ./land { Land }
 import ./trip { Order }
+import ./vector { at }
 import ./walks { heading_for, trip_among, walk_for }
 
 test "there's a footprint for every stride, left and right in turn" {
@@ -14,6 +17,16 @@ test "there's a footprint for every stride, left and right in turn" {
   }
 
   expect trip.trail.strides_by(:tumbo) > 45
+}
+
+test "a step that covers several strides leaves a footprint for each" {
+  var dogo = Elephant(:dogo, at(500.0, 500.0)), trail = Trail()
+  intent = Intent { aim: at(900.0, 500.0), speed: 140.0 }
+  dogo.walk(Land(at(2400.0, 1600.0)), intent, nimble, Vector {}, 0.5)
+
+  // He gets up to 95 units a second, and his stride is 10.8.
+  trail.track(dogo, 0.5)
+  expect dogo.distance_walked == 47.5 and trail.footprints.size == 4
 }
 
 test "a family that stands still leaves no prints" {

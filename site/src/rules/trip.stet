@@ -1,5 +1,5 @@
 // One walk to the river, from its first step to its last.
-import ./elephant { Elephant, Intent, crossed_no_wire, nimble, ponderous }
+import ./elephant { Elephant, Intent, counted_the_step, crossed_no_wire, nimble, ponderous }
 import ./family { Member }
 import ./following
 import ./hives { Hive }
@@ -41,6 +41,8 @@ pub type Trip {
   claim every place, elephant in @herd { elephant.member == Member.all[place] }
   claim @minds.size == @herd.size and @next_nudges.size == @herd.size
   claim @hives.size == @land.fence.wires.size
+  // However long the trip, every stride that anyone has taken has left a footprint.
+  claim every elephant in @herd { @trail.is_up_to_date_with(elephant) }
 
 // The family sets out in a line, facing east.
 pub fn Trip.new(take land: Land, start: Vector, size: HerdSize) -> Trip {
@@ -79,6 +81,9 @@ pub fn Trip.advance(edit self, order: Order, seconds: F64) {
   // Nobody is ever dropped from the family, and nobody steps across a wire.
   claim identical(@land, old @land) and stayed_together(@land, old @herd, @herd)
 
+  // Footprints are only ever added, and only where the family walks.
+  claim @trail.goes_on_from(old @trail, @herd, @seconds)
+
   // Bees startle every calf that's near them, and only reaching an adult calms it.
   claim if not old @is_over() { took_fright_or_comfort(old self, @minds) }
 
@@ -111,7 +116,7 @@ pub fn Trip.advance(edit self, order: Order, seconds: F64) {
   @change_minds(seconds)
   intents = List.filled_by(@herd.size, place => @intent_of(place, order))
   walk_all(@land, edit @herd, intents, seconds)
-  for elephant in @herd { @trail.track(elephant, @seconds) }
+  @trail.track_all(@herd, @seconds)
   @brush_all_wires()
   hives.advance_all(edit @hives, seconds)
 }
@@ -120,6 +125,7 @@ spec fn stayed_together(land: Land, before: [Elephant], after: [Elephant]) -> Bo
   after.size == before.size and every i in 0..after.size {
     after[i].member == before[i].member
       and crossed_no_wire(land, before[i].position, after[i].position)
+      and counted_the_step(before[i], after[i])
   }
 }
 
