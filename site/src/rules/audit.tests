@@ -1,0 +1,134 @@
+// Long and clumsy trips, each watched by an onlooker who keeps a separate account by README.md's
+// rules. This covers what the claims leave out, such as timing, and the numbers in the rules.
+import math
+import random
+import ./chapter { Chapter }
+import ./elephant { Elephant }
+import ./fence { Wire }
+import ./night { Night }
+import ./trail { Footprint }
+import ./trip { Order, Trip }
+import ./vector { Vector, at, toward }
+
+// `shakes` has an item for each wire, and `walkers` one for each elephant.
+data Account { shakes: List<Int>, walkers: List<Walker>, seconds: F64 = 0.0, prints_seen: Int = 0 }
+
+data Walker {
+  position: Vector,
+  distance: F64 = 0.0,
+  prints: Int = 0,
+  nudges: Int = 0,
+  may_nudge_at: F64 = 0.0,
+  startled_for: F64 = 0.0,
+}
+
+fn Account.new(trip: Trip) -> Account {
+  Account {
+    shakes: List.filled(trip.land.fence.wires.size, 0),
+    walkers: trip.herd.map(elephant => Walker { position: elephant.position }),
+  }
+}
+
+// Wires are joined where their ends are in the same spot, whatever numbers their posts have.
+fn Account.shake(edit self, wires: [Wire], wire: Int, strength: Int) {
+  if strength <= @shakes[wire] { return }
+  @shakes[wire] = strength
+  ends = [wires[wire].line.from, wires[wire].line.to]
+  for index, other in wires {
+    if ends.has(other.line.from) or ends.has(other.line.to) { @shake(wires, index, strength - 15) }
+  }
+}
+
+fn Account.watch_the_wires(edit self, wires: [Wire], place: Int, elephant: Elephant) {
+  if elephant.speed <= 2.0 or @seconds < @walkers[place].may_nudge_at { return }
+  var touched: Int? = none, nearest = elephant.member.radius
+  for index, wire in wires {
+    gap = wire.line.distance_to(elephant.position)
+    if gap < nearest { (touched, nearest) = (index, gap) }
+  }
+
+  wire = touched else return
+  strength = 20.0 + elephant.member.radius * 1.5 + elephant.speed * 0.4
+  @shake(wires, wire, strength.to_int_clamped(0, 100))
+  @walkers[place].nudges += 1
+  @walkers[place].may_nudge_at = @seconds + 1.5
+}
+
+fn Account.watch_the_ground(edit self, place: Int, elephant: Elephant, new_prints: [Footprint]) {
+  edit walker = @walkers[place]
+  walker.distance += walker.position.distance_to(elephant.position)
+  walker.position = elephant.position
+  for print in new_prints.filter(print => print.member == elephant.member) {
+    walker.prints += 1
+    expect print.foot.distance_to(elephant.position) < elephant.member.radius * 0.5
+  }
+
+  expect F64(walker.prints) == (walker.distance / (elephant.member.radius * 0.9)).floor()
+}
+
+fn Account.step(edit self, edit trip: Trip, order: Order, seconds: F64) {
+  if trip.is_over() { return }
+  trip.advance(order, seconds)
+  @seconds += seconds
+  for place, elephant in trip.herd {
+    @watch_the_wires(trip.land.fence.wires, place, elephant)
+    @watch_the_ground(place, elephant, trip.trail.footprints[@prints_seen..])
+
+    // No calf is left running for long.
+    edit walker = @walkers[place]
+    is_startled = trip.minds[place].mood == :startled
+    walker.startled_for = if is_startled { walker.startled_for + seconds } else { 0.0 }
+    expect walker.startled_for < 8.0
+  }
+
+  @prints_seen = trip.trail.footprints.size
+}
+
+// At each bend of the old path, the leader charges off at random for a while.
+fn blunder_along(night: Night, seed: Int, steps_a_second: Int) -> (Trip, Account) {
+  var trip = night.begin(), rng = random.new(seed)
+  var account = Account(trip)
+  for goal in night.old_path.map(leg => leg.to) + [at(night.land.size.x, 600.0)] {
+    (way, is_rumbling) = (toward(rng.float() * math.tau) * 300.0, rng.chance(0.2))
+    for _ in 0..5 * steps_a_second {
+      order = Order { aim: trip.leader().position + way, is_rumbling }
+      account.step(edit trip, order, 1.0 / F64(steps_a_second))
+    }
+
+    lead_to(edit trip, edit account, night.land.confine(goal), steps_a_second)
+  }
+
+  for _ in 0..60 * steps_a_second { account.step(edit trip, Order {}, 1.0 / F64(steps_a_second)) }
+  (trip, account)
+}
+
+fn lead_to(edit trip: Trip, edit account: Account, goal: Vector, steps_a_second: Int) {
+  for _ in 0..300 {
+    leader = trip.leader().position
+    if leader.distance_to(goal) < 50.0 { return }
+    route = trip.land.route(leader, goal) else panic("the leader is trapped")
+    order = Order { aim: leader + (route.next_stop() - leader).with_length(100.0) }
+    for _ in 0..steps_a_second / 5 { account.step(edit trip, order, 1.0 / F64(steps_a_second)) }
+  }
+}
+
+test "the hives, the footprints and the calves of a clumsy trip agree with an onlooker's account" {
+  set_time_limit(3m)
+  (chapter, seed) = (Chapter.all[each(0..6)], each(0..4))
+  (trip, account) = blunder_along(chapter.night(seed), seed, if seed == 0 { 60 } else { 30 })
+  expect trip.is_over() and trip.seconds == account.seconds
+  expect trip.hives.map(hive => Int(hive.hardest_shake)) == account.shakes
+  expect trip.hives_disturbed() == account.shakes.count(shake => shake >= 30)
+
+  // The trip has to be long and clumsy enough to show something.
+  expect trip.hives_disturbed() > 0
+  if chapter == :village {
+    expect account.walkers[6].prints > 400 and trip.hives_disturbed() > 80
+  }
+
+  for place, walker in account.walkers {
+    member = trip.herd[place].member
+    expect trip.trail.strides_by(member) == walker.prints
+    expect trip.trail.count(:nudged_a_wire, member) == walker.nudges
+  }
+}
