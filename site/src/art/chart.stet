@@ -6,7 +6,7 @@ import ./pen { Pen, disc, fill, line, outline, oval, ring, scatter, stroke }
 import ../rules/elephant { Elephant }
 import ../rules/family { Member }
 import ../rules/land { Field, Land, Planting, river_width }
-import ../rules/trail { Incident }
+import ../rules/trail { Footprint, Incident }
 import ../rules/trip { Trip }
 import ../rules/vector { Vector, at }
 
@@ -20,12 +20,30 @@ const caption_height = 150.0
 // The map shows the trip as far as `seconds`. If there's a `chosen` one, the others' prints fade.
 pub data Chart { trip: read Trip, title: Str, seconds: F64, chosen: Member? = none }
 
+fn Chart.is_finished(self) -> Bool { @seconds >= @trip.seconds }
+
+fn Chart.has_got_to(self, seconds: F64) -> Bool { @is_finished() or seconds <= @seconds }
+
 // A pixel of the canvas is one unit of ground.
 pub fn size_for(land: Land) -> (Int, Int) {
   (land.size.x.to_int_clamped(), (land.size.y + caption_height).to_int_clamped())
 }
 
 pub fn draw(pen: Pen, chart: Chart) {
+  // The finished map has every footprint, and marks as disturbed every hive that was.
+  claim every print in chart.trip.trail.footprints {
+    if chart.seconds >= chart.trip.seconds { draw_footprint(print: print) called }
+  }
+
+  claim every i, hive in chart.trip.hives {
+    if chart.seconds >= chart.trip.seconds {
+      draw_hive(
+        place: chart.trip.land.fence.wires[i].hive(),
+        is_disturbed: hive.is_disturbed(),
+      ) called
+    }
+  }
+
   trip = chart.trip
   pen.fill_style = paper
   pen.fill_rect(0, 0, pen.canvas.width, pen.canvas.height)
@@ -42,10 +60,7 @@ pub fn draw(pen: Pen, chart: Chart) {
     }
   }
 
-  for elephant in trip.herd.sorted_by(elephant => chart.chosen == elephant.member) {
-    draw_track(pen, chart, elephant)
-  }
-
+  draw_tracks(pen, chart)
   draw_caption(pen, chart)
 }
 
@@ -84,7 +99,7 @@ fn draw_field(pen: Pen, field: Field) {
 fn draw_hives(pen: Pen, chart: Chart) {
   for index, hive in chart.trip.hives {
     place = chart.trip.land.fence.wires[index].hive()
-    is_disturbed = hive.is_disturbed() and chart.trip.seconds - hive.awake_for <= chart.seconds
+    is_disturbed = hive.is_disturbed() and chart.has_got_to(chart.trip.seconds - hive.awake_for)
     if is_disturbed {
       disc(pen, place, 12.0 + F64(hive.hardest_shake) * 0.42, "rgb(216 67 31 / 0.22)")
     }
@@ -94,26 +109,54 @@ fn draw_hives(pen: Pen, chart: Chart) {
 }
 
 fn draw_hive(pen: Pen, place: Vector, is_disturbed: Bool) {
+  claim is_disturbed == disc(center: place, color: alarm) called
+
   if is_disturbed { disc(pen, place, 13.0, alarm) } else { disc(pen, place, 8.0, "#eab545") }
   stroke(pen, 2.0, ink)
 }
 
+// The chosen one's goes on top.
+fn draw_tracks(pen: Pen, chart: Chart) {
+  claim every print in chart.trip.trail.footprints {
+    if chart.is_finished() { draw_footprint(print: print) called }
+  }
+
+  walkers = chart.trip.herd.sorted_by(elephant => chart.chosen == elephant.member)
+  prove every print in chart.trip.trail.footprints {
+    walker = chart.trip.herd[Int(print.member)]
+    walker.member == print.member and any other in walkers { identical(other, walker) }
+  }
+
+  for place, elephant in walkers {
+    invariant every print in chart.trip.trail.footprints {
+      if chart.is_finished() and any done in 0..place { walkers[done].member == print.member } {
+        draw_footprint(print: print) called
+      }
+    }
+
+    draw_track(pen, chart, elephant)
+  }
+}
+
 fn draw_track(pen: Pen, chart: Chart, elephant: Elephant) {
+  claim every print in chart.trip.trail.footprints {
+    if chart.is_finished() and print.member == elephant.member {
+      draw_footprint(print: print) called
+    }
+  }
+
   (member, trail) = (elephant.member, chart.trip.trail)
   prints =
-    trail.footprints.filter(print => print.member == member and print.seconds <= chart.seconds)
+    trail.footprints.filter(print => print.member == member and chart.has_got_to(print.seconds))
   strength = if chart.chosen is none or chart.chosen == member { 1.0 } else { 0.12 }
   pen.global_alpha = strength * 0.4
   line(pen, prints.map(print => print.body), 1.5, member.color)
   pen.global_alpha = strength * 0.85
-  size = 1.2 + member.radius * 0.17
-  for print in prints {
-    oval(pen, print.foot, size * 1.2, size, print.heading, member.color)
-  }
+  for print in prints { draw_footprint(pen, print) }
 
   pen.global_alpha = strength
   for incident in trail.incidents {
-    if incident.member == member and incident.seconds <= chart.seconds {
+    if incident.member == member and chart.has_got_to(incident.seconds) {
       draw_incident(pen, incident)
     }
   }
@@ -131,6 +174,13 @@ fn draw_track(pen: Pen, chart: Chart, elephant: Elephant) {
   }
 
   pen.global_alpha = 1
+}
+
+fn draw_footprint(pen: Pen, print: Footprint) {
+  claim oval(center: print.foot) called
+
+  size = 1.2 + print.member.radius * 0.17
+  oval(pen, print.foot, size * 1.2, size, print.heading, print.member.color)
 }
 
 fn draw_incident(pen: Pen, incident: Incident) {

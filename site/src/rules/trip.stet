@@ -43,6 +43,7 @@ pub type Trip {
   claim @hives.size == @land.fence.wires.size
   // However long the trip, every stride that anyone has taken has left a footprint.
   claim every elephant in @herd { @trail.is_up_to_date_with(elephant) }
+  claim every print in @trail.footprints { Int(print.member) < @herd.size }
 
 // The family sets out in a line, facing east.
 pub fn Trip.new(take land: Land, start: Vector, size: HerdSize) -> Trip {
