@@ -23,13 +23,28 @@ pub fn of(trip: Trip, sunrise: Int) -> Outcome? {
       and outcome.has(:honest) == (every crop in trip.crops { not crop.is_eaten })
   }
 
+  // The count that's shown is of every hive that has felt a nudge of 30 or more.
+  claim if result is some(outcome) {
+    outcome.hives_disturbed == trip.hives.count(hive => hive.hardest_shake >= 30)
+  }
+
+  claim if result is some(outcome) and 0.0 <= trip.seconds <= 1e6 and 0 <= sunrise <= 1_000_000 {
+    outcome.has(:early) == (trip.seconds.ceil() <= F64(sunrise))
+  }
+
   if not trip.is_over() { return none }
   Outcome {
-    seconds: trip.seconds.ceil().to_int_clamped(0, 1_000_000_000),
+    seconds: rounded_up(trip.seconds),
     sunrise,
     hives_disturbed: trip.hives_disturbed(),
     crops_eaten: trip.crops_eaten(),
   }
+}
+
+fn rounded_up(seconds: F64) -> Size {
+  claim if 0.0 <= seconds <= 1e6 { F64(result) == seconds.ceil() }
+
+  seconds.ceil().to_int_clamped(0, 1_000_000_000)
 }
 
 pub fn Outcome.has(self, mark: Mark) -> Bool {
@@ -42,4 +57,9 @@ pub fn Outcome.has(self, mark: Mark) -> Bool {
 
 pub fn Outcome.marks(self) -> List<Mark> { Mark.all.filter(mark => @has(mark)) }
 
-pub fn Outcome.score(self) -> Score { Score { stars: @marks().size, seconds: @seconds } }
+pub fn Outcome.score(self) -> Score {
+  claim result.stars == Int(@has(:quiet)) + Int(@has(:honest)) + Int(@has(:early))
+  claim result.seconds == @seconds
+
+  Score { stars: @marks().size, seconds: @seconds }
+}

@@ -25,6 +25,13 @@ pub fn Records.enter(edit self, night: Str, score: Score) {
     @bests.get(name) is some(after) and after.stars >= before.stars
   }
 
+  // A best time is only given up for more stars, and only on the night that was walked.
+  claim every name, before in old @bests {
+    @bests.get(name) is some(after)
+      and (after == before or name == night)
+      and (after.stars > before.stars or after.seconds <= before.seconds)
+  }
+
   if @bests.get(night) is some(best) and not score.beats(best) { return }
   @bests[night] = score
 }
