@@ -29,6 +29,13 @@ var guide = Guide { path: [] }
 // This goes up whenever the land changes, so that the stage knows to paint it again.
 pub var land_version = 0
 
+// A trip goes on until everyone is at the water, and the map is always of one that has got there.
+tested claim match @phase {
+  :choosing => true
+  :walking | :paused => not @trip.is_over()
+  :celebrating(result) | :looking_back(result) => outcome.of(@trip, @night.sunrise) == result
+}
+
 live records = storage.slot("records", Records {})
 
 pub fn best_on(choice: Chapter) -> Score? { @records.value.bests.get(choice.name) }

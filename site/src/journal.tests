@@ -73,6 +73,13 @@ test "the map can be saved, and the next night starts afresh" {
   expect picture.name == "The Wide Lane.png"
   expect picture.body.be32(16) == 2300 and picture.body.be32(20) == 1450
 
+  // That was saved while the page's map was half drawn, and it's the same as one saved at the end.
+  wait(5s)
+  tab.click(css("button", showing: "Pili"))
+  tab.click("Save map")
+  wait(1s)
+  expect tab.downloads().size == 2 and tab.downloads()[1].body == picture.body
+
   tab.click("Next: Melon Row")
   wait(2s)
   expect tab.texts(css(".tally dd")) == ["0", "0", "1:00"] and tab.count(css(".family li")) == 5
