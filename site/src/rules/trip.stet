@@ -43,6 +43,7 @@ pub type Trip {
   claim @hives.size == @land.fence.wires.size
   // However long the trip, every stride that anyone has taken has left a footprint.
   claim every elephant in @herd { @trail.is_up_to_date_with(elephant) }
+  // The map draws the tracks of those in the herd, and there are no others.
   claim every print in @trail.footprints { Int(print.member) < @herd.size }
 
 // The family sets out in a line, facing east.
@@ -122,107 +123,6 @@ pub fn Trip.advance(edit self, order: Order, seconds: F64) {
   hives.advance_all(edit @hives, seconds)
 }
 
-spec fn stayed_together(land: Land, before: [Elephant], after: [Elephant]) -> Bool {
-  after.size == before.size and every i in 0..after.size {
-    after[i].member == before[i].member
-      and crossed_no_wire(land, before[i].position, after[i].position)
-      and counted_the_step(before[i], after[i])
-  }
-}
-
-spec fn took_fright_or_comfort(before: Trip, minds: [Mind]) -> Bool {
-  swarms = hives.swarms(before.hives, before.land.fence)
-  every place in 1..before.herd.size {
-    (minds[place].mood == :startled) == mind.is_afraid(
-      before.minds[place].mood,
-      before.herd[place],
-      before.herd,
-      before.land,
-      swarms,
-    )
-  }
-}
-
-spec fn ran_for_refuge(
-  land: Land,
-  before: [Elephant],
-  after: [Elephant],
-  place: Size,
-  seconds: F64,
-) -> Bool {
-  if refuge.nearest(land, before, before[place].position) is some(safety) {
-    intent = Intent { aim: safety.route.stops[1], speed: mind.bolting_speed }
-    took_a_step(land, before, after, place, intent, seconds)
-  }
-}
-
-// They walk in turn, so each is jostled by those ahead from where they've got to.
-spec fn took_a_step(
-  land: Land,
-  before: [Elephant],
-  after: [Elephant],
-  place: Size,
-  intent: Intent,
-  seconds: F64,
-) -> Bool {
-  shove = following.jostle(after[..place] + before[place..], place)
-  identical(after[place], before[place].walked(land, intent, nimble, shove, seconds))
-}
-
-spec fn shaken_only_by(herd: [Elephant], land: Land, before: [Hive], after: [Hive]) -> Bool {
-  after.size == before.size and every i, hive in after {
-    hive.hardest_shake >= before[i].hardest_shake
-      and hive.hardest_sent() >= before[i].hardest_sent()
-      and if hive.hardest_sent() > before[i].hardest_sent() {
-        any elephant in herd { sends(elephant, land, i, hive.hardest_sent()) }
-      }
-  }
-}
-
-// So a farm that's joined to no other is left in peace for as long as nobody touches it, whatever
-// happens to the fence next door.
-pub proof fn leaves_in_peace(
-  herd: [Elephant],
-  land: Land,
-  before: [Hive],
-  after: [Hive],
-  farm: Set<Int>,
-  hive: Size,
-) {
-  require shaken_only_by(herd, land, before, after) and after.size == land.fence.wires.size
-  require nudge.stands_apart(land.fence.wires, farm) and farm.has(hive) and hive < after.size
-  require every i, wire in land.fence.wires {
-    if farm.has(i) {
-      every elephant in herd { not elephant.touches(wire) }
-    }
-  }
-
-  claim after[hive].hardest_sent() == before[hive].hardest_sent()
-
-  prove every elephant in herd {
-    if sends(elephant, land, hive, after[hive].hardest_sent()) { after[hive].hardest_sent() == 0 }
-  } by {
-    if elephant.touched_wire(land) is some(wire) {
-      nudge.stays_out(land.fence.wires, wire, elephant.nudge_strength(), farm, hive)
-    }
-  }
-}
-
-// The elephant is touching a wire, and its nudge has this strength when it gets to this hive.
-spec fn sends(elephant: Elephant, land: Land, hive: Size, strength: Strength) -> Bool {
-  wires = land.fence.wires
-  elephant.touched_wire(land) is some(wire)
-    and elephant.touches(wires[wire])
-    and strength == spread(wires, wire, elephant.nudge_strength())[hive]
-}
-
-spec fn has_nudged(elephant: Elephant, land: Land, hives: [Hive]) -> Bool {
-  if elephant.touched_wire(land) is some(wire) {
-    felt = spread(land.fence.wires, wire, elephant.nudge_strength())
-    every i, hive in hives { hive.hardest_sent() >= felt[i] }
-  }
-}
-
 fn walk_all(land: Land, edit herd: List<Elephant>, intents: [Intent], seconds: F64) {
   proved require herd.size == intents.size <= Member.all.size
   claim stayed_together(land, old herd, herd)
@@ -298,6 +198,8 @@ fn Trip.brush_all_wires(edit self) {
 }
 
 fn Trip.brush_wires(edit self, place: Size) {
+  claim shaken_only_by(@herd, @land, old @hives, @hives)
+
   if @seconds < @next_nudges[place] or not @herd[place].is_moving() { return }
   wire = @herd[place].touched_wire(@land) else return
   hives.send_nudge(edit @hives, @land.fence, wire, @herd[place].nudge_strength())
@@ -313,4 +215,107 @@ fn Trip.note(edit self, mishap: Mishap, place: Size) {
     place: elephant.position,
     seconds: @seconds,
   })
+}
+
+// The rest of this file says what the claims above mean, and none of it runs.
+
+spec fn stayed_together(land: Land, before: [Elephant], after: [Elephant]) -> Bool {
+  after.size == before.size and every i in 0..after.size {
+    after[i].member == before[i].member
+      and crossed_no_wire(land, before[i].position, after[i].position)
+      and counted_the_step(before[i], after[i])
+  }
+}
+
+spec fn took_fright_or_comfort(before: Trip, minds: [Mind]) -> Bool {
+  swarms = hives.swarms(before.hives, before.land.fence)
+  every place in 1..before.herd.size {
+    (minds[place].mood == :startled) == mind.is_afraid(
+      before.minds[place].mood,
+      before.herd[place],
+      before.herd,
+      before.land,
+      swarms,
+    )
+  }
+}
+
+spec fn ran_for_refuge(
+  land: Land,
+  before: [Elephant],
+  after: [Elephant],
+  place: Size,
+  seconds: F64,
+) -> Bool {
+  if refuge.nearest(land, before, before[place].position) is some(safety) {
+    intent = Intent { aim: safety.route.stops[1], speed: mind.bolting_speed }
+    took_a_step(land, before, after, place, intent, seconds)
+  }
+}
+
+// They walk in turn, so each is jostled by those ahead from where they've got to.
+spec fn took_a_step(
+  land: Land,
+  before: [Elephant],
+  after: [Elephant],
+  place: Size,
+  intent: Intent,
+  seconds: F64,
+) -> Bool {
+  shove = following.jostle(after[..place] + before[place..], place)
+  identical(after[place], before[place].walked(land, intent, nimble, shove, seconds))
+}
+
+spec fn shaken_only_by(herd: [Elephant], land: Land, before: [Hive], after: [Hive]) -> Bool {
+  after.size == before.size and every i, hive in after {
+    hive.hardest_shake >= before[i].hardest_shake
+      and hive.hardest_sent() >= before[i].hardest_sent()
+      and if hive.hardest_sent() > before[i].hardest_sent() {
+        any elephant in herd { sends(elephant, land, i, hive.hardest_sent()) }
+      }
+  }
+}
+
+// The elephant is touching a wire, and its nudge has this strength when it gets to this hive.
+spec fn sends(elephant: Elephant, land: Land, hive: Size, strength: Strength) -> Bool {
+  wires = land.fence.wires
+  elephant.touched_wire(land) is some(wire)
+    and elephant.touches(wires[wire])
+    and strength == spread(wires, wire, elephant.nudge_strength())[hive]
+}
+
+spec fn has_nudged(elephant: Elephant, land: Land, hives: [Hive]) -> Bool {
+  if elephant.touched_wire(land) is some(wire) {
+    felt = spread(land.fence.wires, wire, elephant.nudge_strength())
+    every i, hive in hives { hive.hardest_sent() >= felt[i] }
+  }
+}
+
+// A farm that's joined to no other is left in peace for as long as nobody touches it, whatever
+// happens to the fence next door. `Trip.advance` claims the first thing that this requires.
+pub proof fn leaves_in_peace(
+  herd: [Elephant],
+  land: Land,
+  before: [Hive],
+  after: [Hive],
+  farm: Set<Int>,
+  hive: Size,
+) {
+  require shaken_only_by(herd, land, before, after) and after.size == land.fence.wires.size
+  require nudge.stands_apart(land.fence.wires, farm) and farm.has(hive) and hive < after.size
+  require every i, wire in land.fence.wires {
+    if farm.has(i) {
+      every elephant in herd { not elephant.touches(wire) }
+    }
+  }
+
+  claim after[hive].hardest_sent() == before[hive].hardest_sent()
+
+  prove every elephant in herd {
+    if sends(elephant, land, hive, after[hive].hardest_sent()) { after[hive].hardest_sent() == 0 }
+  } by {
+    if elephant.touched_wire(land) is some(wire) {
+      nudge.stays_out(land.fence.wires, wire, elephant.nudge_strength(), farm, hive)
+    }
+  }
 }
