@@ -21,28 +21,37 @@ There are five nights laid out by hand, and uncharted farms that are new each ti
 
 ## The rules
 
-**A nudge spreads only along connected wires, weakening at each post.** Its strength, up to 100, comes from the elephant's weight and speed, and it loses 15 at a post. A hive that feels 30 or more is disturbed, and its bees are out for five seconds.
-- Proved: a nudge reaches another wire only across a post that it shares with a wire that feels it more, and is 15 weaker there. It crosses every post that it reaches, and never gets into a fence that isn't joined on. Each hive is sent what its own wire feels. A hive is never shaken harder than what it was sent, and once disturbed it stays counted.
-- Only tested: which posts are shared when a fence is built, and which wire an elephant has touched.
+**A nudge spreads only along connected wires, weakening at each post.** Its strength, up to 100, comes from the elephant's weight and speed, and it loses 15 at a post. A hive that feels 30 or more is disturbed, and its bees are out for five seconds. An elephant nudges the nearest wire that it touches, only while it's walking, and then no wire for a second and a half.
+- Proved: a nudge reaches another wire only across a post that it shares with a wire that feels it more, and is weaker there by a fixed amount. It crosses every post that it reaches. Wires that share a post really meet there, and no two posts stand in one spot.
+- Proved, of every step of a trip: a hive is shaken harder only by a nudge that has spread to it from a wire that an elephant touched. So a farm that's joined to no other is left in peace until someone touches it. A walking elephant that's due to nudge a wire does, and even the lightest touch is enough for that wire's hive. A hive that's disturbed stays counted, and bees come out of no other.
+- Only tested: the distance from an elephant to a wire, which decides what it touches. So are the loss of 15, the formula for strength, and all the timing: that a nudge which is sent does arrive, how long the bees stay out, and the wait between nudges. That the lands' wires are joined wherever they meet is tested on the five nights and a sample of uncharted farms.
 
-**A startled calf heads for the nearest adult it can reach without crossing a fence.** "Nearest" is by walking distance, round the ends of fences if need be, and the calf chooses again at every step. Once it has been comforted, it keeps its nerve for a few seconds, so that it can get past the same bees.
-- Proved: whatever the player does, a startled calf aims along a route that ends at an adult and has no leg that crosses a wire. No other adult has a shorter route among those that the search finds, and if an adult is in plain sight, the calf has somewhere to run.
-- Proved: no step by any elephant crosses a wire. Each step is checked before it's taken.
-- Only tested: that the search finds the shortest way round and measures it rightly, which is compared with a slow search over the same turning points. So are the test of whether two lines cross, which the proofs above rely on, and when a calf takes fright or calms down.
+**A startled calf heads for the nearest adult it can reach without crossing a fence.** "Nearest" is by walking distance, round the ends of fences if need be, and the calf chooses again at every step. A route turns only at fixed points that are 34 units clear of a corner, and is measured that way. Once a calf has been comforted, it keeps its nerve for a few seconds, so that it can get past the same bees.
+- Proved, of every step of a trip: bees startle any calf that's near them, unless it has just been comforted, and it stays startled until it's beside an adult with no wire between them.
+- Proved, of every step too: whatever the player does, a startled calf walks with its aim on the next stop of a route that ends at an adult and has no leg that crosses a wire. A route's length is the sum of its legs, and no other adult's route is shorter. There is a route if any adult is in plain sight, or can be reached by way of the turning points.
+- Checked before each step is taken, and so proved: no step by any elephant crosses a wire.
+- Only tested: that the search's route to each adult is the shortest over the turning points, which is compared with a slow search. That there are enough turning points, which is compared with distances paced out on a grid. The test of whether two lines cross, which the proofs above rely on. How an elephant turns and speeds up toward its aim, that a calf does get there, and how long it keeps its nerve.
 
 **The trip ends only when every member of the family is at the water.** The sunrise costs a star, and ends nothing. A trip can be given up, but then it has no map and no record.
-- Proved: a trip has an outcome exactly when everyone is at the water, and nobody is dropped from the family on the way. The page's map and stars need that outcome. The stars for hives and melons are given exactly when none was disturbed or taken.
-- Only tested: where the water is, the star for time, and that a scattered family can always be got there in the end.
+- Proved: a trip has an outcome exactly when everyone is at the water, and nobody is dropped from the family on the way. The stars for hives and melons are given exactly when none was disturbed or taken. The star for time is given exactly when the trip ended by sunrise, for any trip of up to a million seconds.
+- Only tested: where the water is, and that a scattered family can always be got there in the end. That the page stops the walk just when the trip is over, and shows that trip's outcome, is checked after each event of the page's tests.
 
-**Also proved:** entering a trip in the records never lowers the stars for any night.
+**At the river, the route is drawn with every footprint and every hive disturbed.**
+- Proved: however long a trip is, each stride that an elephant finishes leaves a footprint, which records where it stood and is never lost or moved. Drawing the finished map paints every footprint, and paints every disturbed hive in red.
+- Only tested: that a foot lands beside the body, that there are no extra prints or red hives, that the page gets to the finished map, and that the paint shows. For that, a trip of 84 seconds through the village is played in Chromium. Every hive is read back, and every footprint that isn't by one of its own elephant's signs, which are drawn on top.
+- The saved picture's pixels aren't read back. It's tested to have the right size, and to be the same whenever it's saved.
 
-**Also only tested:** that followers cut corners and reach for melons, and what a rumble does. That each of the five nights can be walked for three stars, and that rumbling all the way is too slow. That a sample of uncharted farms can be passed quietly, though three stars aren't promised there. The controls, the figures that the page shows, and the hives and a run of footprints on the map are read back in Chromium. Nothing checks how the sound sounds.
+**Also proved:** a trip's score counts its stars. Entering it in the records never lowers the stars for any night, gives up a best time only for a better trip, and changes no other night's record.
+
+**Also only tested:** that followers cut corners and reach for melons, and what a rumble does. That each of the five nights can be walked for three stars, and that rumbling all the way is too slow. That a sample of uncharted farms can be passed quietly, though three stars aren't promised there. Long, clumsy trips on every night are compared with a separate account of each hive and footprint, in rules/audit.tests. The controls and the figures that the page shows are read back in Chromium. Nothing checks how the sound sounds.
+
+The proofs say nothing of a step that panics or never ends.
 
 ## The code
 
 Everything is in site/src.
 
-- rules/ has no vars or views. Start with trip.stet, which moves the family on by one step. The three rules are in nudge.stet, refuge.stet and outcome.stet.
+- rules/ has no vars or views. Start with trip.stet, which moves the family on by one step. The three rules are in nudge.stet, refuge.stet and outcome.stet, and the claims on `Trip.advance` tie the first two to each step.
 - art/ draws on the canvases. scene.stet is one frame, and chart.stet is the map.
 - game.stet has the state, and the files beside it are the screens and the sound.
 
