@@ -109,6 +109,33 @@ test "an elephant who stands against a wire doesn't go on nudging it" {
   expect trip.trail.count(:nudged_a_wire, :zuri) == 1
 }
 
+// Tumbo stands between Zuri and a fence, and she walks on until he's pressed against it.
+fn shove_tumbo(edit trip: Trip) {
+  trip.herd[0] = Elephant(:zuri, at(500.0, 500.0))
+  trip.herd[1] = Elephant(:tumbo, at(570.0, 500.0))
+  walk_until(edit trip, heading_for(625.0, 500.0), now => now.herd[1].position.x > 625.0)
+  expect not trip.herd[1].is_moving() and trip.leader().touched_wire(trip.land) is none
+}
+
+test "a calf who's shoved into a wire brings the bees out, and does again once they've gone in" {
+  var trip = trip_among([[at(640.0, 455.0), at(640.0, 545.0)]], 2)
+  for shoves in 1..=2 {
+    shove_tumbo(edit trip)
+    expect trip.hives[0].swarming > 4.9 and trip.trail.count(:nudged_a_wire, :tumbo) == shoves
+    trip.herd[1] = Elephant(:tumbo, at(500.0, 500.0))
+    walk_for(edit trip, 8, Order {})
+    expect trip.hives[0].swarming == 0.0
+  }
+}
+
+test "an elephant who brushes two fences nudges both, at once or one just after the other" {
+  x = 700.0 + each(0.0, 40.0)
+  var trip = trip_among([[at(700.0, 400.0), at(700.0, 478.0)], [at(x, 522.0), at(x, 600.0)]], 1)
+  walk_to(edit trip, 1000.0, 500.0)
+  expect trip.hives.map(hive => hive.is_disturbed()) == [true, true]
+  expect trip.trail.count(:nudged_a_wire, :zuri) == 2
+}
+
 test "a nudge leaves alone a fence that stands close behind, but isn't joined" {
   var trip =
     trip_among([[at(700.0, 300.0), at(700.0, 700.0)], [at(730.0, 300.0), at(730.0, 700.0)]], 1)
