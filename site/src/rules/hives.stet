@@ -28,6 +28,9 @@ pub fn Hive.new() -> Hive { Hive {} }
 
 pub fn Hive.is_disturbed(self) -> Bool { @hardest_shake >= waking_strength }
 
+// Its bees are out, or a nudge is on its way that will bring them out.
+pub fn Hive.is_roused(self) -> Bool { @swarming > 0.0 or @incoming >= waking_strength }
+
 // The hardest nudge that it has been sent, whether or not that has arrived yet.
 pub spec fn Hive.hardest_sent(self) -> Strength { max(@hardest_shake, @incoming) }
 

@@ -107,6 +107,11 @@ pub fn Trip.advance(edit self, order: Order, seconds: F64) {
     }
   }
 
+  // Nobody gets away with coming up against a wire, however they got there.
+  claim every place, elephant in @herd {
+    roused_what_it_met((old @herd)[place], elephant, @land, old @hives, @hives)
+  }
+
   if @is_over() { return }
   @seconds += seconds
   @hush = if order.is_rumbling {
@@ -288,6 +293,22 @@ spec fn has_nudged(elephant: Elephant, land: Land, hives: [Hive]) -> Bool {
   if elephant.touched_wire(land) is some(wire) {
     felt = spread(land.fence.wires, wire, elephant.nudge_strength())
     every i, hive in hives { hive.hardest_sent() >= felt[i] }
+  }
+}
+
+// Each wire that the elephant has come to touch has its bees roused, unless they already were.
+spec fn roused_what_it_met(
+  was: Elephant,
+  elephant: Elephant,
+  land: Land,
+  before: [Hive],
+  after: [Hive],
+) -> Bool {
+  every i, wire in land.fence.wires {
+    if elephant.touches(wire) and not was.touches(wire) {
+      after[i].hardest_sent() >= hives.waking_strength
+        and (before[i].is_roused() or after[i].is_roused())
+    }
   }
 }
 
