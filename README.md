@@ -21,9 +21,9 @@ There are five nights laid out by hand, and uncharted farms that are new each ti
 
 ## The rules
 
-**A nudge spreads only along connected wires, weakening at each post.** Its strength, up to 100, comes from the elephant's weight and speed, and it loses 15 at a post. A hive that feels 30 or more is disturbed, and its bees are out for five seconds. An elephant nudges the nearest wire that it touches, only while it's walking, and then no wire for a second and a half.
+**A nudge spreads only along connected wires, weakening at each post.** Its strength, up to 100, comes from the elephant's weight and speed, and it loses 15 at a post. A hive that feels 30 or more is disturbed, and its bees are out for five seconds. An elephant nudges any wire that it comes up against, even if it was shoved there, unless that wire's bees are already roused. One that's walking also nudges the nearest wire that it touches, whenever a second and a half has passed since its last nudge.
 - Proved: a nudge reaches another wire only across a post that it shares with a wire that feels it more, and is weaker there by a fixed amount. It crosses every post that it reaches. Wires that share a post really meet there, and no two posts stand in one spot.
-- Proved, of every step of a trip: a hive is shaken harder only by a nudge that has spread to it from a wire that an elephant touched. So a farm that's joined to no other is left in peace until someone touches it. A walking elephant that's due to nudge a wire does, and even the lightest touch is enough for that wire's hive. A hive that's disturbed stays counted, and bees come out of no other.
+- Proved, of every step of a trip: a hive is shaken harder only by a nudge that has spread to it from a wire that an elephant touched. So a farm that's joined to no other is left in peace until someone touches it. Whenever an elephant comes to touch a wire, however lightly, that wire's hive has been sent a nudge that's enough to disturb it, and its bees are roused unless they already were. A walking elephant that's due to nudge a wire does. A hive that's disturbed stays counted, and bees come out of no other.
 - Only tested: the distance from an elephant to a wire, which decides what it touches. So are the loss of 15, the formula for strength, and all the timing: that a nudge which is sent does arrive, how long the bees stay out, and the wait between nudges. That the lands' wires are joined wherever they meet is tested on the five nights and a sample of uncharted farms.
 
 **A startled calf heads for the nearest adult it can reach without crossing a fence.** "Nearest" is by walking distance, round the ends of fences if need be, and the calf chooses again at every step. A route turns only at fixed points that are 34 units clear of a corner, and is measured that way. Once a calf has been comforted, it keeps its nerve for a few seconds, so that it can get past the same bees.

@@ -10,8 +10,14 @@ import ./trail { Footprint }
 import ./trip { Order, Trip }
 import ./vector { Vector, at, toward }
 
-// `shakes` has an item for each wire, and `walkers` one for each elephant.
-data Account { shakes: List<Int>, walkers: List<Walker>, seconds: F64 = 0.0, prints_seen: Int = 0 }
+// `shakes` and `are_roused` have an item for each wire, and `walkers` one for each elephant.
+data Account {
+  shakes: List<Int>,
+  walkers: List<Walker>,
+  are_roused: List<Bool> = [],
+  seconds: F64 = 0.0,
+  prints_seen: Int = 0,
+}
 
 data Walker {
   position: Vector,
@@ -30,16 +36,31 @@ fn Account.new(trip: Trip) -> Account {
 }
 
 // Wires are joined where their ends are in the same spot, whatever numbers their posts have.
-fn Account.shake(edit self, wires: [Wire], wire: Int, strength: Int) {
-  if strength <= @shakes[wire] { return }
-  @shakes[wire] = strength
+fn shake(edit felt: List<Int>, wires: [Wire], wire: Int, strength: Int) {
+  if strength <= felt[wire] { return }
+  felt[wire] = strength
   ends = [wires[wire].line.from, wires[wire].line.to]
   for index, other in wires {
-    if ends.has(other.line.from) or ends.has(other.line.to) { @shake(wires, index, strength - 15) }
+    if ends.has(other.line.from) or ends.has(other.line.to) {
+      shake(edit felt, wires, index, strength - 15)
+    }
   }
 }
 
-fn Account.watch_the_wires(edit self, wires: [Wire], place: Int, elephant: Elephant) {
+fn Account.nudge(edit self, wires: [Wire], wire: Int, place: Int, elephant: Elephant) {
+  var felt = List.filled(wires.size, 0)
+  strength = 20.0 + elephant.member.radius * 1.5 + elephant.speed * 0.4
+  shake(edit felt, wires, wire, strength.to_int_clamped(0, 100))
+  for index, share in felt {
+    @shakes[index] = max(@shakes[index], share)
+    if share >= 30 { @are_roused[index] = true }
+  }
+
+  @walkers[place].nudges += 1
+  @walkers[place].may_nudge_at = @seconds + 1.5
+}
+
+fn Account.watch_for_rubbing(edit self, wires: [Wire], place: Int, elephant: Elephant) {
   if elephant.speed <= 2.0 or @seconds < @walkers[place].may_nudge_at { return }
   var touched: Int? = none, nearest = elephant.member.radius
   for index, wire in wires {
@@ -47,11 +68,18 @@ fn Account.watch_the_wires(edit self, wires: [Wire], place: Int, elephant: Eleph
     if gap < nearest { (touched, nearest) = (index, gap) }
   }
 
-  wire = touched else return
-  strength = 20.0 + elephant.member.radius * 1.5 + elephant.speed * 0.4
-  @shake(wires, wire, strength.to_int_clamped(0, 100))
-  @walkers[place].nudges += 1
-  @walkers[place].may_nudge_at = @seconds + 1.5
+  if touched is some(wire) { @nudge(wires, wire, place, elephant) }
+}
+
+fn Account.watch_for_bumps(edit self, wires: [Wire], place: Int, elephant: Elephant) {
+  for index, wire in wires {
+    if wire.line.distance_to(elephant.position) >= elephant.member.radius { continue }
+    was_clear = wire.line.distance_to(@walkers[place].position) >= elephant.member.radius
+    if was_clear and not @are_roused[index] { @nudge(wires, index, place, elephant) }
+
+    // Whatever the rules for nudging are, a wire that has been touched has a disturbed hive.
+    expect @shakes[index] >= 30
+  }
 }
 
 fn Account.watch_the_ground(edit self, place: Int, elephant: Elephant, new_prints: [Footprint]) {
@@ -68,10 +96,14 @@ fn Account.watch_the_ground(edit self, place: Int, elephant: Elephant, new_print
 
 fn Account.step(edit self, edit trip: Trip, order: Order, seconds: F64) {
   if trip.is_over() { return }
+
+  // The onlooker doesn't time the bees, and only looks to see where they are.
+  @are_roused = trip.hives.map(hive => hive.is_roused())
   trip.advance(order, seconds)
   @seconds += seconds
+  for place, elephant in trip.herd { @watch_for_rubbing(trip.land.fence.wires, place, elephant) }
   for place, elephant in trip.herd {
-    @watch_the_wires(trip.land.fence.wires, place, elephant)
+    @watch_for_bumps(trip.land.fence.wires, place, elephant)
     @watch_the_ground(place, elephant, trip.trail.footprints[@prints_seen..])
 
     // No calf is left running for long.

@@ -101,6 +101,10 @@ fn Elephant.pushed_off_wires(self, land: Land, wanted: Vector) -> Vector {
 
 pub spec fn Elephant.touches(self, wire: Wire) -> Bool { wire.is_within(@member.radius, @position) }
 
+pub fn Elephant.touched_wires(self, land: Land) -> List<Int> {
+  land.fence.wires_within(@member.radius, @position)
+}
+
 // The nearest of the wires that its body is against.
 pub fn Elephant.touched_wire(self, land: Land) -> Int? {
   claim if result is some(wire) {
@@ -111,7 +115,7 @@ pub fn Elephant.touched_wire(self, land: Land) -> Int? {
     every wire in land.fence.wires { not @touches(wire) }
   }
 
-  touched = land.fence.wires_within(@member.radius, @position)
+  touched = @touched_wires(land)
   touched.min_by(index => land.fence.wires[index].line.distance_to(@position).ordered_bits())
 }
 
@@ -119,7 +123,7 @@ pub fn Elephant.is_moving(self) -> Bool { @speed > 2.0 }
 
 // Weight and speed both count, and the lightest touch is enough to wake the nearest hive.
 pub fn Elephant.nudge_strength(self) -> Strength {
-  claim if @is_moving() { result >= hives.waking_strength }
+  claim result >= hives.waking_strength
 
-  (20.0 + @member.radius * 1.5 + @speed * 0.4).to_int_clamped(0, 100)
+  (20.0 + @member.radius * 1.5 + @speed * 0.4).to_int_clamped(hives.waking_strength, 100)
 }

@@ -34,10 +34,17 @@ pub fn Hive.is_roused(self) -> Bool { @swarming > 0.0 or @incoming >= waking_str
 // The hardest nudge that it has been sent, whether or not that has arrived yet.
 pub spec fn Hive.hardest_sent(self) -> Strength { max(@hardest_shake, @incoming) }
 
+// Nudges may have been sent, but no time has passed.
+pub spec fn were_only_sent_to(before: [Hive], after: [Hive]) -> Bool {
+  after.size == before.size and every i, hive in after {
+    identical(hive.swarming, before[i].swarming) and hive.incoming >= before[i].incoming
+  }
+}
+
 // Sends a nudge along the fence from the wire at `touched`.
 pub fn send_nudge(edit hives: List<Hive>, fence: Fence, touched: Size, strength: Strength) {
   require hives.size == fence.wires.size and touched < hives.size
-  claim hives.size == old hives.size
+  claim were_only_sent_to(old hives, hives)
 
   // Each hive gets what its own wire feels, and one whose wire feels nothing is left alone.
   spec expected = spread(fence.wires, touched, strength)
@@ -86,6 +93,7 @@ pub fn advance_all(edit hives: List<Hive>, seconds: F64) {
   claim every i, hive in hives {
     hive.hardest_sent() == (old hives)[i].hardest_sent()
       and hive.hardest_shake >= (old hives)[i].hardest_shake
+      and if (old hives)[i].incoming >= waking_strength { hive.is_roused() }
   }
 
   for edit hive in hives { hive.advance(seconds) }

@@ -2,7 +2,7 @@
 import ./elephant { Elephant, Intent, counted_the_step, crossed_no_wire, nimble, ponderous }
 import ./family { Member }
 import ./following
-import ./hives { Hive }
+import ./hives { Hive, were_only_sent_to }
 import ./land { Land }
 import ./mind { Mind, Scene }
 import ./nudge { Strength, spread }
@@ -122,9 +122,11 @@ pub fn Trip.advance(edit self, order: Order, seconds: F64) {
 
   @change_minds(seconds)
   intents = List.filled_by(@herd.size, place => @intent_of(place, order))
+  before = copy @herd
   walk_all(@land, edit @herd, intents, seconds)
   @trail.track_all(@herd, @seconds)
   @brush_all_wires()
+  @bump_all_wires(before)
   hives.advance_all(edit @hives, seconds)
 }
 
@@ -180,7 +182,7 @@ fn Trip.intent_of(self, place: Size, order: Order) -> Intent {
 }
 
 fn Trip.brush_all_wires(edit self) {
-  claim shaken_only_by(@herd, @land, old @hives, @hives)
+  claim shaken_only_by(@herd, @land, old @hives, @hives) and were_only_sent_to(old @hives, @hives)
   claim every place, elephant in @herd {
     if elephant.is_moving() and @seconds >= (old @next_nudges)[place] {
       has_nudged(elephant, @land, @hives)
@@ -202,11 +204,44 @@ fn Trip.brush_all_wires(edit self) {
   }
 }
 
+// An elephant that walks along a fence nudges the nearest wire every so often.
 fn Trip.brush_wires(edit self, place: Size) {
-  claim shaken_only_by(@herd, @land, old @hives, @hives)
+  claim shaken_only_by(@herd, @land, old @hives, @hives) and were_only_sent_to(old @hives, @hives)
 
   if @seconds < @next_nudges[place] or not @herd[place].is_moving() { return }
-  wire = @herd[place].touched_wire(@land) else return
+  if @herd[place].touched_wire(@land) is some(wire) { @nudge(place, wire) }
+}
+
+fn Trip.bump_all_wires(edit self, before: [Elephant]) {
+  proved require before.size == @herd.size
+  claim shaken_only_by(@herd, @land, old @hives, @hives) and were_only_sent_to(old @hives, @hives)
+  claim every place, elephant in @herd {
+    roused_what_it_met(before[place], elephant, @land, old @hives, @hives)
+  }
+
+  for place in 0..@herd.size {
+    invariant every done in 0..place {
+      roused_what_it_met(before[done], @herd[done], @land, old @hives, @hives)
+    }
+
+    @bump_wires(place, before[place])
+  }
+}
+
+// Coming up against a wire whose bees are in is always a nudge, even for one who was shoved there,
+// or who has only just nudged another.
+fn Trip.bump_wires(edit self, place: Size, was: Elephant) {
+  claim shaken_only_by(@herd, @land, old @hives, @hives) and were_only_sent_to(old @hives, @hives)
+  claim roused_what_it_met(was, @herd[place], @land, old @hives, @hives)
+
+  for wire in @herd[place].touched_wires(@land) {
+    if not @hives[wire].is_roused() and not was.touched_wires(@land).has(wire) {
+      @nudge(place, wire)
+    }
+  }
+}
+
+fn Trip.nudge(edit self, place: Size, wire: Size) {
   hives.send_nudge(edit @hives, @land.fence, wire, @herd[place].nudge_strength())
   @next_nudges[place] = @seconds + nudge_interval
   @note(:nudged_a_wire, place)
@@ -284,9 +319,9 @@ spec fn shaken_only_by(herd: [Elephant], land: Land, before: [Hive], after: [Hiv
 // The elephant is touching a wire, and its nudge has this strength when it gets to this hive.
 spec fn sends(elephant: Elephant, land: Land, hive: Size, strength: Strength) -> Bool {
   wires = land.fence.wires
-  elephant.touched_wire(land) is some(wire)
-    and elephant.touches(wires[wire])
-    and strength == spread(wires, wire, elephant.nudge_strength())[hive]
+  any i, wire in wires {
+    elephant.touches(wire) and strength == spread(wires, i, elephant.nudge_strength())[hive]
+  }
 }
 
 spec fn has_nudged(elephant: Elephant, land: Land, hives: [Hive]) -> Bool {
@@ -335,8 +370,12 @@ pub proof fn leaves_in_peace(
   prove every elephant in herd {
     if sends(elephant, land, hive, after[hive].hardest_sent()) { after[hive].hardest_sent() == 0 }
   } by {
-    if elephant.touched_wire(land) is some(wire) {
-      nudge.stays_out(land.fence.wires, wire, elephant.nudge_strength(), farm, hive)
+    prove every i, wire in land.fence.wires {
+      farm.has(i) or spread(land.fence.wires, i, elephant.nudge_strength())[hive] == 0
+    } by {
+      if not farm.has(i) {
+        nudge.stays_out(land.fence.wires, i, elephant.nudge_strength(), farm, hive)
+      }
     }
   }
 }
