@@ -100,6 +100,13 @@ test "the map of a long trip through the village has every footprint and every h
   expect tab.texts(css(".marks li"))[0] == "{trip.hives_disturbed()} hives disturbed"
 
   scale = tab.bounding_box(css("#chart")).width / trip.land.size.x
+
+  // This is the map as it first appears, and as it's saved.
+  for index, wire in trip.land.fence.wires {
+    seen = tab.color_at(css("#chart"), wire.hive().x * scale, wire.hive().y * scale)
+    expect is_close_to(seen, if trip.hives[index].is_disturbed() { "#d8431f" } else { "#eab545" })
+  }
+
   for place, elephant in trip.herd {
     member = elephant.member
     tab.click(css("button", showing: member.called))
