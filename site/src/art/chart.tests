@@ -71,12 +71,23 @@ fn is_close_to(seen: TestColor, hex: Str) -> Bool {
   })
 }
 
-// An elephant's own signs are drawn over its footprints, and so is the dot where it stopped.
-fn is_under_a_sign(trip: Trip, print: Footprint) -> Bool {
-  trip.herd[Int(print.member)].position.distance_to(print.foot) < 24.0
-    or trip.trail.incidents.any(incident => {
-      incident.member == print.member and incident.place.distance_to(print.foot) < 25.0
-    })
+// Footprints can hide each other, and nothing else may hide one.
+fn is_trodden_on(print: Footprint, shown: [Footprint]) -> Bool {
+  shown.any(other => other.member != print.member and other.foot.distance_to(print.foot) < 8.0)
+}
+
+// Expects to see these footprints, and every hive in its own color.
+fn read_back(tab: BrowserTab, trip: Trip, prints: [Footprint]) {
+  scale = tab.bounding_box(css("#chart")).width / trip.land.size.x
+  for print in prints.filter(print => not is_trodden_on(print, prints)) {
+    seen = tab.color_at(css("#chart"), print.foot.x * scale, print.foot.y * scale)
+    expect is_close_to(seen, print.member.color)
+  }
+
+  for index, wire in trip.land.fence.wires {
+    seen = tab.color_at(css("#chart"), wire.hive().x * scale, wire.hive().y * scale)
+    expect is_close_to(seen, if trip.hives[index].is_disturbed() { "#d8431f" } else { "#eab545" })
+  }
 }
 
 test "the map of a long trip through the village has every footprint and every hive disturbed" {
@@ -99,28 +110,12 @@ test "the map of a long trip through the village has every footprint and every h
     == "The route, with {trip.trail.footprints.size.with_commas()} footprints"
   expect tab.texts(css(".marks li"))[0] == "{trip.hives_disturbed()} hives disturbed"
 
-  scale = tab.bounding_box(css("#chart")).width / trip.land.size.x
-
-  // This is the map as it first appears, and as it's saved.
-  for index, wire in trip.land.fence.wires {
-    seen = tab.color_at(css("#chart"), wire.hive().x * scale, wire.hive().y * scale)
-    expect is_close_to(seen, if trip.hives[index].is_disturbed() { "#d8431f" } else { "#eab545" })
-  }
-
+  // The map first appears with everyone's tracks, which is also how it's saved.
+  read_back(tab, trip, trip.trail.footprints)
   for place, elephant in trip.herd {
-    member = elephant.member
-    tab.click(css("button", showing: member.called))
-    prints = trip.trail.footprints.filter(print => print.member == member)
+    tab.click(css("button", showing: elephant.member.called))
+    prints = trip.trail.footprints.filter(print => print.member == elephant.member)
     expect tab.texts(css(".walkers small"))[place].starts_with("{prints.size} footprints")
-    for print in prints.filter(print => not is_under_a_sign(trip, print)) {
-      seen = tab.color_at(css("#chart"), print.foot.x * scale, print.foot.y * scale)
-      expect is_close_to(seen, member.color)
-    }
-  }
-
-  tab.click(css("button", showing: "Zuri"))
-  for index, wire in trip.land.fence.wires {
-    seen = tab.color_at(css("#chart"), wire.hive().x * scale, wire.hive().y * scale)
-    expect is_close_to(seen, if trip.hives[index].is_disturbed() { "#d8431f" } else { "#eab545" })
+    read_back(tab, trip, prints)
   }
 }
