@@ -38,7 +38,7 @@ There are five nights laid out by hand, and uncharted farms that are new each ti
 
 **At the river, the route is drawn with every footprint and every hive disturbed.**
 - Proved: however long a trip is, each stride that an elephant finishes leaves a footprint, which records where it stood and is never lost or moved. Drawing the finished map paints every footprint, and paints every disturbed hive in red.
-- Only tested: that a foot lands beside the body, that there are no extra prints or red hives, that the page gets to the finished map, and that the paint shows. For that, a trip of 84 seconds through the village is played in Chromium. Every hive is read back, and every footprint that isn't by one of its own elephant's signs, which are drawn on top.
+- Only tested: that a foot lands beside the body, that there are no extra prints or red hives, that the page gets to the finished map, and that the paint shows. For that, a trip of 84 seconds through the village is played in Chromium. Every hive and every footprint is read back, with each elephant picked out in turn. So is the map with everyone's tracks, apart from prints that two elephants left in one spot. Hives and footprints are painted last, so in a crowded lane the signs for nudges and frights are easier to see with one elephant picked out.
 - The saved picture's pixels aren't read back. It's tested to have the right size, and to be the same whenever it's saved.
 
 **Also proved:** a trip's score counts its stars. Entering it in the records never lowers the stars for any night, gives up a best time only for a better trip, and changes no other night's record.

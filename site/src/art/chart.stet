@@ -5,6 +5,7 @@ import ./ground { along_bank, fill_river_between }
 import ./pen { Pen, disc, fill, line, outline, oval, ring, scatter, stroke }
 import ../rules/elephant { Elephant }
 import ../rules/family { Member }
+import ../rules/hives { Hive }
 import ../rules/land { Field, Land, Planting, river_width }
 import ../rules/trail { Footprint, Incident }
 import ../rules/trip { Trip }
@@ -23,6 +24,23 @@ pub data Chart { trip: read Trip, title: Str, seconds: F64, chosen: Member? = no
 fn Chart.is_finished(self) -> Bool { @seconds >= @trip.seconds }
 
 fn Chart.has_got_to(self, seconds: F64) -> Bool { @is_finished() or seconds <= @seconds }
+
+fn Chart.shows_disturbed(self, hive: Hive) -> Bool {
+  hive.is_disturbed() and @has_got_to(@trip.seconds - hive.awake_for)
+}
+
+fn Chart.prints_of(self, member: Member) -> List<Footprint> {
+  @trip.trail.footprints.filter(print => print.member == member and @has_got_to(print.seconds))
+}
+
+fn Chart.strength_of(self, member: Member) -> F64 {
+  if @chosen is none or @chosen == member { 1.0 } else { 0.12 }
+}
+
+// The chosen one is drawn last, and so goes on top.
+fn Chart.walkers(self) -> List<Elephant> {
+  @trip.herd.sorted_by(elephant => @chosen == elephant.member)
+}
 
 // A pixel of the canvas is one unit of ground.
 pub fn size_for(land: Land) -> (Int, Int) {
@@ -51,7 +69,7 @@ pub fn draw(pen: Pen, chart: Chart) {
   for field in trip.land.fields { draw_field(pen, field) }
   for wire in trip.land.fence.wires { line(pen, [wire.line.from, wire.line.to], 2.5, ink) }
   for post in trip.land.fence.posts { disc(pen, post, 4.0, ink) }
-  draw_hives(pen, chart)
+  draw_blots(pen, chart)
   for crop in trip.crops {
     if crop.is_eaten {
       ring(pen, crop.place, 13.0, 3.0, "#35894a")
@@ -60,8 +78,12 @@ pub fn draw(pen: Pen, chart: Chart) {
     }
   }
 
-  draw_tracks(pen, chart)
+  for elephant in chart.walkers() { draw_doings(pen, chart, elephant) }
   draw_caption(pen, chart)
+
+  // These come last, so that nothing is painted over them.
+  draw_hives(pen, chart)
+  draw_tracks(pen, chart)
 }
 
 fn draw_river(pen: Pen, land: Land) {
@@ -96,15 +118,17 @@ fn draw_field(pen: Pen, field: Field) {
 }
 
 // The harder a hive was shaken, the larger its blot.
+fn draw_blots(pen: Pen, chart: Chart) {
+  for index, hive in chart.trip.hives {
+    if not chart.shows_disturbed(hive) { continue }
+    place = chart.trip.land.fence.wires[index].hive()
+    disc(pen, place, 12.0 + F64(hive.hardest_shake) * 0.42, "rgb(216 67 31 / 0.22)")
+  }
+}
+
 fn draw_hives(pen: Pen, chart: Chart) {
   for index, hive in chart.trip.hives {
-    place = chart.trip.land.fence.wires[index].hive()
-    is_disturbed = hive.is_disturbed() and chart.has_got_to(chart.trip.seconds - hive.awake_for)
-    if is_disturbed {
-      disc(pen, place, 12.0 + F64(hive.hardest_shake) * 0.42, "rgb(216 67 31 / 0.22)")
-    }
-
-    draw_hive(pen, place, is_disturbed)
+    draw_hive(pen, chart.trip.land.fence.wires[index].hive(), chart.shows_disturbed(hive))
   }
 }
 
@@ -115,13 +139,12 @@ fn draw_hive(pen: Pen, place: Vector, is_disturbed: Bool) {
   stroke(pen, 2.0, ink)
 }
 
-// The chosen one's goes on top.
 fn draw_tracks(pen: Pen, chart: Chart) {
   claim every print in chart.trip.trail.footprints {
     if chart.is_finished() { draw_footprint(print: print) called }
   }
 
-  walkers = chart.trip.herd.sorted_by(elephant => chart.chosen == elephant.member)
+  walkers = chart.walkers()
   prove every print in chart.trip.trail.footprints {
     walker = chart.trip.herd[Int(print.member)]
     walker.member == print.member and any other in walkers { identical(other, walker) }
@@ -145,17 +168,26 @@ fn draw_track(pen: Pen, chart: Chart, elephant: Elephant) {
     }
   }
 
-  (member, trail) = (elephant.member, chart.trip.trail)
-  prints =
-    trail.footprints.filter(print => print.member == member and chart.has_got_to(print.seconds))
-  strength = if chart.chosen is none or chart.chosen == member { 1.0 } else { 0.12 }
-  pen.global_alpha = strength * 0.4
-  line(pen, prints.map(print => print.body), 1.5, member.color)
-  pen.global_alpha = strength * 0.85
-  for print in prints { draw_footprint(pen, print) }
+  pen.global_alpha = chart.strength_of(elephant.member) * 0.85
+  for print in chart.prints_of(elephant.member) { draw_footprint(pen, print) }
+  pen.global_alpha = 1
+}
 
-  pen.global_alpha = strength
-  for incident in trail.incidents {
+fn draw_footprint(pen: Pen, print: Footprint) {
+  claim oval(center: print.foot) called
+
+  size = 1.2 + print.member.radius * 0.17
+  oval(pen, print.foot, size * 1.2, size, print.heading, print.member.color)
+}
+
+// The line that an elephant took, and what happened to it on the way.
+fn draw_doings(pen: Pen, chart: Chart, elephant: Elephant) {
+  member = elephant.member
+  prints = chart.prints_of(member)
+  pen.global_alpha = chart.strength_of(member) * 0.4
+  line(pen, prints.map(print => print.body), 1.5, member.color)
+  pen.global_alpha = chart.strength_of(member)
+  for incident in chart.trip.trail.incidents {
     if incident.member == member and chart.has_got_to(incident.seconds) {
       draw_incident(pen, incident)
     }
@@ -174,13 +206,6 @@ fn draw_track(pen: Pen, chart: Chart, elephant: Elephant) {
   }
 
   pen.global_alpha = 1
-}
-
-fn draw_footprint(pen: Pen, print: Footprint) {
-  claim oval(center: print.foot) called
-
-  size = 1.2 + print.member.radius * 0.17
-  oval(pen, print.foot, size * 1.2, size, print.heading, print.member.color)
 }
 
 fn draw_incident(pen: Pen, incident: Incident) {
