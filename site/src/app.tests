@@ -78,6 +78,25 @@ test "the keys that the pause lists work in it" {
   expect not tab.is_visible(role(:dialog, "Paused"))
 }
 
+test "a pause lasts, although Space was down for a rumble when it began" {
+  set_time_limit(2m)
+  tab = set_out()
+  tab.key_down("space")
+  wait(500ms)
+  tab.click("Pause")
+  tab.key_repeat("space")
+  tab.key_up("space")
+  expect tab.is_visible(role(:dialog, "Paused"))
+}
+
+test "a pause lasts while Escape is held" {
+  set_time_limit(2m)
+  tab = set_out()
+  tab.key_down("escape")
+  tab.key_repeat("escape")
+  expect tab.is_visible(role(:dialog, "Paused"))
+}
+
 test "the map waits for the last calf" {
   set_time_limit(3m)
   tab = set_out(width: 640, height: 360)
