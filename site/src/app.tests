@@ -1,4 +1,5 @@
 import test_tabs { becomes_true, css, role, wait }
+import ./commands
 import ./playing { hold, open_game, set_out, shows_an_elephant_at, wide_turn }
 
 with test_tabs
@@ -89,12 +90,21 @@ test "a pause lasts, although Space was down for a rumble when it began" {
   expect tab.is_visible(role(:dialog, "Paused"))
 }
 
-test "a pause lasts while Escape is held" {
-  set_time_limit(2m)
-  tab = set_out()
-  tab.key_down("escape")
-  tab.key_repeat("escape")
-  expect tab.is_visible(role(:dialog, "Paused"))
+test "holding a key does no more than pressing it, on the way or in a pause" {
+  set_time_limit(4m)
+  keys: List<Text> = commands.all.map(command => "{command.keys}") + ["enter"]
+  (key, is_paused) = (keys[each(0..keys.size)], each(false, true))
+  tab = set_out(width: 640, height: 360)
+  tab.focus("Pause")
+  if is_paused { tab.press("enter") }
+  before = tab.screen()
+  tab.key_down(key)
+  pressed = tab.screen()
+  expect pressed != before or key == "r"
+  for _ in 0..2 {
+    tab.key_repeat(key)
+    expect tab.screen() == pressed
+  }
 }
 
 test "the map waits for the last calf" {
