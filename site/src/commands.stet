@@ -11,11 +11,17 @@ pub const all: List<Command<Action>> = [
   Command { id: :toggle_sound, label: "Sound on or off", keys: "m" },
 ]
 
+// The browser acts on these itself, by closing the pause or pressing the button that has the focus.
+const browser_keys: List<Text> = ["Escape", "Enter", " "]
+
 var listener = Listener()
 
 pub fn press_key(event: KeyEvent) {
   if game.phase is not (:walking | :paused) { return }
-  match @listener.press(event, all) {
+
+  // A key that's held down repeats, and each repeat would undo the press before it.
+  if event.repeat and browser_keys.has(event.key) { event.prevent_default() }
+  match if event.repeat { none } else { @listener.press(event, all) } {
     some(:pause) => if game.phase == :paused { game.resume() } else { game.pause() }
     some(:start_again) => game.set_out()
     some(:toggle_sound) => sound.toggle()
