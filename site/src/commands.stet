@@ -1,6 +1,6 @@
 // The keys that are pressed once. Those that are held down are in rules/controls.stet.
 import widgets/shortcuts { Command, Listener }
-import ./game
+import ./game { Phase }
 import ./sound
 
 pub type Action = pause | start_again | toggle_sound
@@ -19,12 +19,17 @@ var listener = Listener()
 pub fn press_key(event: KeyEvent) {
   if game.phase is not (:walking | :paused) { return }
 
-  // A key that's held down repeats, and each repeat would undo the press before it.
   if event.repeat and browser_keys.has(event.key) { event.prevent_default() }
-  match if event.repeat { none } else { @listener.press(event, all) } {
+  match action_for(event, game.phase, edit @listener) {
     some(:pause) => if game.phase == :paused { game.resume() } else { game.pause() }
     some(:start_again) => game.set_out()
     some(:toggle_sound) => sound.toggle()
     none => game.press_key(event)
   }
+}
+
+fn action_for(event: KeyEvent, phase: Phase, edit keys: Listener) -> Action? {
+  // A key that's held down repeats, and each repeat would undo the press before it.
+  if event.repeat { return none }
+  keys.press(event, all)
 }
