@@ -15,7 +15,7 @@ It's a web page that draws on a 2D canvas, written in Stet. Stet's pages are exp
 |-|-|
 | Steer | Press or drag on the ground, or hold the arrow keys or WASD |
 | Rumble | Hold Space or the Rumble button. The family bunches up and ignores melons, at about half speed |
-| Pause, start again, sound | Esc, R and M |
+| Pause, start again, sound | Esc, R and M. Where one of those is in the place of WASD, as R is in Colemak, it steers, and works as a command only in a pause |
 
 There are five nights laid out by hand, and uncharted farms that are new each time. A trip earns a star for disturbing no hive, one for taking no melon, and one for arriving by sunrise. The best trip on each of the five is kept in the browser: most stars first, and then the shortest time. You can zoom the map, pick out one elephant's tracks, or save it as a picture.
 

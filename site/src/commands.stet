@@ -1,6 +1,7 @@
 // The keys that are pressed once. Those that are held down are in rules/controls.stet.
 import widgets/shortcuts { Command, Listener }
 import ./game { Phase }
+import ./rules/controls { is_game_key }
 import ./sound
 
 pub type Action = pause | start_again | toggle_sound
@@ -31,5 +32,8 @@ pub fn press_key(event: KeyEvent) {
 fn action_for(event: KeyEvent, phase: Phase, edit keys: Listener) -> Action? {
   // A key that's held down repeats, and each repeat would undo the press before it.
   if event.repeat { return none }
+
+  // Steering goes by a key's place, and commands by its letter. In some layouts the two clash.
+  if phase == :walking and is_game_key(event.code) { return none }
   keys.press(event, all)
 }
