@@ -113,3 +113,14 @@ test "a melon that's taken is counted, and goes from the minimap" {
   wait(500ms)
   expect tally(tab)[..2] == ["0", "1"] and minimap_at(tab, 2900.0, at(779.0, 510.0)).g < 150
 }
+
+test "the pause button is on the screen of a narrow phone" {
+  set_time_limit(2m)
+  button = set_out(width: 320, height: 568).bounding_box("Pause")
+  expect button.x + button.width <= 320.0
+}
+
+test "the news is below the lane on a phone that's on its side" {
+  set_time_limit(2m)
+  expect set_out(width: 568, height: 320).bounding_box(css(".news")).y > 200.0
+}
