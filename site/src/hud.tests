@@ -114,13 +114,25 @@ test "a melon that's taken is counted, and goes from the minimap" {
   expect tally(tab)[..2] == ["0", "1"] and minimap_at(tab, 2900.0, at(779.0, 510.0)).g < 150
 }
 
-test "the pause button is on the screen of a narrow phone" {
-  set_time_limit(2m)
-  button = set_out(width: 320, height: 568).bounding_box("Pause")
-  expect button.x + button.width <= 320.0
-}
-
-test "the news is below the lane on a phone that's on its side" {
-  set_time_limit(2m)
-  expect set_out(width: 568, height: 320).bounding_box(css(".news")).y > 200.0
+// The village has the longest title and the largest family.
+test "on any screen, the panels are in view, clear of each other, and clear of the middle" {
+  set_time_limit(4m)
+  tab = open_game(width: 640, height: 360)
+  tab.click(css("button", showing: "Through the Village"))
+  tab.click("Set out")
+  for (width, height) in [
+    (320, 568), (568, 320), (360, 640), (740, 360), (761, 360), (768, 1024), (1280, 720),
+  ] {
+    tab.resize(width, height)
+    (right, bottom) = (F64(width), F64(height))
+    boxes = [".family", ".tally", ".buttons", ".minimap", ".news", ".rumble"].map(
+      panel => tab.bounding_box(css(panel))
+    )
+    for i, box in boxes {
+      expect 0.0 <= box.x and box.x + box.width <= right
+      expect 0.0 <= box.y and box.y + box.height <= bottom
+      expect not boxes[..i].any(other => other.overlaps(box))
+      expect box.y + box.height < bottom / 2.0 - 40.0 or box.y > bottom / 2.0 + 40.0
+    }
+  }
 }
