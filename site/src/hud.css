@@ -64,9 +64,15 @@
   }
 
   .tally { justify-self: start; gap: 0.8rem; padding: 0.35rem 0.75rem }
-  .tally dt { font-size: 0.6875rem }
+  .tally div { align-self: end }
+  .tally dt { font-size: 0.6875rem; white-space: normal }
   .tally dd { font-size: 1.2rem }
   .news { max-width: none }
+}
+
+/* A phone on its side has no room for the news to have a row of its own. */
+@media (max-width: 760px) and (orientation: landscape) {
+  .hud { grid-template: "tally tally buttons" auto "family family family" auto ". . ." 1fr "minimap news rumble" auto / auto 1fr auto }
 }
 
 /* On a small screen the family is a row of dots, whose words are left for screen readers. */
