@@ -33,15 +33,15 @@ There are five nights laid out by hand, and uncharted farms that are new each ti
 - Only tested: that the search's route to each adult is the shortest over the turning points, which is compared with a slow search. That there are enough turning points, which is compared with distances paced out on a grid. The test of whether two lines cross, which the proofs above rely on. How an elephant turns and speeds up toward its aim, that a calf does get there, and how long it keeps its nerve.
 
 **The trip ends only when every member of the family is at the water.** The sunrise costs a star, and ends nothing. A trip can be given up, but then it has no map and no record.
-- Proved: a trip has an outcome exactly when everyone is at the water, and nobody is dropped from the family on the way. The stars for hives and melons are given exactly when none was disturbed or taken. The star for time is given exactly when the trip ended by sunrise, for any trip of up to a million seconds.
-- Only tested: where the water is, and that a scattered family can always be got there in the end. That the page stops the walk just when the trip is over, and shows that trip's outcome, is checked after each event of the page's tests.
+- Proved: a trip has an outcome exactly when everyone is at the water, and nobody is dropped from the family on the way. The stars for hives and melons are given exactly when none is marked as disturbed or taken, and no step of a trip removes such a mark. The trip's clock counts every step, and the star for time is given exactly when it stopped by sunrise, for any trip of up to a million seconds.
+- Only tested: where the water is, and that a scattered family can always be got there in the end. That a melon is marked when it's taken. That the fences stand too far from the river for a nudge to be still on its way, and so uncounted, when the trip ends. That the page stops the walk just when the trip is over, and shows that trip's outcome, is checked after each event of the page's tests.
 
 **At the river, the route is drawn with every footprint and every hive disturbed.**
 - Proved: however long a trip is, each stride that an elephant finishes leaves a footprint, which records where it stood and is never lost or moved. Drawing the finished map paints every footprint, and paints every disturbed hive in red.
 - Only tested: that a foot lands beside the body, that there are no extra prints or red hives, that the page gets to the finished map, and that the paint shows. For that, a trip of 84 seconds through the village is played in Chromium. Every hive and every footprint is read back, with each elephant picked out in turn. So is the map with everyone's tracks, apart from prints that two elephants left in one spot. Hives and footprints are painted last, so in a crowded lane the signs for nudges and frights are easier to see with one elephant picked out.
 - The saved picture's pixels aren't read back. It's tested to have the right size, and to be the same whenever it's saved.
 
-**Also proved:** a trip's score counts its stars. Entering it in the records never lowers the stars for any night, gives up a best time only for a better trip, and changes no other night's record.
+**Also proved:** a trip's score counts its stars. Entering it in the records leaves that night's record at least as good as the trip. It never lowers the stars for any night, gives up a best time only for a better trip, and changes no other night's record.
 
 **Also only tested:** that followers cut corners and reach for melons, and what a rumble does. That each of the five nights can be walked for three stars, and that rumbling all the way is too slow. That a sample of uncharted farms can be passed quietly, though three stars aren't promised there. Long, clumsy trips on every night are compared with a separate account of each hive and footprint, in rules/audit.tests. The controls and the figures that the page shows are read back in Chromium. Nothing checks how the sound sounds.
 

@@ -96,6 +96,11 @@ pub fn advance_all(edit hives: List<Hive>, seconds: F64) {
       and if (old hives)[i].incoming >= waking_strength { hive.is_roused() }
   }
 
+  // No hive is passed over: each nudge whose delay is up arrives.
+  claim every i, hive in hives {
+    if (old hives)[i].delay <= seconds <= 1.0 { hive.hardest_shake == hive.hardest_sent() }
+  }
+
   for edit hive in hives { hive.advance(seconds) }
 }
 

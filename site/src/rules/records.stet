@@ -20,6 +20,11 @@ pub fn Records.enter(edit self, night: Str, score: Score) {
     and not score.beats(best)
     and (best == score or (old @bests).get(night) == best)
 
+  // The record is at least as good as this trip: it has more stars, or as many and is no slower.
+  claim @bests.get(night) is some(best)
+    and best.stars >= score.stars
+    and (best.stars > score.stars or best.seconds <= score.seconds)
+
   // No trip can cost the player a star that they've earned, on this night or any other.
   claim every name, before in old @bests {
     @bests.get(name) is some(after) and after.stars >= before.stars

@@ -83,6 +83,10 @@ pub fn Trip.advance(edit self, order: Order, seconds: F64) {
   // Nobody is ever dropped from the family, and nobody steps across a wire.
   claim identical(@land, old @land) and stayed_together(@land, old @herd, @herd)
 
+  // The stars are judged by these: the clock counts every step, and a melon stays taken.
+  claim if not old @is_over() { identical(@seconds, old @seconds + seconds) }
+  claim stay_eaten(old @crops, @crops)
+
   // Footprints are only ever added, and only where the family walks.
   claim @trail.goes_on_from(old @trail, @herd, @seconds)
 
@@ -146,6 +150,7 @@ fn walk_all(land: Land, edit herd: List<Elephant>, intents: [Intent], seconds: F
 
 fn Trip.change_minds(edit self, seconds: F64) {
   claim took_fright_or_comfort(old self, @minds)
+  claim stay_eaten(old @crops, @crops)
 
   swarms = hives.swarms(@hives, @land.fence)
   for place in 1..@herd.size {
@@ -264,6 +269,12 @@ spec fn stayed_together(land: Land, before: [Elephant], after: [Elephant]) -> Bo
     after[i].member == before[i].member
       and crossed_no_wire(land, before[i].position, after[i].position)
       and counted_the_step(before[i], after[i])
+  }
+}
+
+spec fn stay_eaten(before: [Crop], after: [Crop]) -> Bool {
+  after.size == before.size and every i, crop in before {
+    if crop.is_eaten { after[i].is_eaten }
   }
 }
 
