@@ -25,7 +25,7 @@ fn Route.on_to(self, place: Vector, fence: Fence) -> Route {
 }
 
 // Where to walk first.
-pub fn Route.next_stop(self) -> Vector { @stops[min(1, @stops.size - 1)] }
+pub fn Route.next_stop(self) -> Vector { @stops[1] }
 
 pub spec fn is_open(route: Route, fence: Fence) -> Bool {
   every i in 1..route.stops.size { fence.is_clear(route.stops[i - 1], route.stops[i]) }
