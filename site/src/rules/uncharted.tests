@@ -1,3 +1,6 @@
+import ./night { Guide }
+import ./outcome
+import ./trip { Order, longest_step }
 import ./walks { guided }
 
 test "farms laid out by chance can be passed quietly, but rumbling all the way misses the sunrise" {
@@ -11,6 +14,25 @@ test "hurrying beats the sunrise" {
   chance = night(each(0..5))
   trip = guided(chance, chance.old_path.map(leg => Leg { ..leg, is_rumbling: false }))
   expect trip.is_over() and trip.seconds < F64(chance.sunrise) - 10.0
+}
+
+// Follows the old path, and rumbles only within `care` of a turn, or to call someone off a melon.
+fn earns_three_stars(chance: Night, care: F64) -> Bool {
+  var trip = chance.begin(), guide = Guide { path: chance.old_path }
+  hazards = chance.old_path[..chance.old_path.size - 1].map(leg => leg.to)
+  while not trip.is_over() and trip.seconds < F64(chance.sunrise) {
+    is_rumbling = hazards.any(place => place.distance_to(trip.leader().position) < care)
+      or trip.minds.any(mind => mind.mood is :tempted(_))
+    trip.advance(Order { ..guide.next_order(trip), is_rumbling }, longest_step)
+  }
+
+  outcome.of(trip, chance.sunrise).map(result => result.marks().size) == 3
+}
+
+test "rumbling only where it's needed earns three stars" {
+  set_time_limit(3m)
+  chance = night(each(0..40))
+  expect [150.0, 220.0, 300.0, 100.0].any(care => earns_three_stars(chance, care))
 }
 
 test "any seed leaves the middle of the open lanes clear, and the shore free of fences" (
