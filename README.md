@@ -9,6 +9,15 @@ It's a web page that draws on a 2D canvas, written in Stet. Stet's pages are exp
     stet test           # runs the tests, of which the page's need Chromium
     stet release        # writes the site to site/dist
 
+## Questions for the owner
+
+The spec leaves these open. Each says what the game does today.
+
+- **How is the "nearest" adult measured?** By a route that keeps 34 units off each corner, so that the calf needn't brush the fence. So an adult 115 units off in plain sight can win over one who's 40 off behind the end of a fence, though squeezing past the post would be a walk of 65. Measuring close to the post would change about one in a thousand of a startled calf's steps. It could also be the straight distance to any adult that can be reached at all.
+- **Should a comforted calf ignore new bees?** It ignores all of them for 5.6 seconds, even from a wire that it has just nudged. Otherwise it would take fright again and again beside one swarm. It could ignore only the bees that it ran from.
+- **Should every touch be a fresh nudge?** A wire whose bees are already roused is nudged only by an elephant that's walking, and by each at most every second and a half. Counting every touch would wake more hives when the family rubs along a fence.
+- **Should R ask first?** It gives up the trip at once, and it's near WASD.
+
 ## Playing
 
 | | |
@@ -17,7 +26,7 @@ It's a web page that draws on a 2D canvas, written in Stet. Stet's pages are exp
 | Rumble | Hold Space or the Rumble button. The family bunches up and ignores melons, at about half speed |
 | Pause, start again, sound | Esc, R and M. Where one of those is in the place of WASD, as R is in Colemak, it steers, and works as a command only in a pause |
 
-There are five nights laid out by hand, and uncharted farms that are new each time. A trip earns a star for disturbing no hive, one for taking no melon, and one for arriving by sunrise. The best trip on each of the five is kept in the browser: most stars first, and then the shortest time. You can zoom the map, pick out one elephant's tracks, or save it as a picture.
+There are five nights laid out by hand, and uncharted farms that are new each time they're chosen. A trip earns a star for disturbing no hive, one for taking no melon, and one for arriving by sunrise. The best trip on each of the five is kept in the browser: most stars first, and then the shortest time. You can zoom the map, pick out one elephant's tracks, or save it as a picture.
 
 ## The rules
 
@@ -43,7 +52,7 @@ There are five nights laid out by hand, and uncharted farms that are new each ti
 
 **Also proved:** a trip's score counts its stars. Entering it in the records leaves that night's record at least as good as the trip. It never lowers the stars for any night, gives up a best time only for a better trip, and changes no other night's record.
 
-**Also only tested:** that followers cut corners and reach for melons, and what a rumble does. That each of the five nights can be walked for three stars, and that rumbling all the way is too slow. That a sample of uncharted farms can be passed quietly, though three stars aren't promised there. Long, clumsy trips on every night are compared with a separate account of each hive and footprint, in rules/audit.tests. The controls and the figures that the page shows are read back in Chromium. Nothing checks how the sound sounds.
+**Also only tested:** that followers cut corners and reach for melons, and what a rumble does. That each of the five nights can be walked for three stars, and that rumbling all the way is too slow. That a sample of uncharted farms can be walked for three stars too. Long, clumsy trips on every night are compared with a separate account of each hive and footprint, in rules/audit.tests. The controls and the figures that the page shows are read back in Chromium. Nothing checks how the sound sounds.
 
 The proofs say nothing of a step that panics or never ends.
 
