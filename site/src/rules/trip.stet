@@ -199,6 +199,7 @@ fn Trip.brush_all_wires(edit self) {
       identical(@next_nudges[later], (old @next_nudges)[later])
     }
 
+    // A later elephant's nudge takes nothing away from an earlier one's.
     invariant every done in 0..place {
       if @herd[done].is_moving() and @seconds >= (old @next_nudges)[done] {
         has_nudged(@herd[done], @land, @hives)
