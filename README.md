@@ -9,43 +9,42 @@ It's a web page that draws on a 2D canvas, written in Stet. Stet's pages are exp
     stet test           # runs the tests, of which the page's need Chromium
     stet release        # writes the site to site/dist
 
-## Questions for the owner
-
-The spec leaves these open. Each says what the game does today.
-
-- **How is the "nearest" adult measured?** By a route that keeps 34 units off each corner, so that the calf needn't brush the fence. So an adult 115 units off in plain sight can win over one who's 40 off behind the end of a fence, though squeezing past the post would be a walk of 65. Measuring close to the post would change about one in a thousand of a startled calf's steps. It could also be the straight distance to any adult that can be reached at all.
-- **Should a comforted calf ignore new bees?** It ignores all of them for 5.6 seconds, even from a wire that it has just nudged. Otherwise it would take fright again and again beside one swarm. It could ignore only the bees that it ran from.
-- **Should every touch be a fresh nudge?** A wire whose bees are already roused is nudged only by an elephant that's walking, and by each at most every second and a half. Counting every touch would wake more hives when the family rubs along a fence.
-- **Should R ask first?** It gives up the trip at once, and it's near WASD.
-
 ## Playing
 
 | | |
 |-|-|
 | Steer | Press or drag on the ground, or hold the arrow keys or WASD |
 | Rumble | Hold Space or the Rumble button. The family bunches up and ignores melons, at about half speed |
-| Pause, start again, sound | Esc, R and M. Where one of those is in the place of WASD, as R is in Colemak, it steers, and works as a command only in a pause |
+| Pause, start again, sound | Esc, R and M. R gives up the trip at once, without asking. Where one of those is in the place of WASD, as R is in Colemak, it steers, and works as a command only in a pause |
 
-There are five nights laid out by hand, and uncharted farms that are new each time they're chosen. A trip earns a star for disturbing no hive, one for taking no melon, and one for arriving by sunrise. The best trip on each of the five is kept in the browser: most stars first, and then the shortest time. You can zoom the map, pick out one elephant's tracks, or save it as a picture.
+There are five nights laid out by hand, and uncharted farms that are new each time they're chosen. A trip earns a star for disturbing no hive, one for taking no melon, one for arriving by sunrise, and one if nobody was seen. The best trip on each of the five is kept in the browser: most stars first, and then the shortest time. A record of three stars from before there were farmers counts as four, and other old records are as they were. You can zoom the map, pick out one elephant's tracks, or save it as a picture.
+
+A phone that's held upright shows at least 400 units ahead of Zuri when she walks east, where the land goes that far. The map's key can be read there without zooming.
 
 ## The rules
 
-**A nudge spreads only along connected wires, weakening at each post.** Its strength, up to 100, comes from the elephant's weight and speed, and it loses 15 at a post. A hive that feels 30 or more is disturbed, and its bees are out for five seconds. An elephant nudges any wire that it comes up against, even if it was shoved there, unless that wire's bees are already roused. One that's walking also nudges the nearest wire that it touches, whenever a second and a half has passed since its last nudge.
+**A nudge spreads only along connected wires, weakening at each post.** Its strength, up to 100, comes from the elephant's weight and speed, and it loses 15 at a post. A hive that feels 30 or more is disturbed, and its bees are out for five seconds. An elephant nudges any wire that it comes up against, even if it was shoved there, unless that wire's bees are already roused. One that's walking also nudges the nearest wire that it touches, whenever a second and a half has passed since its last nudge. No other touch of a roused wire is a nudge.
 - Proved: a nudge reaches another wire only across a post that it shares with a wire that feels it more, and is weaker there by a fixed amount. It crosses every post that it reaches. Wires that share a post really meet there, and no two posts stand in one spot.
 - Proved, of every step of a trip: a hive is shaken harder only by a nudge that has spread to it from a wire that an elephant touched. So a farm that's joined to no other is left in peace until someone touches it. Whenever an elephant comes to touch a wire, however lightly, that wire's hive has been sent a nudge that's enough to disturb it, and its bees are roused unless they already were. A walking elephant that's due to nudge a wire does. A hive that's disturbed stays counted, and bees come out of no other.
 - Only tested: the distance from an elephant to a wire, which decides what it touches. So are the loss of 15, the formula for strength, and all the timing: that a nudge which is sent does arrive, how long the bees stay out, and the wait between nudges. That the lands' wires are joined wherever they meet is tested on the five nights and a sample of uncharted farms.
 
-**A startled calf heads for the nearest adult it can reach without crossing a fence.** "Nearest" is by walking distance, round the ends of fences if need be, and the calf chooses again at every step. A route turns only at fixed points that are 34 units clear of a corner, and is measured that way. Once a calf has been comforted, it keeps its nerve for a few seconds, so that it can get past the same bees.
+**A startled calf heads for the nearest adult it can reach without crossing a fence.** "Nearest" is by walking distance, round the ends of fences if need be, and the calf chooses again at every step. A route turns only at fixed points that are 34 units clear of a corner, and is measured that way, so an adult in plain sight can win over a closer one behind a post. Once a calf has been comforted, it keeps its nerve for 5.6 seconds against all bees and lanterns, even new ones, so that it can get past them.
 - Proved, of every step of a trip: bees startle any calf that's near them, unless it has just been comforted, and it stays startled until it's beside an adult with no wire between them.
 - Proved, of every step too: whatever the player does, a startled calf walks with its aim on the next stop of a route that ends at an adult and has no leg that crosses a wire. A route's length is the sum of its legs, and no other adult's route is shorter. There is a route if any adult is in plain sight, or can be reached by way of the turning points.
 - Checked before each step is taken, and so proved: no step by any elephant crosses a wire.
 - Only tested: that the search's route to each adult is the shortest over the turning points, which is compared with a slow search. That there are enough turning points, which is compared with distances paced out on a grid. The test of whether two lines cross, which the proofs above rely on. How an elephant turns and speeds up toward its aim, that a calf does get there, and how long it keeps its nerve.
 
+**Noise wakes the farmers, and no lantern is ever lit before 10 hives are disturbed.** Each homestead has one farmer, asleep at its middle, and every uncharted night has a homestead beside the way through. At 6 hives a dog barks, and the player is warned. At 10, every farmer lights a lantern. Once no bees have been out anywhere for 20 seconds, the lanterns go out and the farmers walk back. Any bees after that light them again, even from a hive that's already counted. A pause stops the farmers, and each new try begins with them asleep.
+
+**A farmer never leaves his homestead or crosses a wire.** His round runs 30 units inside his fence. He walks at 40 units a second, from wherever he is, to the point of it that's nearest to where Zuri stood when he lit his lantern, and then follows it clockwise. He nudges no wire and blocks nobody.
+
+**The fourth star is lost exactly when someone has stood in a lit lantern's light.** An elephant is seen when its middle is less than 150 units from a lit lantern, whatever wires are between them. Each time that it comes into the light, or the light comes to it, is one sighting. The light startles a calf just as bees do, even toward an adult who's in the light. Adults walk on, and being seen never ends a trip.
+
 **The trip ends only when every member of the family is at the water.** The sunrise costs a star, and ends nothing. A trip can be given up, but then it has no map and no record.
 - Proved: a trip has an outcome exactly when everyone is at the water, and nobody is dropped from the family on the way. The stars for hives and melons are given exactly when none is marked as disturbed or taken, and no step of a trip removes such a mark. The trip's clock counts every step, and the star for time is given exactly when it stopped by sunrise, for any trip of up to a million seconds.
 - Only tested: where the water is, and that a scattered family can always be got there in the end. That a melon is marked when it's taken. That the fences stand too far from the river for a nudge to be still on its way, and so uncounted, when the trip ends. That the page stops the walk just when the trip is over, and shows that trip's outcome, is checked after each event of the page's tests.
 
-**At the river, the route is drawn with every footprint and every hive disturbed.**
+**At the river, the route is drawn with every footprint and every hive disturbed.** The map and its saved picture also show where each farmer walked with his lantern lit, and a sign for each sighting. Those hide no footprint or disturbed hive.
 - Proved: however long a trip is, each stride that an elephant finishes leaves a footprint, which records where it stood and is never lost or moved. Drawing the finished map paints every footprint, and paints every disturbed hive in red.
 - Only tested: that a foot lands beside the body, that there are no extra prints or red hives, that the page gets to the finished map, and that the paint shows. For that, a trip of 84 seconds through the village is played in Chromium. Every hive and every footprint is read back, with each elephant picked out in turn. So is the map with everyone's tracks, apart from prints that two elephants left in one spot. Hives and footprints are painted last, so in a crowded lane the signs for nudges and frights are easier to see with one elephant picked out.
 - The saved picture's pixels aren't read back. It's tested to have the right size, and to be the same whenever it's saved.
