@@ -79,3 +79,32 @@ test "however the family is mishandled, nobody gets into a field or is lost for 
   blunder_to_the_river(edit trip)
   expect trip.is_over()
 }
+
+// How long a trip took, how many footprints it left, and a sum that changes if any of them does.
+fn is_summed_up_by(trip: Trip, seconds: F64, prints: Int, sum: F64) -> Bool {
+  var total = 0.0
+  for print in trip.trail.footprints { total += print.foot.x + 2.0 * print.foot.y + print.seconds }
+  trip.seconds.is_near(seconds, 0.001)
+    and trip.trail.footprints.size == prints
+    and total.is_near(sum, 0.001)
+}
+
+// The figures in these two tests were taken from the game before it had farmers.
+test "a quiet trip leaves the same footprints as ever, and takes as long" {
+  (number, seconds, prints, sum) = each(
+    (0, 40.833, 516, 1298358.551),
+    (1, 50.7, 785, 2236711.106),
+    (2, 78.3, 1226, 3248432.187),
+    (3, 58.8, 973, 2360867.264),
+    (4, 115.067, 2165, 6432329.412),
+  )
+  night = night_of(number)
+  expect is_summed_up_by(guided(night, night.old_path), seconds, prints, sum)
+}
+
+test "so does one that passes a homestead with nine hives disturbed" {
+  night = hairpins()
+  var trip = night.begin(), guide = Guide { path: old_path_with(night, false) }
+  for _ in 0..56 * 30 { trip.advance(guide.next_order(trip), longest_step) }
+  expect trip.hives_disturbed() == 9 and is_summed_up_by(trip, 56.0, 1005, 2625401.069)
+}
