@@ -69,6 +69,8 @@ fn behind_nearest_wire(fence: Fence, spot: Vector) -> Vector? {
   foot + (foot - spot).with_length(crop_setback)
 }
 
+pub fn Land.homesteads(self) -> List<Field> { @fields.filter(field => field.planting == :homestead) }
+
 // How far east the water begins.
 pub fn Land.bank_at(self, y: F64) -> F64 {
   @size.x - 350.0 + 34.0 * (y / 190.0).sin() + 11.0 * (y / 67.0 + 1.0).sin()
