@@ -40,6 +40,7 @@ pub fn night(seed: Int) -> Night {
     temptations.push(grid.roadside(column, open_rows[column], edit rng))
   }
 
+  settle_beside_the_way(edit fields, open_rows, edit rng)
   turns = grid.way_through(open_rows)
   Night {
     land: Land(size, fields: fields, rows: barriers, temptations: temptations),
@@ -74,6 +75,14 @@ fn choose_open_rows(edit rng: Rng) -> List<Int> {
   }
 
   chosen
+}
+
+// If chance has put no homestead beside an open lane, one of the fields there becomes one.
+fn settle_beside_the_way(edit fields: List<Field>, open_rows: [Int], edit rng: Rng) {
+  var beside = List<Int>()
+  for column, row in open_rows { beside += [column * rows + row - 1, column * rows + row] }
+  if beside.any(index => fields[index].planting == :homestead) { return }
+  fields[beside[rng.below(beside.size)]].planting = :homestead
 }
 
 // A field's corner stands back from a junction in the direction `inward`, except at the grid's

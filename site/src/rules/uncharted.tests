@@ -43,3 +43,22 @@ test "any seed leaves the middle of the open lanes clear, and the shore free of 
   for i in 1..stops.size { expect chance.land.fence.is_clear(stops[i - 1], stops[i]) }
   for post in chance.land.fence.posts { expect post.x < chance.land.bank_at(post.y) - 190.0 }
 }
+
+// A lane is 216 wide, so a field that's 150 to one side of the old path borders on it.
+fn passes_a_homestead(chance: Night) -> Bool {
+  stops = [chance.start] + chance.old_path.map(leg => leg.to)
+  homesteads = chance.land.homesteads()
+  for i in 1..stops.size {
+    middle = stops[i - 1].blend(stops[i], 0.5)
+    aside = (stops[i] - stops[i - 1]).right().with_length(150.0)
+    if homesteads.any(field => field.contains(middle + aside) or field.contains(middle - aside)) {
+      return true
+    }
+  }
+
+  false
+}
+
+test "there's always a homestead beside the way through" {
+  for seed in 0..500 { expect passes_a_homestead(night(seed)) }
+}
