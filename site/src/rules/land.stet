@@ -69,7 +69,9 @@ fn behind_nearest_wire(fence: Fence, spot: Vector) -> Vector? {
   foot + (foot - spot).with_length(crop_setback)
 }
 
-pub fn Land.homesteads(self) -> List<Field> { @fields.filter(field => field.planting == :homestead) }
+pub fn Land.homesteads(self) -> List<Field> {
+  @fields.filter(field => field.planting == :homestead)
+}
 
 // How far east the water begins.
 pub fn Land.bank_at(self, y: F64) -> F64 {

@@ -10,6 +10,7 @@ import ./refuge
 import ./temptation { Crop }
 import ./trail { Incident, Mishap, Trail }
 import ./vector { Vector, approach, at }
+import ./watch { Noise, Watch, answered, kept_to_their_yards }
 
 // A longer step would make the elephants clumsy, so split the time into steps of at most this.
 pub const longest_step = 1.0 / 30.0
@@ -32,6 +33,7 @@ pub type Trip {
   pub readonly minds: List<Mind>,
   pub readonly hives: List<Hive>,
   pub readonly crops: List<Crop>,
+  pub readonly watch: Watch,
   pub readonly trail: Trail = Trail(),
   pub readonly hush: F64 = 0.0,
   pub readonly seconds: F64 = 0.0,
@@ -45,6 +47,8 @@ pub type Trip {
   claim every elephant in @herd { @trail.is_up_to_date_with(elephant) }
   // The map draws the tracks of those in the herd, and there are no others.
   claim every print in @trail.footprints { Int(print.member) < @herd.size }
+  // No lantern is ever lit before 10 hives are disturbed.
+  claim if @watch.has_woken() { @hives.count(hive => hive.is_disturbed()) >= 10 }
 
 // The family sets out in a line, facing east.
 pub fn Trip.new(take land: Land, start: Vector, size: HerdSize) -> Trip {
@@ -56,6 +60,7 @@ pub fn Trip.new(take land: Land, start: Vector, size: HerdSize) -> Trip {
     minds: List.filled(size, Mind {}),
     hives: List.filled(land.fence.wires.size, Hive()),
     crops: land.crops.map(place => Crop { place }),
+    watch: Watch(land),
     next_nudges: List.filled(size, 0.0),
     land,
   }
@@ -70,6 +75,13 @@ pub fn Trip.count_at_water(self) -> Size {
 pub fn Trip.hives_disturbed(self) -> Size { @hives.count(hive => hive.is_disturbed()) }
 
 pub fn Trip.crops_eaten(self) -> Size { @crops.count(crop => crop.is_eaten) }
+
+fn Trip.noise(self) -> Noise {
+  Noise {
+    hives_disturbed: @hives_disturbed(),
+    are_bees_out: @hives.any(hive => hive.swarming > 0.0),
+  }
+}
 
 pub fn Trip.is_over(self) -> Bool {
   claim result == every elephant in @herd { @land.is_at_water(elephant.position) }
@@ -116,6 +128,10 @@ pub fn Trip.advance(edit self, order: Order, seconds: F64) {
     roused_what_it_met((old @herd)[place], elephant, @land, old @hives, @hives)
   }
 
+  // The farmers hear every step, and none leaves his homestead or crosses a wire.
+  claim if not old @is_over() { answered(@noise(), @seconds, old @watch, @watch) }
+  claim kept_to_their_yards(@land.fence, old @watch.farmers, @watch.farmers)
+
   if @is_over() { return }
   @seconds += seconds
   @hush = if order.is_rumbling {
@@ -132,6 +148,7 @@ pub fn Trip.advance(edit self, order: Order, seconds: F64) {
   @brush_all_wires()
   @bump_all_wires(before)
   hives.advance_all(edit @hives, seconds)
+  @watch.advance(@land.fence, @noise(), @leader().position, seconds, @seconds)
 }
 
 fn walk_all(land: Land, edit herd: List<Elephant>, intents: [Intent], seconds: F64) {

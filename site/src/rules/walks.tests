@@ -50,3 +50,15 @@ pub fn guided(night: Night, path: List<Leg>, steps_a_second: Int = 30) -> Trip {
   follow(edit trip, path, steps_a_second: steps_a_second)
   trip
 }
+
+// Takes the old path with no rumble and no waiting.
+pub fn hurrying(night: Night) -> Guide {
+  Guide { path: night.old_path.map(leg => Leg { ..leg, is_rumbling: false }) }
+}
+
+pub fn lead_until(edit trip: Trip, edit guide: Guide, is_done: fn(Trip) -> Bool) {
+  while not is_done(trip) {
+    if trip.is_over() or trip.seconds > 300.0 { panic("it never happened") }
+    trip.advance(guide.next_order(trip), longest_step)
+  }
+}
