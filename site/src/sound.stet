@@ -41,6 +41,7 @@ task accompany {
         :nudged_a_wire => instruments.twang(players.audio)
         :took_fright => instruments.squeal(players.audio)
         :took_a_crop => instruments.crunch(players.audio)
+        :was_seen => {}
       }
     }
 

@@ -14,6 +14,7 @@ import ../rules/vector { Vector, at }
 const paper = "#f6edd8"
 const ink = "#4a3b32"
 const alarm = "#d8431f"
+const lamplight = "#ffd84a"
 
 // The strip under the map, for its title and its key.
 const caption_height = 150.0
@@ -214,7 +215,18 @@ fn draw_incident(pen: Pen, incident: Incident) {
     :nudged_a_wire => draw_cross(pen, place, color)
     :took_fright => draw_fright(pen, place, color)
     :took_a_crop => draw_theft(pen, place, color)
+    :was_seen => draw_eye(pen, place, color)
   }
+}
+
+// A calf is often seen and startled in one spot, so this is large enough to show round a fright.
+fn draw_eye(pen: Pen, place: Vector, color: Str) {
+  outline(pen, [place - at(36.0, 0.0)])
+  pen.quadratic_curve_to(place.x, place.y - 42.0, place.x + 36.0, place.y)
+  pen.quadratic_curve_to(place.x, place.y + 42.0, place.x - 36.0, place.y)
+  fill(pen, lamplight)
+  stroke(pen, 3.5, color)
+  disc(pen, place, 8.0, color)
 }
 
 fn draw_theft(pen: Pen, place: Vector, color: Str) {

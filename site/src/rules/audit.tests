@@ -17,6 +17,7 @@ data Account {
   are_roused: List<Bool> = [],
   seconds: F64 = 0.0,
   prints_seen: Int = 0,
+  bees_last_out: F64 = 0.0,
 }
 
 data Walker {
@@ -24,6 +25,8 @@ data Walker {
   distance: F64 = 0.0,
   prints: Int = 0,
   nudges: Int = 0,
+  sightings: Int = 0,
+  is_lit: Bool = false,
   may_nudge_at: F64 = 0.0,
   startled_for: F64 = 0.0,
 }
@@ -94,6 +97,25 @@ fn Account.watch_the_ground(edit self, place: Int, elephant: Elephant, new_print
   expect F64(walker.prints) == (walker.distance / (elephant.member.radius * 0.9)).floor()
 }
 
+fn Account.watch_the_farmers(edit self, trip: Trip, seconds: F64) {
+  if trip.hives.any(hive => hive.swarming > 0.0) { @bees_last_out = @seconds }
+  (lanterns, quiet_for) = (trip.watch.lanterns(), @seconds - @bees_last_out)
+
+  // The bees went in during one step, and the 20 seconds are up during another.
+  if trip.hives_disturbed() < 10 or quiet_for > 20.0 + seconds * 1.5 {
+    expect lanterns.is_empty()
+  } else if quiet_for < 20.0 + seconds * 0.5 {
+    expect lanterns.size == trip.land.fields.count(field => field.planting == :homestead)
+  }
+
+  for place, elephant in trip.herd {
+    edit walker = @walkers[place]
+    is_lit = lanterns.any(lantern => lantern.distance_to(elephant.position) < 150.0)
+    if is_lit and not walker.is_lit { walker.sightings += 1 }
+    walker.is_lit = is_lit
+  }
+}
+
 fn Account.step(edit self, edit trip: Trip, order: Order, seconds: F64) {
   if trip.is_over() { return }
 
@@ -101,6 +123,7 @@ fn Account.step(edit self, edit trip: Trip, order: Order, seconds: F64) {
   @are_roused = trip.hives.map(hive => hive.is_roused())
   trip.advance(order, seconds)
   @seconds += seconds
+  @watch_the_farmers(trip, seconds)
   for place, elephant in trip.herd { @watch_for_rubbing(trip.land.fence.wires, place, elephant) }
   for place, elephant in trip.herd {
     @watch_for_bumps(trip.land.fence.wires, place, elephant)
@@ -156,11 +179,13 @@ test "the hives, the footprints and the calves of a clumsy trip agree with an on
   expect trip.hives_disturbed() > 0
   if chapter == :village {
     expect account.walkers[6].prints > 400 and trip.hives_disturbed() > 80
+    expect trip.trail.sightings() > 0
   }
 
   for place, walker in account.walkers {
     member = trip.herd[place].member
     expect trip.trail.strides_by(member) == walker.prints
     expect trip.trail.count(:nudged_a_wire, member) == walker.nudges
+    expect trip.trail.count(:was_seen, member) == walker.sightings
   }
 }

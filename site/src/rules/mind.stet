@@ -4,6 +4,7 @@ import ./land { Land }
 import ./refuge
 import ./temptation { Crop, commanding_hush }
 import ./vector { Vector }
+import ./watch { is_lit_by }
 
 // A calf takes fright at bees within this distance.
 pub const fright_range = 135.0
@@ -11,7 +12,8 @@ pub const fright_range = 135.0
 pub const bolting_speed = 140.0
 const sheltering_seconds = 1.6
 
-// A calf that has been comforted keeps its nerve for a while, so it can get past the same bees.
+// A calf that has been comforted keeps its nerve for a while, so it can get past the same bees
+// or the same lantern.
 const wary_seconds = 4.0
 
 // A follower gives up on a crop that it can't get to, and ignores the others while it catches up.
@@ -26,24 +28,38 @@ pub type Mood = following | tempted(Int) | tugging(Int) | startled | sheltering 
 pub data Mind { mood: Mood = :following, seconds: F64 = 0.0 }
 
 // What the family can see and hear.
-pub data Scene { land: read Land, herd: [Elephant], swarms: [Vector], crops: [Crop], hush: F64 }
+pub data Scene {
+  land: read Land,
+  herd: [Elephant],
+  swarms: [Vector],
+  lanterns: [Vector],
+  crops: [Crop],
+  hush: F64,
+}
 
 pub fn Mind.after(self, seconds: F64, scene: Scene, place: Size) -> Mind {
-  claim (result.mood == :startled)
-    == is_afraid(@mood, scene.herd[place], scene.herd, scene.land, scene.swarms)
+  claim (result.mood == :startled) == is_afraid(
+    @mood,
+    scene.herd[place],
+    scene.herd,
+    scene.land,
+    scene.swarms,
+    is_lit_by(scene.lanterns, scene.herd[place].position),
+  )
 
   mood = @next_mood(scene, place)
   if mood == @mood { Mind { mood, seconds: @seconds + seconds } } else { Mind { mood } }
 }
 
-// Bees startle a calf, unless it has just been comforted. It stays startled, wherever the bees are,
-// until it's beside an adult with no wire between them.
+// Bees or a lantern startle a calf, unless it has just been comforted. It stays startled, wherever
+// they are, until it's beside an adult with no wire between them.
 pub spec fn is_afraid(
   was: Mood,
   elephant: Elephant,
   herd: [Elephant],
   land: Land,
   swarms: [Vector],
+  is_in_the_light: Bool,
 ) -> Bool {
   here = elephant.position
   match was {
@@ -54,14 +70,15 @@ pub spec fn is_afraid(
         or not (here.distance_to(other.position)
           < (elephant.member.radius + other.member.radius) * 1.3)
     }
-    else => elephant.member.is_calf and any bees in swarms { bees.distance_to(here) < fright_range }
+    else => elephant.member.is_calf
+      and (is_in_the_light or any bees in swarms { bees.distance_to(here) < fright_range })
   }
 }
 
 fn Mind.next_mood(self, scene: Scene, place: Size) -> Mood {
   elephant = scene.herd[place]
   match @mood {
-    :following | :tempted(_) | :tugging(_) if takes_fright(elephant, scene.swarms) => :startled
+    :following | :tempted(_) | :tugging(_) if takes_fright(elephant, scene) => :startled
     :following | :tempted(_) | :tugging(_) if scene.hush > commanding_hush => :following
     :following if @seconds > catching_up_seconds => {
       if temptation.noticed(elephant, scene.crops) is some(crop) {
@@ -86,8 +103,10 @@ pub fn Mind.prize(self) -> Int? {
   if @mood is :tugging(crop) and @seconds > tugging_seconds { crop } else { none }
 }
 
-fn takes_fright(elephant: Elephant, swarms: [Vector]) -> Bool {
-  elephant.member.is_calf and swarms.any(bees => bees.distance_to(elephant.position) < fright_range)
+fn takes_fright(elephant: Elephant, scene: Scene) -> Bool {
+  if not elephant.member.is_calf { return false }
+  is_lit_by(scene.lanterns, elephant.position)
+    or scene.swarms.any(bees => bees.distance_to(elephant.position) < fright_range)
 }
 
 // An adult on the other side of a wire is no comfort.

@@ -7,6 +7,7 @@ pub table Mishap | noun: Str {
   nudged_a_wire  | "nudge"
   took_fright    | "fright"
   took_a_crop    | "melon"
+  was_seen       | "sighting"
 }
 
 pub data Incident { mishap: Mishap, member: Member, place: Vector, seconds: F64 }
@@ -88,3 +89,5 @@ pub fn Trail.note(edit self, incident: Incident) { @incidents.push(incident) }
 pub fn Trail.count(self, mishap: Mishap, member: Member) -> Size {
   @incidents.count(incident => incident.mishap == mishap and incident.member == member)
 }
+
+pub fn Trail.sightings(self) -> Size { @incidents.count(incident => incident.mishap == :was_seen) }

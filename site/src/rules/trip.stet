@@ -10,7 +10,7 @@ import ./refuge
 import ./temptation { Crop }
 import ./trail { Incident, Mishap, Trail }
 import ./vector { Vector, approach, at }
-import ./watch { Noise, Watch, answered, kept_to_their_yards }
+import ./watch { Noise, Watch, answered, is_lit_by, kept_to_their_yards }
 
 // A longer step would make the elephants clumsy, so split the time into steps of at most this.
 pub const longest_step = 1.0 / 30.0
@@ -53,6 +53,9 @@ pub type Trip {
 // The family sets out in a line, facing east.
 pub fn Trip.new(take land: Land, start: Vector, size: HerdSize) -> Trip {
   claim result.herd.size == size
+  claim result.watch.alarm == :asleep
+    and result.trail.sightings() == 0
+    and result.has_missed_nobody()
 
   herd = List.filled_by(size, i => Elephant(Member.all[i], start - at(F64(i) * 66.0, 0.0)))
   Trip {
@@ -102,7 +105,7 @@ pub fn Trip.advance(edit self, order: Order, seconds: F64) {
   // Footprints are only ever added, and only where the family walks.
   claim @trail.goes_on_from(old @trail, @herd, @seconds)
 
-  // Bees startle every calf that's near them, and only reaching an adult calms it.
+  // Bees and lanterns startle every calf that's near them, and only reaching an adult calms it.
   claim if not old @is_over() { took_fright_or_comfort(old self, @minds) }
 
   // Whatever the player does, a startled calf's step is toward the nearest adult that it can reach.
@@ -132,6 +135,12 @@ pub fn Trip.advance(edit self, order: Order, seconds: F64) {
   claim if not old @is_over() { answered(@noise(), @seconds, old @watch, @watch) }
   claim kept_to_their_yards(@land.fence, old @watch.farmers, @watch.farmers)
 
+  // Someone has been seen exactly when someone has stood in a lit lantern's light.
+  claim if old @has_missed_nobody() {
+    @has_missed_nobody()
+      and (@trail.sightings() > 0) == (old @trail.sightings() > 0 or @is_anyone_lit())
+  }
+
   if @is_over() { return }
   @seconds += seconds
   @hush = if order.is_rumbling {
@@ -143,12 +152,14 @@ pub fn Trip.advance(edit self, order: Order, seconds: F64) {
   @change_minds(seconds)
   intents = List.filled_by(@herd.size, place => @intent_of(place, order))
   before = copy @herd
+  lanterns_before = @watch.lanterns()
   walk_all(@land, edit @herd, intents, seconds)
   @trail.track_all(@herd, @seconds)
   @brush_all_wires()
   @bump_all_wires(before)
   hives.advance_all(edit @hives, seconds)
   @watch.advance(@land.fence, @noise(), @leader().position, seconds, @seconds)
+  @note_sightings(before, lanterns_before)
 }
 
 fn walk_all(land: Land, edit herd: List<Elephant>, intents: [Intent], seconds: F64) {
@@ -170,9 +181,10 @@ fn Trip.change_minds(edit self, seconds: F64) {
   claim stay_eaten(old @crops, @crops)
 
   swarms = hives.swarms(@hives, @land.fence)
+  lanterns = @watch.lanterns()
   for place in 1..@herd.size {
     before = @minds[place].mood
-    scene = Scene { land: @land, herd: @herd, swarms, crops: @crops, hush: @hush }
+    scene = Scene { land: @land, herd: @herd, swarms, lanterns, crops: @crops, hush: @hush }
     @minds[place] = @minds[place].after(seconds, scene, place)
     if before != :startled and @minds[place].mood == :startled { @note(:took_fright, place) }
     if @minds[place].prize() is some(crop) {
@@ -270,6 +282,17 @@ fn Trip.nudge(edit self, place: Size, wire: Size) {
   @note(:nudged_a_wire, place)
 }
 
+// It's one sighting, however long an elephant stays in the light.
+fn Trip.note_sightings(edit self, before: [Elephant], lanterns_before: [Vector]) {
+  proved require before.size == @herd.size
+
+  lanterns = @watch.lanterns()
+  for place in 0..@herd.size {
+    was_lit = is_lit_by(lanterns_before, before[place].position)
+    if is_lit_by(lanterns, @herd[place].position) and not was_lit { @note(:was_seen, place) }
+  }
+}
+
 fn Trip.note(edit self, mishap: Mishap, place: Size) {
   elephant = @herd[place]
   @trail.note(Incident {
@@ -290,6 +313,15 @@ spec fn stayed_together(land: Land, before: [Elephant], after: [Elephant]) -> Bo
   }
 }
 
+spec fn Trip.is_anyone_lit(self) -> Bool {
+  any elephant in @herd { @watch.shines_on(elephant.position) }
+}
+
+// This is true of a new trip, and each step keeps it true.
+spec fn Trip.has_missed_nobody(self) -> Bool {
+  if @is_anyone_lit() { @trail.sightings() > 0 }
+}
+
 spec fn stay_eaten(before: [Crop], after: [Crop]) -> Bool {
   after.size == before.size and every i, crop in before {
     if crop.is_eaten { after[i].is_eaten }
@@ -305,6 +337,7 @@ spec fn took_fright_or_comfort(before: Trip, minds: [Mind]) -> Bool {
       before.herd,
       before.land,
       swarms,
+      before.watch.shines_on(before.herd[place].position),
     )
   }
 }

@@ -1,3 +1,5 @@
+import ./land { Field }
+import ./mind { Mood }
 import ./walks { heading_for, trip_among, walk_for, walk_to, walk_until }
 
 fn line_length(trip: Trip) -> F64 {
@@ -178,4 +180,84 @@ test "each calf runs to whichever adult is nearest on its own side, and is comfo
   walk_until(edit trip, order, now => now.minds[Int(calf)].mood != :startled)
   expect trip.minds[Int(calf)].mood == :sheltering and trip.seconds < 4.0
   expect trip.herd[Int(calf)].position.distance_to(trip.herd[Int(near)].position) < 60.0
+}
+
+// A farmer sleeps at (1000, 500), in a yard that's 200 wide. There's a long row of hives far off.
+fn beside_a_homestead(size: HerdSize) -> Trip {
+  corners: List<Vector> = [at(900.0, 400.0), at(1100.0, 400.0), at(1100.0, 600.0), at(900.0, 600.0)]
+  row: List<Vector> = [at(100.0, 1500.0), at(1900.0, 1500.0)]
+  land = Land(at(2400.0, 1600.0), fields: [Field { planting: :homestead, corners }], rows: [row])
+  Trip(land, at(500.0, 500.0), size)
+}
+
+// The bees of that row come out at once, and the farmer hears them in the next step.
+fn shake_the_far_row(edit trip: Trip) {
+  for wire in 12..22 { hives.send_nudge(edit trip.hives, trip.land.fence, wire, 30) }
+  hives.advance_all(edit trip.hives, 0.0)
+}
+
+// One of the family stands this far west of the lantern as it's lit, with his fence between them.
+fn lit_up(member: Member, distance: F64, mood: Mood = :following) -> Trip {
+  var trip = beside_a_homestead(3)
+  trip.herd[Int(member)] = Elephant(member, at(1000.0 - distance, 500.0))
+  trip.minds[Int(member)] = Mind { mood }
+  shake_the_far_row(edit trip)
+  for _ in 0..2 { trip.advance(Order {}, 0.001) }
+  trip
+}
+
+test "a calf is seen and startled at 149 from a lantern, through a wire, and at 151 it's neither" {
+  (near, far) = (lit_up(:tumbo, 149.0), lit_up(:tumbo, 151.0))
+  expect not near.land.fence.is_clear(near.herd[1].position, near.watch.lanterns()[0])
+  expect near.trail.count(:was_seen, :tumbo) == 1 and near.minds[1].mood == :startled
+  expect far.watch.is_lit() and far.trail.sightings() == 0 and far.minds[1].mood == :following
+}
+
+test "an adult at 149 is seen and walks on, and so does a calf that has just been comforted" {
+  (member, mood) = each((Member.neema, Mood.following), (:tumbo, :sheltering), (:tumbo, :wary))
+  var trip = lit_up(member, 149.0, mood: mood)
+  walk_for(edit trip, 1, Order {})
+  expect trip.trail.count(:was_seen, member) == 1 and trip.trail.count(:took_fright, member) == 0
+  expect trip.minds[Int(member)].mood == mood and trip.herd[Int(member)].is_moving()
+}
+
+test "a calf that's startled by the light runs to the nearest adult, though she's in it too" {
+  var trip = lit_up(:tumbo, 149.0)
+  trip.herd[2] = Elephant(:neema, at(870.0, 560.0))
+  walk_until(edit trip, Order {}, now => now.minds[1].mood == :sheltering)
+  expect trip.herd[1].position.distance_to(trip.herd[2].position) < 49.0
+  expect is_lit_by(trip.watch.lanterns(), trip.herd[2].position)
+}
+
+test "three seconds in the light is one sighting, and the farmer's next lap brings another" {
+  var trip = beside_a_homestead(1)
+  trip.herd[0] = Elephant(:zuri, at(851.0, 500.0))
+  shake_the_far_row(edit trip)
+  walk_for(edit trip, 3, Order {})
+  expect trip.trail.sightings() == 1 and is_lit_by(trip.watch.lanterns(), trip.leader().position)
+  walk_for(edit trip, 14, Order {})
+  expect trip.trail.sightings() == 2 and trip.hives_disturbed() == 10
+}
+
+test "nobody is seen once the lanterns are out, until bees from a counted hive light them again" {
+  var trip = beside_a_homestead(2)
+  walk_for(edit trip, 35, Order {})
+  shake_the_far_row(edit trip)
+  walk_until(edit trip, Order {}, now => not now.noise().are_bees_out)
+  expect trip.seconds.is_near(40.0, 0.04) and trip.watch.is_lit()
+  walk_until(edit trip, Order {}, now => not now.watch.is_lit())
+  expect trip.seconds.is_near(60.0, 0.07)
+
+  walk_for(edit trip, 1, Order {})
+  trip.herd[0] = Elephant(:zuri, at(1000.0, 630.0))
+  expect trip.watch.farmers[0].position.distance_to(trip.leader().position) < 150.0
+  walk_for(edit trip, 4, Order {})
+  expect trip.trail.sightings() == 0 and not trip.watch.is_lit()
+
+  // Tumbo is put down against the far row, and nudges it as he sets off.
+  trip.herd[1] = Elephant(:tumbo, at(500.0, 1510.0))
+  walk_until(edit trip, Order {}, now => now.noise().are_bees_out or now.watch.is_lit())
+  expect trip.seconds.is_near(65.0, 0.4) and trip.hives_disturbed() == 10
+  expect trip.noise().are_bees_out and trip.watch.is_lit()
+  expect trip.trail.count(:was_seen, :zuri) == 1
 }

@@ -10,6 +10,8 @@ pub const waking_count = 10
 
 const seconds_to_settle = 20.0
 
+pub const light_range = 150.0
+
 // Only `awake` has lit lanterns.
 pub type Alarm = asleep | warned | awake | back_to_bed
 
@@ -33,7 +35,14 @@ pub fn Watch.is_lit(self) -> Bool { @alarm == :awake }
 
 // Where the lit lanterns are.
 pub fn Watch.lanterns(self) -> List<Vector> {
+  claim every place: Vector { is_lit_by(result, place) == @shines_on(place) }
+
   if @is_lit() { @farmers.map(farmer => farmer.position) } else { [] }
+}
+
+// Wires don't block the light.
+pub fn is_lit_by(lanterns: [Vector], place: Vector) -> Bool {
+  lanterns.any(lantern => lantern.distance_to(place) < light_range)
 }
 
 // `noise`, `leader` and `now` are as they stand at the end of the step.
@@ -73,6 +82,10 @@ fn Watch.next_alarm(self, noise: Noise, now: F64) -> Alarm {
 // The rest of this file says what the claims mean, and none of it runs.
 
 pub spec fn Watch.has_woken(self) -> Bool { @alarm == :awake or @alarm == :back_to_bed }
+
+pub spec fn Watch.shines_on(self, place: Vector) -> Bool {
+  @is_lit() and any farmer in @farmers { farmer.position.distance_to(place) < 150.0 }
+}
 
 pub spec fn kept_to_their_yards(fence: Fence, before: [Farmer], after: [Farmer]) -> Bool {
   after.size == before.size

@@ -65,6 +65,7 @@ fn describe(incident: Incident) -> Text {
     :nudged_a_wire => "{name} nudged a wire, and the bees are out."
     :took_a_crop => "{name} made off with a melon."
     :took_fright => "{name} took fright."
+    :was_seen => "{name} was seen."
   }
 }
 
