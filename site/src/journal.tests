@@ -17,16 +17,20 @@ fn red_hives(tab: BrowserTab) -> List<(F64, F64)> {
     .map(place => (place.x.round(), place.y.round()))
 }
 
-test "a clean trip earns three stars, and its map has every footprint and no red hive" {
+test "a clean trip earns four stars, and its map has every footprint and no red hive" {
   set_time_limit(3m)
   tab = set_out()
   walk_the_wide_lane(tab, wide_turn)
   wait(5s)
-  expect tab.texts(role(:heading))[0] == "Not a bee stirred." and tab.count(css(".earned")) == 3
+  expect tab.texts(role(:heading))[0] == "Not a bee stirred." and tab.count(css(".earned")) == 4
 
   // Zuri walks about 2,000 units at 76 a second, her turns cost two more, and Pili is four behind.
-  expect tab.texts(css(".marks li"))
-    == ["No hives disturbed", "No melons taken", "Arrived at 0:32, with sunrise at 0:48"]
+  expect tab.texts(css(".marks li")) == [
+    "No hives disturbed",
+    "No melons taken",
+    "Arrived at 0:32, with sunrise at 0:48",
+    "Nobody was seen",
+  ]
   expect red_hives(tab).is_empty()
 
   // Pili starts furthest back, so her first print has the paper to itself.
@@ -51,7 +55,7 @@ test "a cut corner shows as a run of red hives round that corner, and nowhere el
   walk_the_wide_lane(tab, tight_turn)
   expect red_hives(tab).is_empty()
   wait(5s)
-  expect tab.texts(css(".marks li"))[0] == "9 hives disturbed" and tab.count(css(".earned")) == 2
+  expect tab.texts(css(".marks li"))[0] == "9 hives disturbed" and tab.count(css(".earned")) == 3
 
   // Five are on the maize field's east side, and four are on its south.
   expect red_hives(tab) == [

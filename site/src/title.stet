@@ -45,8 +45,8 @@ view Best(score: Score?) {
   live stars = score?.stars else 0
 
   if score is some(best) { <small>{words.clock(best.seconds)}</small> }
-  <span class="stars" role="img" aria-label="{@stars} of 3 stars">
-    for star in 0..3 { <Icon name={icons.star} class.earned={star < @stars}/> }
+  <span class="stars" role="img" aria-label="{@stars} of 4 stars">
+    for star in 0..4 { <Icon name={icons.star} class.earned={star < @stars}/> }
   </span>
 }
 

@@ -1,5 +1,7 @@
+import json
 import test_tabs { BrowserTab, css, role, wait }
 import ./playing { open_game, set_out, tight_turn, walk_the_wide_lane, wide_turn }
+import ./rules/records { Records }
 
 with test_tabs
 
@@ -13,9 +15,9 @@ test "the best trip is kept after a worse one, and after a reload" {
   wait(500ms)
   walk_the_wide_lane(tab, tight_turn)
   tab.click("All nights")
-  expect stars_on(tab, 1) == 3
+  expect stars_on(tab, 1) == 4
   tab.reload()
-  expect stars_on(tab, 1) == 3 and stars_on(tab, 2) == 0
+  expect stars_on(tab, 1) == 4 and stars_on(tab, 2) == 0
   expect tab.texts(css(".nights small")) == ["0:32", "new each time"]
 }
 
@@ -36,6 +38,43 @@ test "saved records are shown beside their own nights, and damaged ones are igno
   tab.store(:local, "records", `{"bests":{"hairpins":{"stars":9,"seconds":75}}}`)
   tab.reload()
   expect tab.count(css(".earned")) == 0 and tab.is_visible("Set out")
+}
+
+test "old records gain the star that they earned, and a new one of three stays three" {
+  set_time_limit(3m)
+  tab = open_game(width: 640, height: 360)
+  tab.store(
+    :local,
+    "records",
+    `{"bests":{"wide_lane":{"stars":3,"seconds":41},"two_ways":{"stars":2,"seconds":45}}}`,
+  )
+  tab.reload()
+  expect stars_on(tab, 1) == 4 and stars_on(tab, 4) == 2
+  expect tab.texts(css(".nights small")) == ["0:41", "0:45", "new each time"]
+
+  // This is what a tab does when a trip ends.
+  var saved = json.decode<Records>(tab.stored(:local, "records") else panic("nothing is saved"))
+  saved.enter("two_ways", Score { stars: 3, seconds: 59 })
+  tab.store(:local, "records", json.encode(saved))
+  for _ in 0..2 { tab.reload() }
+  expect stars_on(tab, 1) == 4
+    and stars_on(tab, 4) == 3
+    and tab.is_visible(role(:img, "3 of 4 stars"))
+  expect tab.texts(css(".nights small")) == ["0:41", "0:59", "new each time"]
+}
+
+test "a slip that wakes nobody takes a faster old record of two stars, and is saved as three" {
+  set_time_limit(3m)
+  tab = set_out(width: 640, height: 360)
+  tab.store(
+    :local,
+    "records",
+    `{"bests":{"wide_lane":{"stars":2,"seconds":30},"hairpins":{"stars":3,"seconds":80}}}`,
+  )
+  walk_the_wide_lane(tab, tight_turn)
+  for _ in 0..2 { tab.reload() }
+  expect stars_on(tab, 1) == 3 and stars_on(tab, 3) == 4
+  expect tab.texts(css(".nights small")) == ["0:32", "1:20", "new each time"]
 }
 
 test "the title fits a small phone either way up, and leaves the family in view" {

@@ -2,8 +2,8 @@
 import ./records { Score }
 import ./trip { Trip }
 
-// Each is worth a star: no hive disturbed, no melon taken, and arriving by sunrise.
-pub type Mark = quiet | honest | early
+// Each is worth a star: no hive disturbed, no melon taken, arriving by sunrise, and nobody seen.
+pub type Mark = quiet | honest | early | unseen
 
 // Only `of` can make one, so whatever is given an Outcome knows that the trip is over. A part of a
 // second counts as a whole one.
@@ -12,15 +12,17 @@ pub type Outcome {
   pub readonly sunrise: Int,
   pub readonly hives_disturbed: Size,
   pub readonly crops_eaten: Size,
+  pub readonly sightings: Size,
 }
 
 pub fn of(trip: Trip, sunrise: Int) -> Outcome? {
-  // Neither the bees nor the sunrise can end a trip, and nor can the leader by herself.
+  // No bee, farmer or sunrise can end a trip, and nor can the leader by herself.
   claim (result is not none)
     == every elephant in trip.herd { trip.land.is_at_water(elephant.position) }
   claim if result is some(outcome) {
     outcome.has(:quiet) == (every hive in trip.hives { not hive.is_disturbed() })
       and outcome.has(:honest) == (every crop in trip.crops { not crop.is_eaten })
+      and outcome.has(:unseen) == (trip.trail.sightings() == 0)
   }
 
   // The count that's shown is of every hive that has felt a nudge of 30 or more.
@@ -38,6 +40,7 @@ pub fn of(trip: Trip, sunrise: Int) -> Outcome? {
     sunrise,
     hives_disturbed: trip.hives_disturbed(),
     crops_eaten: trip.crops_eaten(),
+    sightings: trip.trail.sightings(),
   }
 }
 
@@ -52,13 +55,15 @@ pub fn Outcome.has(self, mark: Mark) -> Bool {
     :quiet => @hives_disturbed == 0
     :honest => @crops_eaten == 0
     :early => @seconds <= @sunrise
+    :unseen => @sightings == 0
   }
 }
 
 pub fn Outcome.marks(self) -> List<Mark> { Mark.all.filter(mark => @has(mark)) }
 
 pub fn Outcome.score(self) -> Score {
-  claim result.stars == Int(@has(:quiet)) + Int(@has(:honest)) + Int(@has(:early))
+  claim result.stars
+    == Int(@has(:quiet)) + Int(@has(:honest)) + Int(@has(:early)) + Int(@has(:unseen))
   claim result.seconds == @seconds
 
   Score { stars: @marks().size, seconds: @seconds }

@@ -1,10 +1,24 @@
 // The best trip on each night.
 import json { Json }
 
-pub type Stars = Int where 0 <= it <= 3
+pub type Stars = Int where 0 <= it <= 4
 
 pub data Score { stars: Stars, seconds: Size }
-pub Score is Json
+
+pub Score is Json {
+  version = 2
+
+  // A trip that earned all three stars disturbed no hive, and so woke nobody.
+  fn upgrade(take old: ScoreV1) -> Score {
+    Score { stars: if old.stars == 3 { 4 } else { old.stars }, seconds: old.seconds }
+  }
+}
+
+// A score from before there were farmers, and a star for not being seen.
+data ScoreV1 { stars: StarsV1, seconds: Size }
+pub ScoreV1 is Json
+
+type StarsV1 = Int where 0 <= it <= 3
 
 // Stars come first, and time only settles a tie.
 pub fn Score.beats(self, other: Score) -> Bool {
@@ -13,7 +27,7 @@ pub fn Score.beats(self, other: Score) -> Bool {
 
 // The keys are the nights' names.
 pub data Records { bests: Map<Text, Score> = Map() }
-pub Records is Json
+pub Records is Json { is_saved = true }
 
 pub fn Records.enter(edit self, night: Str, score: Score) {
   claim @bests.get(night) is some(best)

@@ -17,7 +17,7 @@ test "hurrying beats the sunrise" {
 }
 
 // Follows the old path, and rumbles only within `care` of a turn, or to call someone off a melon.
-fn earns_three_stars(chance: Night, care: F64) -> Bool {
+fn earns_four_stars(chance: Night, care: F64) -> Bool {
   var trip = chance.begin(), guide = Guide { path: chance.old_path }
   hazards = chance.old_path[..chance.old_path.size - 1].map(leg => leg.to)
   while not trip.is_over() and trip.seconds < F64(chance.sunrise) {
@@ -26,13 +26,13 @@ fn earns_three_stars(chance: Night, care: F64) -> Bool {
     trip.advance(Order { ..guide.next_order(trip), is_rumbling }, longest_step)
   }
 
-  outcome.of(trip, chance.sunrise).map(result => result.marks().size) == 3
+  outcome.of(trip, chance.sunrise).map(result => result.marks().size) == 4
 }
 
-test "rumbling only where it's needed earns three stars" {
+test "rumbling only where it's needed earns four stars" {
   set_time_limit(3m)
   chance = night(each(0..40))
-  expect [150.0, 220.0, 300.0, 100.0].any(care => earns_three_stars(chance, care))
+  expect [150.0, 220.0, 300.0, 100.0].any(care => earns_four_stars(chance, care))
 }
 
 test "any seed leaves the middle of the open lanes clear, and the shore free of fences" (

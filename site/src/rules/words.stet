@@ -82,6 +82,8 @@ pub fn account_of(mark: Mark, outcome: Outcome) -> Text {
     :quiet => "{counted(outcome.hives_disturbed, "hive", "hives")} disturbed"
     :honest => "{counted(outcome.crops_eaten, "melon", "melons")} taken"
     :early => "Arrived at {clock(outcome.seconds)}, with sunrise at {clock(outcome.sunrise)}"
+    :unseen if outcome.sightings == 0 => "Nobody was seen"
+    :unseen => "{outcome.sightings.with_noun("sighting", "sightings")} by lantern light"
   }
 }
 
