@@ -75,14 +75,18 @@ view Buttons() {
 view News() {
   live is_waiting = game.trip.seconds == 0.0
   live news = words.news(game.trip)
+  live of_farmers = words.news_of_farmers(game.trip)
 
-  <div class="news" role="status">
+  <div class="news" role="status" aria-atomic="false">
     if @is_waiting {
       <p class="panel">
         <b>"Press the ground to lead Zuri east, to the river."</b> " {game.chapter.advice}"
       </p>
-    } else if @news is some(news) {
-      <p class="panel">{news}</p>
+    } else if @of_farmers is not none or @news is not none {
+      <p class="panel">
+        if @of_farmers is some(of_farmers) { <b>{of_farmers}</b> " " }
+        if @news is some(news) { <span>{news}</span> }
+      </p>
     }
   </div>
 }

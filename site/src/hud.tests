@@ -73,6 +73,7 @@ test "walking into a fence counts the hives along it, and says who did it" {
   expect becomes_true(8s, () => tab.has_text(role(:status), "Zuri nudged a wire"))
   wait(1s)
   expect tally(tab)[0] == "7"
+  expect tab.is_visible("A dog barks. The farmers wake at 10 hives.")
   expect becomes_true(2s, () => family(tab).any(line => line.ends_with("sheltering")))
 
   // On the minimap, that stretch of wire is red, and the far end of the same fence isn't.

@@ -63,6 +63,12 @@ pub fn crunch(audio: AudioContext) {
   }
 }
 
+pub fn bark(audio: AudioContext) {
+  for delay in [0.0, 0.24] {
+    play(audio, Note { shape: :sawtooth, from: 520.0, to: 190.0, seconds: 0.16, level: 0.16, delay })
+  }
+}
+
 pub fn fanfare(audio: AudioContext) {
   for index, pitch in [262.0, 330.0, 392.0, 440.0, 523.0] {
     delay = F64(index) * 0.15

@@ -56,6 +56,12 @@ fn keep_up_drones(players: Band) {
   players.bees.keep_up(F64(min(swarms, 9)).sqrt() * 0.012, now)
 }
 
+task hear_the_dog {
+  run while game.trip.watch.alarm != :asleep
+
+  if not @is_muted and @band is some(players) { instruments.bark(players.audio) }
+}
+
 task greet_the_river {
   run while game.phase is :celebrating(_)
 

@@ -4,6 +4,7 @@ import ./outcome { Mark, Outcome }
 import ./temptation
 import ./trail { Incident, Mishap, Trail }
 import ./trip { Trip }
+import ./watch { Alarm, waking_count }
 
 const news_seconds = 4.0
 
@@ -47,7 +48,12 @@ pub fn news(trip: Trip) -> Text? {
   // A fright follows a nudge at once, and the player needs to know about the nudge.
   for _, incident in reverse trip.trail.incidents {
     if trip.seconds - incident.seconds > news_seconds { break }
-    if incident.mishap != :took_fright { return describe(incident) }
+    name = incident.member.called
+    match incident.mishap {
+      :nudged_a_wire => return "{name} nudged a wire, and the bees are out."
+      :took_a_crop => return "{name} made off with a melon."
+      :took_fright | :was_seen => {}
+    }
   }
 
   for place, elephant in trip.herd {
@@ -59,14 +65,42 @@ pub fn news(trip: Trip) -> Text? {
   none
 }
 
-fn describe(incident: Incident) -> Text {
-  name = incident.member.called
-  match incident.mishap {
-    :nudged_a_wire => "{name} nudged a wire, and the bees are out."
-    :took_a_crop => "{name} made off with a melon."
-    :took_fright => "{name} took fright."
-    :was_seen => "{name} was seen."
+// This has a line of its own, since it comes amid nudges that would crowd it out.
+pub fn news_of_farmers(trip: Trip) -> Text? {
+  var sentences = List<Text>()
+  if trip.seconds - trip.watch.since <= news_seconds
+      and announce(trip.watch.alarm) is some(change) {
+    sentences.push(change)
   }
+
+  var names = lately_seen(trip)
+  if names.pop() is some(last) {
+    sentences.push(
+      if names.is_empty() { "{last} was seen." } else { "{names.join(", ")} and {last} were seen." }
+    )
+  }
+
+  if sentences.is_empty() { none } else { sentences.join(" ") }
+}
+
+fn announce(alarm: Alarm) -> Text? {
+  match alarm {
+    :asleep => none
+    :warned => "A dog barks. The farmers wake at {waking_count} hives."
+    :awake => "The farmers are awake!"
+    :back_to_bed => "The lanterns have gone out."
+  }
+}
+
+// Their names, in the order that they walk.
+fn lately_seen(trip: Trip) -> List<Text> {
+  var seen = Set<Member>()
+  for _, incident in reverse trip.trail.incidents {
+    if trip.seconds - incident.seconds > news_seconds { break }
+    if incident.mishap == :was_seen { seen.add(incident.member) }
+  }
+
+  Member.all.filter(member => seen.has(member)).map(member => "{member.called}")
 }
 
 pub fn verdict(outcome: Outcome) -> Str {

@@ -1,6 +1,7 @@
-import ./trip { Order }
+import ./farms
+import ./trip { Order, longest_step }
 import ./vector { at }
-import ./walks { follow, heading_for, trip_among, walk_for, walk_until }
+import ./walks { follow, heading_for, hurrying, lead_until, trip_among, walk_for, walk_until }
 
 test "the countdown rounds up, and ends with the sunrise" {
   var trip = trip_among([], 1)
@@ -43,4 +44,39 @@ test "the account of a trip names each thing that went wrong" {
   expect account_of(:quiet, result) == "No hives disturbed"
   prints = trip.trail.footprints.count(print => print.member == :tumbo)
   expect doings_of(:tumbo, trip.trail) == "{prints} footprints, 1 melon"
+}
+
+test "the player is warned once, and told of the waking and of each one who's seen" {
+  night = farms.two_ways()
+  var trip = night.begin(), guide = hurrying(night), heard = List<Text>()
+  while not trip.is_over() {
+    (before, known) = (news_of_farmers(trip), trip.trail.incidents.size)
+    trip.advance(guide.next_order(trip), longest_step)
+    if news_of_farmers(trip) is some(line) and line != before { heard.push(line) }
+    for incident in trip.trail.incidents[known..].filter(incident => incident.mishap == :was_seen) {
+      expect news_of_farmers(trip) is some(line) and line.contains(incident.member.called)
+    }
+  }
+
+  // Zuri is past before the farmer gets to his fence, and the other five aren't.
+  expect heard[..4] == [
+    "A dog barks. The farmers wake at 10 hives.",
+    "The farmers are awake!",
+    "Tumbo was seen.",
+    "Tumbo and Pili were seen.",
+  ]
+  expect heard.count(line => line.contains("dog")) == 1
+  expect doings_of(:kito, trip.trail).ends_with(", 1 sighting")
+  expect outcome.of(trip, 66).map(result => account_of(:unseen, result))
+    == "5 sightings by lantern light"
+}
+
+test "the news says when the lanterns go out, and then goes quiet" {
+  night = farms.two_ways()
+  var trip = night.begin(), guide = hurrying(night)
+  lead_until(edit trip, edit guide, now => now.watch.is_lit())
+  walk_until(edit trip, Order {}, now => not now.watch.is_lit())
+  expect news_of_farmers(trip) == "The lanterns have gone out."
+  walk_for(edit trip, 5, Order {})
+  expect news_of_farmers(trip) is none
 }
