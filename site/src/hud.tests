@@ -1,17 +1,11 @@
 import test_tabs { BrowserTab, TestColor, becomes_true, css, role, wait }
-import ./playing { hold, open_game, set_out, shows_an_elephant_at }
+import ./playing { hold, minimap_at, open_game, set_out, shows_an_elephant_at }
 import ./rules/vector { Vector, at }
 
 with test_tabs
 
 fn tally(tab: BrowserTab) -> List<Text> { tab.texts(css(".tally dd")) }
 fn family(tab: BrowserTab) -> List<Text> { tab.texts(css(".family li")) }
-
-// The minimap shows the whole width of the land, inside a border of 3 pixels.
-fn minimap_at(tab: BrowserTab, land_width: F64, place: Vector) -> TestColor {
-  pixel = place * ((tab.bounding_box(css(".minimap")).width - 6.0) / land_width) + 3.0
-  tab.color_at(css(".minimap"), pixel.x, pixel.y)
-}
 
 test "the countdown waits for the first step, and stops during a pause" {
   set_time_limit(2m)

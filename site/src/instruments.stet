@@ -65,7 +65,14 @@ pub fn crunch(audio: AudioContext) {
 
 pub fn bark(audio: AudioContext) {
   for delay in [0.0, 0.24] {
-    play(audio, Note { shape: :sawtooth, from: 520.0, to: 190.0, seconds: 0.16, level: 0.16, delay })
+    play(audio, Note {
+      shape: :sawtooth,
+      from: 520.0,
+      to: 190.0,
+      seconds: 0.16,
+      level: 0.16,
+      delay,
+    })
   }
 }
 

@@ -1,69 +1,10 @@
 // Plays a long, clumsy trip on the page, and reads its whole map back. The same keys are played
 // through the rules alone, to know where each footprint and each disturbed hive should be.
-import math { tau }
 import test_tabs { BrowserTab, TestColor, becomes_true, css, wait }
-import ../playing { open_game }
+import ../playing { open_game, perform, rehearse }
 import ../rules/farms
-import ../rules/night { Guide, Night }
-import ../rules/trip { Order }
-import ../rules/vector { toward }
 
 with test_tabs
-
-// The arrows are held for a frame at a time, and the page takes eight steps in each.
-const frame = 250ms
-const steps_in_a_frame = 8
-
-fn arrows_toward(way: Vector) -> Vector {
-  eighth = toward((way.angle() / (tau / 8.0)).round() * (tau / 8.0))
-  at(eighth.x.round(), eighth.y.round())
-}
-
-fn keys_for(arrows: Vector) -> List<Text> {
-  var keys = List<Text>()
-  if arrows.x != 0.0 {
-    keys.push(if arrows.x < 0.0 { "left" } else { "right" })
-  }
-
-  if arrows.y != 0.0 {
-    keys.push(if arrows.y < 0.0 { "up" } else { "down" })
-  }
-
-  keys
-}
-
-// Follows the old path without a rumble. Returns the trip, and the arrows held in each frame.
-fn rehearse(night: Night) -> (Trip, List<Vector>) {
-  var trip = night.begin(), guide = Guide { path: night.old_path }, frames = List<Vector>()
-  while not trip.is_over() {
-    aim = guide.next_order(trip).aim else panic("the guide always has an aim")
-    arrows = arrows_toward(aim - trip.leader().position)
-    frames.push(arrows)
-    for _ in 0..steps_in_a_frame {
-      trip.advance(
-        Order { aim: trip.leader().position + arrows * 200.0 },
-        0.25 / F64(steps_in_a_frame),
-      )
-    }
-  }
-
-  (trip, frames)
-}
-
-fn perform(tab: BrowserTab, frames: [Vector]) {
-  var held = List<Text>(), waited = 0
-  for index, arrows in frames {
-    if frames.get(index + 1) == arrows { continue }
-    keys = keys_for(arrows)
-    for key in held.filter(key => not keys.has(key)) { tab.key_up(key) }
-    for key in keys.filter(key => not held.has(key)) { tab.key_down(key) }
-    held = keys
-    wait(frame * (index + 1 - waited))
-    waited = index + 1
-  }
-
-  for key in held { tab.key_up(key) }
-}
 
 fn is_close_to(seen: TestColor, hex: Str) -> Bool {
   [(seen.r, hex[1..3]), (seen.g, hex[3..5]), (seen.b, hex[5..7])].all(((level, digits)) => {
@@ -92,7 +33,7 @@ fn read_back(tab: BrowserTab, trip: Trip, prints: [Footprint]) {
 
 test "the map of a long trip through the village has every footprint and every hive disturbed" {
   set_time_limit(8m)
-  (trip, frames) = rehearse(farms.village())
+  (trip, frames) = rehearse(farms.village(), now => now.is_over())
 
   // Faults that set in late, or far down the list of hives, have to show.
   expect trip.seconds > 80.0 and trip.hives[150..].any(hive => hive.is_disturbed())

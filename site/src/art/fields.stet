@@ -117,11 +117,12 @@ fn paint_leaves(pen: Pen, place: Vector, turn: F64, count: Int, size: F64, dark:
   }
 }
 
-// The first free spot gets the fire, the next few get huts, and the rest get trees.
+// The first free spot gets the fire, the next few get huts, and the rest get trees. The middle
+// is left clear for the farmer to sleep in.
 fn paint_homestead(pen: Pen, field: Field, edit rng: Rng) {
   middle = field.middle()
   var spots = List<Vector>()
-  for attempt in 0..400 {
+  for attempt in 76..400 {
     spot = middle + toward(rng.float() * tau) * F64(attempt)
     if is_well_inside(field, spot, 62.0) and spots.all(other => other.distance_to(spot) > 98.0) {
       spots.push(spot)

@@ -6,6 +6,7 @@ import ../rules/camera { Camera }
 import ../rules/land { river_width }
 import ../rules/trip { Trip }
 import ../rules/vector { Vector }
+import ../rules/watch { light_range }
 
 pub fn draw(pen: Pen, trip: Trip, camera: Camera) {
   land = trip.land
@@ -17,6 +18,11 @@ pub fn draw(pen: Pen, trip: Trip, camera: Camera) {
   for field in land.fields {
     outline(pen, field.corners)
     fill(pen, "#223743")
+  }
+
+  for lantern in trip.watch.lanterns() {
+    disc(pen, lantern, light_range, "rgb(255 206 84 / 0.7)")
+    disc(pen, lantern, 36.0, "#ffe94a")
   }
 
   draw_wires(pen, trip, false, 12.0, "#c9a250")

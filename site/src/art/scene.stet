@@ -1,6 +1,7 @@
 // One frame of the game.
 import browser
 import ./elephants
+import ./farmers
 import ./fences
 import ./light
 import ./pen { Pen, disc, oval, ring }
@@ -27,8 +28,10 @@ pub fn draw(pen: Pen, scenery: HTMLCanvasElement, frame: Frame) {
   if frame.destination is some(place) { draw_destination(pen, place, time) }
   draw_rumble(pen, trip, time)
   light.draw_dawn(pen, frame.dawn)
+  farmers.draw_pools(pen, trip.watch)
   fences.draw_crops(pen, trip, time)
   fences.draw(pen, trip, camera, time)
+  farmers.draw(pen, trip.watch, trip.seconds)
   elephants.draw_herd(pen, trip, time)
   light.draw_spray(pen, trip, time)
   light.draw_fireflies(pen, trip.land, camera, frame.dawn, time)
