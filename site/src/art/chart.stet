@@ -7,6 +7,7 @@ import ../rules/elephant { Elephant }
 import ../rules/family { Member }
 import ../rules/hives { Hive }
 import ../rules/land { Field, Land, Planting, river_width }
+import ../rules/segment { Segment }
 import ../rules/trail { Footprint, Incident }
 import ../rules/trip { Trip }
 import ../rules/vector { Vector, at }
@@ -15,9 +16,20 @@ const paper = "#f6edd8"
 const ink = "#4a3b32"
 const alarm = "#d8431f"
 const lamplight = "#ffd84a"
+const amber = "#f29b1d"
 
 // The strip under the map, for its title and its key.
 const caption_height = 150.0
+
+// What the key explains.
+pub table Symbol | label: Str {
+  hive           | "hive disturbed"
+  nudge          | "wire nudged"
+  fright         | "calf startled"
+  theft          | "melon taken"
+  patrol         | "farmer's walk"
+  sighting       | "elephant seen"
+}
 
 // The map shows the trip as far as `seconds`. If there's a `chosen` one, the others' prints fade.
 pub data Chart { trip: read Trip, title: Str, seconds: F64, chosen: Member? = none }
@@ -63,6 +75,13 @@ pub fn draw(pen: Pen, chart: Chart) {
     }
   }
 
+  // It has a sign for every sighting too.
+  claim every incident in chart.trip.trail.incidents {
+    if chart.seconds >= chart.trip.seconds and incident.mishap == :was_seen {
+      draw_eye(place: incident.place) called
+    }
+  }
+
   trip = chart.trip
   pen.fill_style = paper
   pen.fill_rect(0, 0, pen.canvas.width, pen.canvas.height)
@@ -71,6 +90,11 @@ pub fn draw(pen: Pen, chart: Chart) {
   for wire in trip.land.fence.wires { line(pen, [wire.line.from, wire.line.to], 2.5, ink) }
   for post in trip.land.fence.posts { disc(pen, post, 4.0, ink) }
   draw_blots(pen, chart)
+  for farmer in trip.watch.farmers {
+    so_far = farmer.patrolled.filter(stretch => chart.has_got_to(stretch.seconds))
+    draw_patrol(pen, so_far.map(stretch => stretch.line))
+  }
+
   for crop in trip.crops {
     if crop.is_eaten {
       ring(pen, crop.place, 13.0, 3.0, "#35894a")
@@ -79,6 +103,7 @@ pub fn draw(pen: Pen, chart: Chart) {
     }
   }
 
+  draw_sightings(pen, chart)
   for elephant in chart.walkers() { draw_doings(pen, chart, elephant) }
   draw_caption(pen, chart)
 
@@ -215,8 +240,35 @@ fn draw_incident(pen: Pen, incident: Incident) {
     :nudged_a_wire => draw_cross(pen, place, color)
     :took_fright => draw_fright(pen, place, color)
     :took_a_crop => draw_theft(pen, place, color)
-    :was_seen => draw_eye(pen, place, color)
+    :was_seen => {}
   }
+}
+
+fn draw_patrol(pen: Pen, lines: [Segment]) {
+  pen.begin_path()
+  for piece in lines {
+    pen.move_to(piece.from.x, piece.from.y)
+    pen.line_to(piece.to.x, piece.to.y)
+  }
+
+  stroke(pen, 11.0, amber)
+}
+
+// These are the largest signs, so they go under all the others.
+fn draw_sightings(pen: Pen, chart: Chart) {
+  claim every incident in chart.trip.trail.incidents {
+    if chart.is_finished() and incident.mishap == :was_seen {
+      draw_eye(place: incident.place) called
+    }
+  }
+
+  for incident in chart.trip.trail.incidents {
+    if incident.mishap != :was_seen or not chart.has_got_to(incident.seconds) { continue }
+    pen.global_alpha = chart.strength_of(incident.member)
+    draw_eye(pen, incident.place, incident.member.color)
+  }
+
+  pen.global_alpha = 1
 }
 
 // A calf is often seen and startled in one spot, so this is large enough to show round a fright.
@@ -256,24 +308,31 @@ fn draw_caption(pen: Pen, chart: Chart) {
   pen.fill_rect(0, size.y, size.x, caption_height)
   line(pen, [at(0.0, size.y), size], 3.0, ink)
   middle = size.y + caption_height / 2.0
-  _ = write(pen, chart.title, at(50.0, middle), "italic 60px")
+  write(pen, chart.title, at(50.0, middle), "italic 60px")
 
-  var x = size.x - 1250.0
-  draw_hive(pen, at(x, middle), true)
-  x += write(pen, "hive disturbed", at(x + 30.0, middle), "38px") + 100.0
-  draw_cross(pen, at(x, middle), ink)
-  x += write(pen, "wire nudged", at(x + 30.0, middle), "38px") + 100.0
-  draw_fright(pen, at(x, middle), ink)
-  x += write(pen, "calf startled", at(x + 30.0, middle), "38px") + 100.0
-  draw_theft(pen, at(x, middle), ink)
-  _ = write(pen, "melon taken", at(x + 30.0, middle), "38px")
+  // The key has three columns of two.
+  for index, symbol in Symbol.all {
+    place = at(size.x - 1120.0 + F64(index / 2) * 380.0, middle - 30.0 + F64(index % 2) * 60.0)
+    draw_symbol(pen, symbol, place)
+    write(pen, symbol.label, place + at(50.0, 0.0), "38px")
+  }
 }
 
-// Returns the width of what it wrote.
-fn write(pen: Pen, words: Str, place: Vector, font: Str) -> F64 {
+pub fn draw_symbol(pen: Pen, symbol: Symbol, place: Vector) {
+  match symbol {
+    :hive => draw_hive(pen, place, true)
+    :nudge => draw_cross(pen, place, ink)
+    :fright => draw_fright(pen, place, ink)
+    :theft => draw_theft(pen, place, ink)
+    :patrol =>
+      draw_patrol(pen, [Segment { from: place - at(28.0, 0.0), to: place + at(28.0, 0.0) }])
+    :sighting => draw_eye(pen, place, ink)
+  }
+}
+
+fn write(pen: Pen, words: Str, place: Vector, font: Str) {
   pen.font = "{font} Georgia, serif"
   pen.text_baseline = :middle
   pen.fill_style = ink
   pen.fill_text(words, place.x, place.y)
-  pen.measure_text(words).width
 }

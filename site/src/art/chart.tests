@@ -1,7 +1,7 @@
 // Plays a long, clumsy trip on the page, and reads its whole map back. The same keys are played
 // through the rules alone, to know where each footprint and each disturbed hive should be.
 import test_tabs { BrowserTab, TestColor, becomes_true, css, wait }
-import ../playing { open_game, perform, rehearse }
+import ../playing { open_game, perform, rehearse, set_out_on }
 import ../rules/farms
 
 with test_tabs
@@ -37,6 +37,7 @@ test "the map of a long trip through the village has every footprint and every h
 
   // Faults that set in late, or far down the list of hives, have to show.
   expect trip.seconds > 80.0 and trip.hives[150..].any(hive => hive.is_disturbed())
+  expect trip.trail.sightings() > 5
 
   tab = open_game(width: 320, height: 240)
   tab.click(css("button", showing: "Through the Village"))
@@ -58,5 +59,48 @@ test "the map of a long trip through the village has every footprint and every h
     prints = trip.trail.footprints.filter(print => print.member == elephant.member)
     expect tab.texts(css(".walkers small"))[place].starts_with("{prints.size} footprints")
     read_back(tab, trip, prints)
+  }
+}
+
+fn is_painted(tab: BrowserTab, trip: Trip, place: Vector, color: Str) -> Bool {
+  pixel = place * (tab.bounding_box(css("#chart")).width / trip.land.size.x)
+  is_close_to(tab.color_at(css("#chart"), pixel.x, pixel.y), color)
+}
+
+// Footprints, hives and the other signs may cover part of it.
+fn has_an_eye_at(tab: BrowserTab, trip: Trip, place: Vector) -> Bool {
+  [at(-24.0, 0.0), at(24.0, 0.0), at(0.0, -14.0), at(0.0, 14.0)].any(offset => {
+    is_painted(tab, trip, place + offset, lamplight)
+  })
+}
+
+test "the map of a rush through Two Ways Round has both farmers' walks, and each sighting" {
+  set_time_limit(8m)
+  (trip, frames) = rehearse(farms.two_ways(), now => now.is_over())
+  tab = set_out_on("Two Ways Round", width: 320, height: 240)
+  perform(tab, frames)
+  expect becomes_true(3s, () => tab.is_visible("Try again"))
+  tab.set_frame_rate(1)
+  tab.resize(1280, 720)
+  sightings = trip.trail.incidents.filter(incident => incident.mishap == :was_seen)
+  expect sightings.size > 2 and not has_an_eye_at(tab, trip, sightings[0].place)
+  expect not is_painted(tab, trip, trip.watch.farmers[0].position, amber)
+  wait(5s)
+  expect tab.count(css(".earned")) == 2
+  expect tab.texts(css(".marks li"))[3] == "{sightings.size} sightings by lantern light"
+  expect sightings.all(sighting => has_an_eye_at(tab, trip, sighting.place))
+  for farmer in trip.watch.farmers {
+    expect farmer.patrolled.size > 100
+    expect farmer.patrolled.all(stretch => is_painted(tab, trip, stretch.line.to, amber))
+  }
+
+  read_back(tab, trip, trip.trail.footprints)
+  for place, tally in tab.texts(css(".walkers small")) {
+    count = sightings.count(sighting => Int(sighting.member) == place)
+    expect if count == 0 {
+      not tally.contains("sighting")
+    } else {
+      tally.contains(", {count} sighting")
+    }
   }
 }
