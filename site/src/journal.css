@@ -32,6 +32,10 @@ h1 { margin: 0.2rem 0 0; font-size: 1.9rem; font-weight: 500; line-height: 1.1; 
 ul { padding: 0; list-style: none }
 li { margin: 0 }
 
+.key { display: none; grid-template-columns: 1fr 1fr; gap: 0.15rem 0.5rem; font-size: 0.8125rem }
+.key li { display: flex; align-items: center; gap: 0.3rem; white-space: nowrap }
+.key canvas { flex: none; width: 1.875rem; height: auto }
+
 .marks { display: grid; gap: 0.3rem }
 .marks li { display: flex; align-items: center; gap: 0.6rem }
 .marks span { display: flex; color: #9c8a70; font-size: 1.3rem }
@@ -61,6 +65,10 @@ li { margin: 0 }
 .walkers button:hover, .walkers button[aria-pressed="true"] { background: #ece0c6 }
 .walkers button[aria-pressed="true"] { box-shadow: inset 0 0 0 1px var(--track) }
 .walkers small { color: #75604e }
+
+@media (max-aspect-ratio: 1/1), (max-width: 1100px), (max-height: 520px) {
+  .key { display: grid }
+}
 
 @media (max-aspect-ratio: 1/1) {
   .journal { grid-template: min(64vw + 6rem, 55%) minmax(0, 1fr) / minmax(0, 1fr) }

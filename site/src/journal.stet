@@ -2,10 +2,11 @@
 import browser
 import icons { Icon }
 import extra/zoomable { Zoomable }
-import ./art/chart { Chart }
+import ./art/chart { Chart, Symbol }
 import ./game
 import ./rules/family { Member }
 import ./rules/outcome { Mark, Outcome }
+import ./rules/vector { at }
 import ./rules/words
 
 // The route is drawn from start to finish in this many milliseconds.
@@ -17,6 +18,7 @@ pub view Journal(outcome: Outcome) {
   <section class="journal light">
     <div class="sheet"><RouteMap chosen={@chosen}/></div>
     <div class="notes">
+      <Key/>
       <hgroup>
         <p>"All {game.trip.herd.size} are at the water"</p>
         <h1 tabindex="-1" autofocus>{words.verdict(outcome)}</h1>
@@ -62,6 +64,28 @@ fn draw_on(canvas: HTMLCanvasElement, share: F64, chosen: Member?) {
   pen = canvas.get_context("2d") else return
   seconds = game.trip.seconds * share
   chart.draw(pen, Chart { trip: game.trip, title: game.chapter.title, seconds, chosen })
+}
+
+// This repeats the map's own key, on a screen where that's too small to read.
+view Key() {
+  <ul class="key" aria-label="Key to the map">
+    for symbol in Symbol.all {
+      <li>
+        <canvas
+          width="80"
+          height="48"
+          aria-hidden="true"
+          on.mount={draw_sample(element, symbol)}
+        ></canvas>
+        {symbol.label}
+      </li>
+    }
+  </ul>
+}
+
+fn draw_sample(canvas: HTMLCanvasElement, symbol: Symbol) {
+  pen = canvas.get_context("2d") else return
+  chart.draw_symbol(pen, symbol, at(F64(canvas.width), F64(canvas.height)) / 2.0)
 }
 
 view Marks(outcome: Outcome) {

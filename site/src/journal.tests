@@ -90,3 +90,23 @@ test "the map can be saved, and the next night starts afresh" {
   hold(tab, "right", 1500ms)
   expect tab.texts(css(".tally dd"))[2] == "0:59"
 }
+
+test "on an upright phone, the whole key is in view, at the size of ordinary text" {
+  set_time_limit(3m)
+  (width, height) = each((320, 568), (390, 800))
+  tab = set_out(width: width, height: height)
+  walk_the_wide_lane(tab, wide_turn)
+  expect tab.texts(css(".key li")) == [
+    "hive disturbed", "wire nudged", "calf startled", "melon taken", "farmer's walk",
+    "elephant seen",
+  ]
+  expect not tab.overflows_horizontally(css(".key"))
+  top = tab.bounding_box(css(".notes")).y
+  for box in tab.bounding_boxes(css(".key li")) {
+    expect box.height >= 18.0 and box.y >= top and box.y + box.height <= F64(height)
+  }
+
+  (hive, walk) = (css(".key li:nth-child(1) canvas"), css(".key li:nth-child(5) canvas"))
+  wait(1s)
+  expect tab.color_at(hive, 15.0, 9.0).g == 0x43 and tab.color_at(walk, 15.0, 9.0).g == 0x9b
+}
