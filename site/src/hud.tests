@@ -1,5 +1,8 @@
 import test_tabs { BrowserTab, TestColor, becomes_true, css, role, wait }
-import ./playing { hold, minimap_at, open_game, set_out, shows_an_elephant_at }
+import ./playing {
+  hold, minimap_at, open_game, perform, rehearse, set_out, set_out_on, shows_an_elephant_at,
+}
+import ./rules/farms
 import ./rules/vector { Vector, at }
 
 with test_tabs
@@ -115,6 +118,23 @@ test "on any screen, the panels are in view, clear of each other, and clear of t
   tab = open_game(width: 640, height: 360)
   tab.click(css("button", showing: "Through the Village"))
   tab.click("Set out")
+  check_the_panels(tab)
+}
+
+test "so they are when there's news of the farmers and of the family at once" {
+  set_time_limit(4m)
+  (trip, frames) = rehearse(farms.village(), now => {
+    (words.news_of_farmers(now)?.size else 0) > 35 and (words.news(now)?.size else 0) > 35
+  })
+
+  tab = set_out_on("Through the Village", width: 320, height: 240)
+  perform(tab, frames)
+  expect tab.texts(css(".news b")).first() == words.news_of_farmers(trip)
+  expect tab.texts(css(".news span")).first() == words.news(trip)
+  check_the_panels(tab)
+}
+
+fn check_the_panels(tab: BrowserTab) {
   for (width, height) in [
     (320, 568), (568, 320), (360, 640), (740, 360), (761, 360), (768, 1024), (1280, 720),
   ] {

@@ -1,3 +1,6 @@
+import ./chapter { Chapter }
+import ./night { Guide }
+import ./trip { longest_step }
 import ./walks { heading_for, trip_among, walk_for }
 
 test "a pixel and the ground under it agree" {
@@ -16,4 +19,33 @@ test "on any screen, the leader is in view and the land fills it" {
     (first, last) = (camera.to_ground(Vector {}), camera.to_ground(screen))
     expect first.x > -0.01 and first.y > -0.01 and last.x < 2400.01 and last.y < 1600.01
   }
+}
+
+test "an upright phone shows 400 ahead of Zuri whenever she walks east, if there's that much land" {
+  screen =
+    each(at(320.0, 568.0), at(390.0, 664.0), at(390.0, 844.0), at(344.0, 882.0), at(768.0, 1024.0))
+  night = Chapter.all[each(0..6)].night(0)
+  var trip = night.begin(), guide = Guide { path: night.old_path }
+  var camera = framing(trip, screen)
+  while not trip.is_over() {
+    trip.advance(guide.next_order(trip), longest_step)
+    camera.drift_to(framing(trip, screen), longest_step)
+    (zuri, first, last) = (trip.leader(), camera.to_ground(Vector {}), camera.to_ground(screen))
+    if zuri.heading.cos() > 0.0 {
+      expect last.x >= min(zuri.position.x + 400.0, night.land.size.x - 0.01)
+    }
+
+    expect camera.shows(zuri.position, -40.0)
+    expect first.x > -0.01 and first.y > -0.01
+    expect last.x < night.land.size.x + 0.01 and last.y < night.land.size.y + 0.01
+  }
+}
+
+test "it still shows the two who are behind her, and what's ahead when she turns back" {
+  screen = at(390.0, 844.0)
+  var trip = trip_among([], 4)
+  walk_for(edit trip, 14, heading_for(2000.0, 500.0))
+  expect framing(trip, screen).shows(trip.herd[2].position, -40.0)
+  walk_for(edit trip, 12, heading_for(100.0, 700.0))
+  expect framing(trip, screen).shows(trip.leader().position - at(300.0, 0.0), 0.0)
 }
