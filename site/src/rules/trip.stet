@@ -177,6 +177,7 @@ fn walk_all(land: Land, edit herd: List<Elephant>, intents: [Intent], seconds: F
 }
 
 fn Trip.change_minds(edit self, seconds: F64) {
+  claim @trail.sightings() == old @trail.sightings()
   claim took_fright_or_comfort(old self, @minds)
   claim stay_eaten(old @crops, @crops)
 
@@ -216,6 +217,7 @@ fn Trip.intent_of(self, place: Size, order: Order) -> Intent {
 }
 
 fn Trip.brush_all_wires(edit self) {
+  claim @trail.sightings() == old @trail.sightings()
   claim shaken_only_by(@herd, @land, old @hives, @hives) and were_only_sent_to(old @hives, @hives)
   claim every place, elephant in @herd {
     if elephant.is_moving() and @seconds >= (old @next_nudges)[place] {
@@ -249,6 +251,7 @@ fn Trip.brush_wires(edit self, place: Size) {
 
 fn Trip.bump_all_wires(edit self, before: [Elephant]) {
   proved require before.size == @herd.size
+  claim @trail.sightings() == old @trail.sightings()
   claim shaken_only_by(@herd, @land, old @hives, @hives) and were_only_sent_to(old @hives, @hives)
   claim every place, elephant in @herd {
     roused_what_it_met(before[place], elephant, @land, old @hives, @hives)
@@ -266,6 +269,7 @@ fn Trip.bump_all_wires(edit self, before: [Elephant]) {
 // Coming up against a wire whose bees are in is always a nudge, even for one who was shoved there,
 // or who has only just nudged another.
 fn Trip.bump_wires(edit self, place: Size, was: Elephant) {
+  claim @trail.sightings() == old @trail.sightings()
   claim shaken_only_by(@herd, @land, old @hives, @hives) and were_only_sent_to(old @hives, @hives)
   claim roused_what_it_met(was, @herd[place], @land, old @hives, @hives)
 
@@ -285,6 +289,11 @@ fn Trip.nudge(edit self, place: Size, wire: Size) {
 // It's one sighting, however long an elephant stays in the light.
 fn Trip.note_sightings(edit self, before: [Elephant], lanterns_before: [Vector]) {
   proved require before.size == @herd.size
+  claim (@trail.sightings() > 0)
+    == (old @trail.sightings() > 0 or any place in 0..@herd.size {
+      @watch.shines_on(@herd[place].position)
+        and not is_lit_by(lanterns_before, before[place].position)
+    })
 
   lanterns = @watch.lanterns()
   for place in 0..@herd.size {
