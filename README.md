@@ -19,7 +19,7 @@ It's a web page that draws on a 2D canvas, written in Stet. Stet's pages are exp
 
 There are five nights laid out by hand, and uncharted farms that are new each time they're chosen. A trip earns a star for disturbing no hive, one for taking no melon, one for arriving by sunrise, and one if nobody was seen. The best trip on each of the five is kept in the browser: most stars first, and then the shortest time. A record of three stars from before there were farmers counts as four, and other old records are as they were. You can zoom the map, pick out one elephant's tracks, or save it as a picture.
 
-A phone that's held upright shows at least 400 units ahead of Zuri when she walks east, where the land goes that far. The map's key can be read there without zooming.
+A phone that's held upright shows at least 400 units ahead of Zuri when she walks east, where the land goes that far. It zooms out for that as far as the land allows, and beyond that shows less of the family behind her. On a small screen the map's key is repeated as text, so that it can be read without zooming.
 
 ## The rules
 
@@ -29,29 +29,36 @@ A phone that's held upright shows at least 400 units ahead of Zuri when she walk
 - Only tested: the distance from an elephant to a wire, which decides what it touches. So are the loss of 15, the formula for strength, and all the timing: that a nudge which is sent does arrive, how long the bees stay out, and the wait between nudges. That the lands' wires are joined wherever they meet is tested on the five nights and a sample of uncharted farms.
 
 **A startled calf heads for the nearest adult it can reach without crossing a fence.** "Nearest" is by walking distance, round the ends of fences if need be, and the calf chooses again at every step. A route turns only at fixed points that are 34 units clear of a corner, and is measured that way, so an adult in plain sight can win over a closer one behind a post. Once a calf has been comforted, it keeps its nerve for 5.6 seconds against all bees and lanterns, even new ones, so that it can get past them.
-- Proved, of every step of a trip: bees startle any calf that's near them, unless it has just been comforted, and it stays startled until it's beside an adult with no wire between them.
+- Proved, of every step of a trip: bees startle any calf that's near them, and a lantern any that's in its light, unless it has just been comforted, and it stays startled until it's beside an adult with no wire between them.
 - Proved, of every step too: whatever the player does, a startled calf walks with its aim on the next stop of a route that ends at an adult and has no leg that crosses a wire. A route's length is the sum of its legs, and no other adult's route is shorter. There is a route if any adult is in plain sight, or can be reached by way of the turning points.
 - Checked before each step is taken, and so proved: no step by any elephant crosses a wire.
 - Only tested: that the search's route to each adult is the shortest over the turning points, which is compared with a slow search. That there are enough turning points, which is compared with distances paced out on a grid. The test of whether two lines cross, which the proofs above rely on. How an elephant turns and speeds up toward its aim, that a calf does get there, and how long it keeps its nerve.
 
-**Noise wakes the farmers, and no lantern is ever lit before 10 hives are disturbed.** Each homestead has one farmer, asleep at its middle, and every uncharted night has a homestead beside the way through. At 6 hives a dog barks, and the player is warned. At 10, every farmer lights a lantern. Once no bees have been out anywhere for 20 seconds, the lanterns go out and the farmers walk back. Any bees after that light them again, even from a hive that's already counted. A pause stops the farmers, and each new try begins with them asleep.
+**Noise wakes the farmers, and no lantern is ever lit before 10 hives are disturbed.** Each homestead has one farmer, asleep at its middle, and every uncharted night has a homestead beside the way through. At 6 hives a dog barks, and the player is warned. At 10, every farmer lights a lantern. Once no bees have been out anywhere for 20 seconds, the lanterns go out and the farmers walk back. Any bees after that light them again, even from a hive that's already counted. A pause stops the farmers, and each new try begins with them asleep. The news tells of the dog, each waking, who was seen and the lanterns going out, on a line of its own.
+- Proved, of every trip: no lantern is lit while fewer than 10 hives are disturbed.
+- Proved, of every step: the warning is raised at 6 hives and the lanterns are lit at 10. After that they're lit whenever bees are out, go out 20 seconds after the last have gone in, and stay out until there are more.
+- Only tested: that a quieter trip is walked just as it was before there were farmers, by the times and footprints of six trips from that version. That each homestead has its farmer, and each uncharted night its homestead. The pause, the new try, and what the news says.
 
 **A farmer never leaves his homestead or crosses a wire.** His round runs 30 units inside his fence. He walks at 40 units a second, from wherever he is, to the point of it that's nearest to where Zuri stood when he lit his lantern, and then follows it clockwise. He nudges no wire and blocks nobody.
+- Checked before each step is taken, and so proved: he's always at his homestead's middle or inside it, and no step of his crosses a wire.
+- Only tested: that this check never holds him up, so that he does walk out, round and back. His speed, his direction and where his round lies. The test of whether a point is inside a field, and that each homestead's middle is.
 
 **The fourth star is lost exactly when someone has stood in a lit lantern's light.** An elephant is seen when its middle is less than 150 units from a lit lantern, whatever wires are between them. Each time that it comes into the light, or the light comes to it, is one sighting. The light startles a calf just as bees do, even toward an adult who's in the light. Adults walk on, and being seen never ends a trip.
+- Proved: a new trip has no sighting. After each step it has one exactly if it had one already, or an elephant is now less than 150 from a farmer whose lantern is lit. The star is given exactly when there's none.
+- Only tested: how many sightings there are, and whose. That the pool of light is drawn to 150 units, and that lit lanterns show on the small map.
 
 **The trip ends only when every member of the family is at the water.** The sunrise costs a star, and ends nothing. A trip can be given up, but then it has no map and no record.
 - Proved: a trip has an outcome exactly when everyone is at the water, and nobody is dropped from the family on the way. The stars for hives and melons are given exactly when none is marked as disturbed or taken, and no step of a trip removes such a mark. The trip's clock counts every step, and the star for time is given exactly when it stopped by sunrise, for any trip of up to a million seconds.
 - Only tested: where the water is, and that a scattered family can always be got there in the end. That a melon is marked when it's taken. That the fences stand too far from the river for a nudge to be still on its way, and so uncounted, when the trip ends. That the page stops the walk just when the trip is over, and shows that trip's outcome, is checked after each event of the page's tests.
 
 **At the river, the route is drawn with every footprint and every hive disturbed.** The map and its saved picture also show where each farmer walked with his lantern lit, and a sign for each sighting. Those hide no footprint or disturbed hive.
-- Proved: however long a trip is, each stride that an elephant finishes leaves a footprint, which records where it stood and is never lost or moved. Drawing the finished map paints every footprint, and paints every disturbed hive in red.
-- Only tested: that a foot lands beside the body, that there are no extra prints or red hives, that the page gets to the finished map, and that the paint shows. For that, a trip of 84 seconds through the village is played in Chromium. Every hive and every footprint is read back, with each elephant picked out in turn. So is the map with everyone's tracks, apart from prints that two elephants left in one spot. Hives and footprints are painted last, so in a crowded lane the signs for nudges and frights are easier to see with one elephant picked out.
+- Proved: however long a trip is, each stride that an elephant finishes leaves a footprint, which records where it stood and is never lost or moved. Drawing the finished map paints every footprint, and paints every disturbed hive in red. It draws a sign for every sighting.
+- Only tested: that a foot lands beside the body, that there are no extra prints or red hives, that the page gets to the finished map, and that the paint shows. For that, a trip of 84 seconds through the village is played in Chromium. Every hive and every footprint is read back, with each elephant picked out in turn. So is the map with everyone's tracks, apart from prints that two elephants left in one spot. Hives and footprints are painted last, so in a crowded lane the signs for nudges, frights and sightings are easier to see with one elephant picked out. The farmers' walks and the sightings are read back after a rush through Two Ways Round.
 - The saved picture's pixels aren't read back. It's tested to have the right size, and to be the same whenever it's saved.
 
 **Also proved:** a trip's score counts its stars. Entering it in the records leaves that night's record at least as good as the trip. It never lowers the stars for any night, gives up a best time only for a better trip, and changes no other night's record.
 
-**Also only tested:** that followers cut corners and reach for melons, and what a rumble does. That each of the five nights can be walked for three stars, and that rumbling all the way is too slow. That a sample of uncharted farms can be walked for three stars too. Long, clumsy trips on every night are compared with a separate account of each hive and footprint, in rules/audit.tests. The controls and the figures that the page shows are read back in Chromium. Nothing checks how the sound sounds.
+**Also only tested:** that followers cut corners and reach for melons, and what a rumble does. That each of the five nights can be walked for four stars, and that rumbling all the way is too slow. That a sample of uncharted farms can be walked for four stars too. That old records are converted, and only once. How far ahead a phone shows. Long, clumsy trips on every night are compared with a separate account of each hive, footprint and sighting, in rules/audit.tests. The controls and the figures that the page shows are read back in Chromium. Nothing checks how the sound sounds.
 
 The proofs say nothing of a step that panics or never ends.
 
@@ -59,8 +66,8 @@ The proofs say nothing of a step that panics or never ends.
 
 Everything is in site/src.
 
-- rules/ has no vars or views. Start with trip.stet, which moves the family on by one step. The three rules are in nudge.stet, refuge.stet and outcome.stet, and the claims on `Trip.advance` tie the first two to each step.
+- rules/ has no vars or views. Start with trip.stet, which moves the family on by one step. The spec's three rules are in nudge.stet, refuge.stet and outcome.stet, and the claims on `Trip.advance` tie the first two to each step. They do the same for the farmers, who wake in watch.stet and walk in farmer.stet and round.stet.
 - art/ draws on the canvases. scene.stet is one frame, and chart.stet is the map.
 - game.stet has the state, and the files beside it are the screens and the sound.
 
-The page uses Stet's look, icons, dialog, tooltips, shortcuts and zoomable. It leaves out toasts, since a bad corner brings several messages in a second, and one line that replaces itself hides less of the lane. Keys that are held down don't go through shortcuts, which only hears a press. The list of walkers beside the map is a row of toggles with nothing to sort, so it isn't a data table.
+The page uses Stet's look, icons, dialog, tooltips, shortcuts and zoomable. It leaves out toasts, since a bad corner brings several messages in a second, and one panel that replaces itself hides less of the lane. Keys that are held down don't go through shortcuts, which only hears a press. The list of walkers beside the map is a row of toggles with nothing to sort, so it isn't a data table.
