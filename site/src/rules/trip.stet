@@ -154,6 +154,12 @@ pub fn Trip.advance(edit self, order: Order, seconds: F64) {
   before = copy @herd
   lanterns_before = @watch.lanterns()
   walk_all(@land, edit @herd, intents, seconds)
+
+  // This is quicker to prove here than after the rest of the step.
+  prove every place in 1..@herd.size {
+    if @minds[place].mood == :startled { ran_for_refuge(@land, before, @herd, place, seconds) }
+  }
+
   @trail.track_all(@herd, @seconds)
   @brush_all_wires()
   @bump_all_wires(before)
@@ -273,7 +279,13 @@ fn Trip.bump_wires(edit self, place: Size, was: Elephant) {
   claim shaken_only_by(@herd, @land, old @hives, @hives) and were_only_sent_to(old @hives, @hives)
   claim roused_what_it_met(was, @herd[place], @land, old @hives, @hives)
 
-  for wire in @herd[place].touched_wires(@land) {
+  touched = @herd[place].touched_wires(@land)
+  for done, wire in touched {
+    invariant were_only_sent_to(old @hives, @hives)
+    invariant every met in touched[..done] {
+      was.touches(@land.fence.wires[met]) or @hives[met].is_roused()
+    }
+
     if not @hives[wire].is_roused() and not was.touched_wires(@land).has(wire) {
       @nudge(place, wire)
     }
