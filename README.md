@@ -16,6 +16,7 @@ It's a web page that draws on a 2D canvas, written in Stet. Stet's pages are exp
 | Steer | Press or drag on the ground, or hold the arrow keys or WASD |
 | Rumble | Hold Space or the Rumble button. The family bunches up and ignores melons, at about half speed |
 | Pause, start again, sound | Esc, R and M. R gives up the trip at once, without asking. Where one of those is in the place of WASD, as R is in Colemak, it steers, and works as a command only in a pause |
+| Skip to the map | Press K or the button, which shows whenever Zuri is at the water, even while the family splashes. K does nothing in a pause, on the title or on the map |
 
 There are five nights laid out by hand, and uncharted farms that are new each time they're chosen. A trip earns a star for disturbing no hive, one for taking no melon, one for arriving by sunrise, and one if nobody was seen. The best trip on each of the five is kept in the browser: most stars first, and then the shortest time. A record of three stars from before there were farmers counts as four, and other old records are as they were. You can zoom the map, pick out one elephant's tracks, or save it as a picture.
 
@@ -50,6 +51,8 @@ A phone that's held upright shows at least 400 units ahead of Zuri when she walk
 **The trip ends only when every member of the family is at the water.** The sunrise costs a star, and ends nothing. A trip can be given up, but then it has no map and no record.
 - Proved: a trip has an outcome exactly when everyone is at the water, and nobody is dropped from the family on the way. The stars for hives and melons are given exactly when none is marked as disturbed or taken, and no step of a trip removes such a mark. The trip's clock counts every step, and the star for time is given exactly when it stopped by sunrise, for any trip of up to a million seconds.
 - Only tested: where the water is, and that a scattered family can always be got there in the end. That a melon is marked when it's taken. That the fences stand too far from the river for a nudge to be still on its way, and so uncounted, when the trip ends. That the page stops the walk just when the trip is over, and shows that trip's outcome, is checked after each event of the page's tests.
+
+**The player can skip to the map only while Zuri is at the water.** The rest of the trip is then walked at once, by the usual rules, as if the player had let go of everything, the rumble included. So the clock runs until the last of the family is in, and any hive, melon or sighting on their way counts. If Zuri's weight carries her back onto the bank, she wades in again. The trip is a finished one, with its stars, its tallies and its map, and it can take the night's record. A skip during the splashing only cuts that short.
 
 **At the river, the route is drawn with every footprint and every hive disturbed.** The map and its saved picture also show where each farmer walked with his lantern lit, and a sign for each sighting. Those hide no footprint or disturbed hive.
 - Proved: however long a trip is, each stride that an elephant finishes leaves a footprint, which records where it stood and is never lost or moved. Drawing the finished map paints every footprint, and paints every disturbed hive in red. It draws a sign for every sighting.
