@@ -100,7 +100,7 @@ test "holding a key does no more than pressing it, on the way or in a pause" {
   before = tab.screen()
   tab.key_down(key)
   pressed = tab.screen()
-  expect pressed != before or key == "r"
+  expect pressed != before or key is "r" | "k"
   for _ in 0..2 {
     tab.key_repeat(key)
     expect tab.screen() == pressed

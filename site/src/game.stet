@@ -6,6 +6,7 @@ import ./rules/controls { Controls, is_game_key }
 import ./rules/night { Guide }
 import ./rules/outcome { Outcome }
 import ./rules/records { Records, Score }
+import ./rules/skip
 import ./rules/trip { Order, longest_step }
 import ./rules/vector { Vector, at }
 
@@ -114,10 +115,11 @@ fn walk(order: Order, seconds: F64) {
   // The night's clock waits for the player's first move.
   if @trip.seconds == 0.0 and order == Order {} { return }
   @trip.advance(order, seconds)
-  if outcome.of(@trip, @night.sunrise) is some(result) { arrive(result) }
+  end_if_all_have_arrived()
 }
 
-fn arrive(result: Outcome) {
+fn end_if_all_have_arrived() {
+  result = outcome.of(@trip, @night.sunrise) else return
   @phase = :celebrating(result)
   @controls = Controls()
 
@@ -131,7 +133,20 @@ task celebrate {
   run while @phase is :celebrating(_)
 
   await sleep(celebration)
+  show_the_map()
+}
+
+fn show_the_map() {
   if @phase is :celebrating(result) { @phase = :looking_back(result) }
+}
+
+pub fn skip_to_the_map() {
+  if @phase == :walking {
+    @trip = skip.to_the_end(@trip) else return
+    end_if_all_have_arrived()
+  }
+
+  show_the_map()
 }
 
 // The title leaves less room for the stage, so the camera moves in.

@@ -56,8 +56,9 @@ fn keep_up_drones(players: Band) {
   players.bees.keep_up(F64(min(swarms, 9)).sqrt() * 0.012, now)
 }
 
+// If he first barks in a part of the trip that's skipped, he isn't heard over the map.
 task hear_the_dog {
-  run while game.trip.watch.alarm != :asleep
+  run while game.trip.watch.alarm != :asleep and game.phase is not :looking_back(_)
 
   if not @is_muted and @band is some(players) { instruments.bark(players.audio) }
 }

@@ -1,0 +1,115 @@
+// Skipping to the map, as a player does it.
+import test_tabs { BrowserTab, becomes_true, css, role, wait }
+import ./playing { hold, open_game, set_out, tight_turn, walk_the_wide_lane, wide_turn }
+
+with test_tabs
+
+fn clock(tab: BrowserTab) -> Text { tab.texts(css(".tally dd"))[2] }
+fn shows_the_map(tab: BrowserTab) -> Bool { tab.is_visible(css("#chart")) }
+fn stars(tab: BrowserTab) -> Int { tab.count(css(".earned")) }
+fn marks(tab: BrowserTab) -> List<Text> { tab.texts(css(".marks li")) }
+fn tracks(tab: BrowserTab) -> List<Text> { tab.texts(css(".walkers small")) }
+
+// Zuri ends in the river of The Wide Lane, and the others are still on their way.
+fn lead_zuri_in(tab: BrowserTab, is_clean: Bool = true) {
+  hold(tab, "right", if is_clean { wide_turn } else { tight_turn })
+  hold(tab, "up", 6s)
+  hold(tab, "right", if is_clean { 13s } else { 14s })
+  expect tab.has_text(role(:status), "Zuri is in the river")
+}
+
+fn wait_for_the_splashing(tab: BrowserTab) {
+  expect becomes_true(10s, () => tab.is_visible("Everyone is at the water."))
+}
+
+fn expect_the_record(tab: BrowserTab, earned: Int) {
+  tab.reload()
+  expect stars(tab) == earned and tab.texts(css(".nights small")) == ["0:32", "new each time"]
+}
+
+test "there's no skipping at the start, or on the way" {
+  set_time_limit(2m)
+  tab = set_out(width: 640, height: 360)
+  tab.press("k")
+  wait(2s)
+  expect clock(tab) == "0:48" and tab.has_text(role(:status), "Swing wide")
+  hold(tab, "right", 5s)
+  before = tab.screen()
+  tab.press("k")
+  expect tab.screen() == before and clock(tab) == "0:43"
+}
+
+test "a skip before the others are in gives the map, the tallies and the record that waiting does" {
+  set_time_limit(4m)
+  is_clean = each(true, false)
+  tab = set_out(width: 640, height: 360)
+  lead_zuri_in(tab, is_clean: is_clean)
+  tab.press("k")
+  expect shows_the_map(tab) and tab.is_visible("All 4 are at the water")
+  skipped = (marks(tab), tracks(tab))
+  tab.click("Save map")
+  wait(1s)
+  expect tab.downloads().map(file => file.name) == ["The Wide Lane.png"]
+  expect_the_record(tab, if is_clean { 4 } else { 3 })
+
+  tab.set_frame_rate(4)
+  tab.click("Set out")
+  wait(500ms)
+  lead_zuri_in(tab, is_clean: is_clean)
+  expect becomes_true(10s, () => shows_the_map(tab))
+  expect (marks(tab), tracks(tab)) == skipped
+}
+
+test "K cuts the splashing short, a worse trip takes no record, and the next try is left alone" {
+  set_time_limit(4m)
+  tab = set_out(width: 640, height: 360)
+  walk_the_wide_lane(tab, wide_turn)
+  tab.click("Try again")
+  wait(500ms)
+  lead_zuri_in(tab, is_clean: false)
+  wait_for_the_splashing(tab)
+  tab.press("k")
+  expect shows_the_map(tab) and stars(tab) == 3
+  expect marks(tab)[0] == "9 hives disturbed"
+    and marks(tab)[2] == "Arrived at 0:32, with sunrise at 0:48"
+
+  before = tab.screen()
+  tab.press("k")
+  expect tab.screen() == before
+
+  tab.click("Try again")
+  wait(5s)
+  expect clock(tab) == "0:48" and tab.has_text(role(:status), "Swing wide")
+  expect_the_record(tab, 4)
+}
+
+test "a pause lists K, but it does nothing there" {
+  set_time_limit(3m)
+  tab = set_out(width: 640, height: 360)
+  lead_zuri_in(tab)
+  tab.press("escape")
+  expect tab.texts(css("dialog kbd")).has("K")
+  expect tab.has_text(role(:dialog, "Paused"), "Skip to the map")
+  before = clock(tab)
+  tab.press("k")
+  wait(2s)
+  expect tab.is_visible(role(:dialog, "Paused")) and clock(tab) == before
+  tab.click("Walk on")
+  expect tab.stored(:local, "records") is none and not shows_the_map(tab)
+  tab.press("k")
+  expect shows_the_map(tab)
+}
+
+// That family starts 7 seconds in, gets to the river after about 30 more, and then starts again.
+test "the family that walks beside the title can't be skipped" {
+  set_time_limit(3m)
+  tab = open_game(width: 320, height: 240)
+  before = tab.screen()
+  for _ in 0..45 {
+    wait(1s)
+    tab.press("k")
+    expect tab.screen() == before
+  }
+
+  expect tab.stored(:local, "records") is none
+}
