@@ -41,9 +41,12 @@
 .news p { padding: 0.65rem 1.1rem; font: 1.1rem/1.35 var(--font-heading) }
 .news b { display: block; color: var(--honey); font-weight: 500 }
 
+/* The skip button sits on top of the rumble button, so it stays put as the news comes and goes. */
+.thumb-buttons { grid-area: rumble; place-self: end; display: grid; gap: 0.875rem; width: min-content }
+
+.skip { height: 3.25rem; padding: 0 0.6rem; font-weight: 600; line-height: 1.2; white-space: normal; text-wrap: balance }
+
 .rumble {
-  grid-area: rumble;
-  place-self: end;
   display: grid;
   place-content: center;
   justify-items: center;

@@ -3,6 +3,7 @@ import browser
 import icons { Icon }
 import ./art/minimap
 import ./game
+import ./rules/skip
 import ./rules/words
 import ./sound
 
@@ -15,7 +16,10 @@ pub view Hud() {
     <Buttons/>
     <Minimap/>
     <News/>
-    <RumbleButton/>
+    <div class="thumb-buttons">
+      if skip.is_allowed(game.trip) { <SkipButton/> }
+      <RumbleButton/>
+    </div>
   </div>
 }
 
@@ -89,6 +93,17 @@ view News() {
       </p>
     }
   </div>
+}
+
+view SkipButton() {
+  <button
+    class="skip primary"
+    data-tip="Skip to the map"
+    data-tip-keys="K"
+    on.click={game.skip_to_the_map()}
+  >
+    "Skip to the map"
+  </button>
 }
 
 // Its empty on.pointermove makes it hear of a finger that slides off before it's lifted.

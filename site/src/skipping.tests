@@ -1,8 +1,15 @@
 // Skipping to the map, as a player does it.
 import test_tabs { BrowserTab, becomes_true, css, role, wait }
-import ./playing { hold, open_game, set_out, tight_turn, walk_the_wide_lane, wide_turn }
+import ./playing {
+  hold, open_game, perform, rehearse, set_out, set_out_on, tight_turn, walk_the_wide_lane,
+  wide_turn,
+}
+import ./rules/farms
+import ./rules/vector { at }
 
 with test_tabs
+
+const button = "Skip to the map"
 
 fn clock(tab: BrowserTab) -> Text { tab.texts(css(".tally dd"))[2] }
 fn shows_the_map(tab: BrowserTab) -> Bool { tab.is_visible(css("#chart")) }
@@ -15,7 +22,7 @@ fn lead_zuri_in(tab: BrowserTab, is_clean: Bool = true) {
   hold(tab, "right", if is_clean { wide_turn } else { tight_turn })
   hold(tab, "up", 6s)
   hold(tab, "right", if is_clean { 13s } else { 14s })
-  expect tab.has_text(role(:status), "Zuri is in the river")
+  expect tab.has_text(role(:status), "Zuri is in the river") and tab.is_visible(button)
 }
 
 fn wait_for_the_splashing(tab: BrowserTab) {
@@ -33,10 +40,11 @@ test "there's no skipping at the start, or on the way" {
   tab.press("k")
   wait(2s)
   expect clock(tab) == "0:48" and tab.has_text(role(:status), "Swing wide")
+  expect not tab.is_visible(button)
   hold(tab, "right", 5s)
   before = tab.screen()
   tab.press("k")
-  expect tab.screen() == before and clock(tab) == "0:43"
+  expect tab.screen() == before and clock(tab) == "0:43" and not tab.is_visible(button)
 }
 
 test "a skip before the others are in gives the map, the tallies and the record that waiting does" {
@@ -52,12 +60,32 @@ test "a skip before the others are in gives the map, the tallies and the record 
   expect tab.downloads().map(file => file.name) == ["The Wide Lane.png"]
   expect_the_record(tab, if is_clean { 4 } else { 3 })
 
-  tab.set_frame_rate(4)
   tab.click("Set out")
   wait(500ms)
   lead_zuri_in(tab, is_clean: is_clean)
   expect becomes_true(10s, () => shows_the_map(tab))
   expect (marks(tab), tracks(tab)) == skipped
+}
+
+test "left alone, the family splashes before the map, and the button cuts only that short" {
+  set_time_limit(4m)
+  tab = set_out(width: 640, height: 360)
+  lead_zuri_in(tab)
+  wait_for_the_splashing(tab)
+  tab.click(button)
+  expect shows_the_map(tab) and stars(tab) == 4
+  expect marks(tab)[2] == "Arrived at 0:32, with sunrise at 0:48"
+  skipped = (marks(tab), tracks(tab))
+  expect_the_record(tab, 4)
+
+  tab.click("Set out")
+  wait(500ms)
+  lead_zuri_in(tab)
+  wait_for_the_splashing(tab)
+  wait(2s)
+  expect tab.is_visible(button) and not shows_the_map(tab)
+  wait(500ms)
+  expect (marks(tab), tracks(tab)) == skipped and not tab.is_visible(button)
 }
 
 test "K cuts the splashing short, a worse trip takes no record, and the next try is left alone" {
@@ -78,6 +106,7 @@ test "K cuts the splashing short, a worse trip takes no record, and the next try
   expect tab.screen() == before
 
   tab.click("Try again")
+  expect not tab.is_visible(button)
   wait(5s)
   expect clock(tab) == "0:48" and tab.has_text(role(:status), "Swing wide")
   expect_the_record(tab, 4)
@@ -95,7 +124,7 @@ test "a pause lists K, but it does nothing there" {
   wait(2s)
   expect tab.is_visible(role(:dialog, "Paused")) and clock(tab) == before
   tab.click("Walk on")
-  expect tab.stored(:local, "records") is none and not shows_the_map(tab)
+  expect tab.stored(:local, "records") is none and tab.is_visible(button)
   tab.press("k")
   expect shows_the_map(tab)
 }
@@ -108,8 +137,76 @@ test "the family that walks beside the title can't be skipped" {
   for _ in 0..45 {
     wait(1s)
     tab.press("k")
-    expect tab.screen() == before
+    expect tab.screen() == before and not tab.is_visible(button)
   }
 
   expect tab.stored(:local, "records") is none
+}
+
+test "the button goes when Zuri walks back out of the river, and comes back with her" {
+  set_time_limit(4m)
+  (_, frames) = rehearse(farms.village(), now => now.count_at_water() > 0)
+  tab = set_out_on("Through the Village", width: 320, height: 240)
+  perform(tab, frames[..frames.size - 1])
+  expect not tab.is_visible(button)
+  perform(tab, frames[frames.size - 1..])
+  expect tab.is_visible(button)
+
+  tab.key_down("left")
+  expect becomes_true(10s, () => not tab.is_visible(button))
+  tab.key_up("left")
+  before = tab.screen()
+  tab.press("k")
+  expect tab.screen() == before and tab.texts(css(".family li"))[0] == "Zuri leading"
+
+  tab.key_down("right")
+  expect becomes_true(10s, () => tab.is_visible(button))
+  expect tab.has_text(role(:status), "Zuri is in the river")
+  tab.click(button)
+  expect tab.is_visible("All 7 are at the water")
+}
+
+test "a press that slides off the button neither skips nor steers" {
+  set_time_limit(3m)
+  tab = set_out(width: 640, height: 360)
+  lead_zuri_in(tab)
+  tab.point_at(button, 20.0, 20.0)
+  tab.pointer_down()
+  tab.point_at(button, -500.0, 20.0)
+  wait(1s)
+  tab.pointer_up()
+  expect not shows_the_map(tab)
+  expect becomes_true(10s, () => shows_the_map(tab))
+
+  // That's as many as she leaves when nothing is pressed.
+  expect tracks(tab)[0] == "92 footprints"
+}
+
+test "on any phone, the button is big enough for a thumb, and clear of both lines of news" {
+  set_time_limit(4m)
+  (_, frames) =
+    rehearse(farms.village(), now => now.land.is_at_water(now.leader().position + at(120.0, 0.0)))
+  tab = set_out_on("Through the Village", width: 320, height: 240)
+  perform(tab, frames)
+
+  // Zuri waits on the bank until there's news of the farmers.
+  expect becomes_true(60s, () => tab.is_visible("The lanterns have gone out."))
+  tab.key_down("right")
+  expect becomes_true(4s, () => tab.is_visible(button))
+  expect tab.texts(css(".news b")) == ["The lanterns have gone out."]
+  expect tab.has_text(css(".news span"), "Zuri is in the river")
+  for (width, height) in [
+    (340, 640), (390, 800), (740, 360), (320, 568), (568, 320), (761, 360), (1280, 720),
+  ] {
+    tab.resize(width, height)
+    expect tab.bounding_box(button).height >= 44.0 and tab.bounding_box(button).width >= 44.0
+    boxes = [".skip", ".family", ".tally", ".buttons", ".minimap", ".news", ".rumble"].map(
+      panel => tab.bounding_box(css(panel))
+    )
+    for i, box in boxes {
+      expect 0.0 <= box.x and box.x + box.width <= F64(width)
+      expect 0.0 <= box.y and box.y + box.height <= F64(height)
+      expect not boxes[..i].any(other => other.overlaps(box))
+    }
+  }
 }
