@@ -95,15 +95,23 @@ view News() {
   </div>
 }
 
+// A tap brings no click while the other thumb is steering or rumbling, so this hears the finger
+// itself. It prevents the click of a lone tap, which would land on the map's own buttons.
 view SkipButton() {
   <button
     class="skip primary"
     data-tip="Skip to the map"
     data-tip-keys="K"
     on.click={game.skip_to_the_map()}
+    on.touchstart.prevent={}
+    on.pointerup={if (event.touch or event.pen) and is_inside(event) { game.skip_to_the_map() }}
   >
     "Skip to the map"
   </button>
+}
+
+fn is_inside(event: PointerEvent) -> Bool {
+  0.0 <= event.x <= event.width and 0.0 <= event.y <= event.height
 }
 
 // Its empty on.pointermove makes it hear of a finger that slides off before it's lifted.

@@ -175,11 +175,31 @@ test "a press that slides off the button neither skips nor steers" {
   tab.point_at(button, -500.0, 20.0)
   wait(1s)
   tab.pointer_up()
+  tab.finger_down(button, 20.0, 20.0)
+  tab.finger_move(button, -500.0, 20.0)
+  wait(500ms)
+  tab.finger_up()
   expect not shows_the_map(tab)
   expect becomes_true(10s, () => shows_the_map(tab))
 
   // That's as many as she leaves when nothing is pressed.
   expect tracks(tab)[0] == "92 footprints"
+}
+
+// At this size, the map's own buttons come up under the thumb.
+test "a thumb skips, and presses nothing on the map, whatever the other thumb is holding" {
+  set_time_limit(4m)
+  held = each("nothing", "the ground", "the rumble")
+  tab = set_out(width: 390, height: 800)
+  lead_zuri_in(tab)
+  if held == "the ground" { tab.finger_down(css("#stage"), 330.0, 270.0, finger: 2) }
+  if held == "the rumble" { tab.finger_down("Rumble", 40.0, 40.0, finger: 2) }
+  thumb = tab.bounding_box(button)
+  tab.finger_down(button, 20.0, 20.0)
+  tab.finger_up()
+  wait(1s)
+  expect shows_the_map(tab) and stars(tab) == 4 and tab.downloads().is_empty()
+  expect tab.bounding_box("Next: Melon Row").overlaps(thumb)
 }
 
 test "on any phone, the button is big enough for a thumb, and clear of both lines of news" {
