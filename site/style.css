@@ -29,4 +29,10 @@ dialog h2 { font-size: 1.75rem; font-weight: 500 }
 dialog button:not(.primary) { background: #34386a }
 dialog::backdrop { background: rgb(12 13 34 / 0.55) }
 
+/* A phone on its side has only just enough room for the pause. */
+@media (max-height: 420px) {
+  dialog { padding-block: 0.75rem }
+  dialog .stack { --gap: 0.5rem }
+}
+
 kbd { color: #fff; background: #34386a }

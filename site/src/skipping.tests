@@ -5,7 +5,9 @@ import ./playing {
   wide_turn,
 }
 import ./rules/farms
+import ./rules/uncharted
 import ./rules/vector { at }
+import ./rules/words
 
 with test_tabs
 
@@ -229,4 +231,29 @@ test "on any phone, the button is big enough for a thumb, and clear of both line
       expect not boxes[..i].any(other => other.overlaps(box))
     }
   }
+}
+
+// A test's random numbers are the same on every run, and this is the first that the page draws.
+const uncharted_seed = 208_600_600
+
+test "uncharted farms can be skipped too, and still keep no record" {
+  set_time_limit(4m)
+  night = uncharted.night(uncharted_seed)
+  (_, frames) = rehearse(night, now => now.count_at_water() > 0)
+  tab = set_out_on("Uncharted Farms", width: 320, height: 240)
+  expect clock(tab) == words.clock(night.sunrise)
+  perform(tab, frames)
+  tab.click(button)
+  expect shows_the_map(tab) and tab.is_visible("All 6 are at the water")
+  expect tab.stored(:local, "records") is none
+}
+
+test "with K in its list, the pause still fits a phone on its side" {
+  set_time_limit(2m)
+  tab = set_out(width: 740, height: 360)
+  tab.press("escape")
+  wait(1s)
+  pause = tab.bounding_box(role(:dialog, "Paused"))
+  (heading, last) = (tab.bounding_box(css("dialog h2")), tab.bounding_box("Walk on"))
+  expect pause.y + 8.0 <= heading.y and last.y + last.height <= pause.y + pause.height - 8.0
 }
