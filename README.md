@@ -52,7 +52,9 @@ A phone that's held upright shows at least 400 units ahead of Zuri when she walk
 - Proved: a trip has an outcome exactly when everyone is at the water, and nobody is dropped from the family on the way. The stars for hives and melons are given exactly when none is marked as disturbed or taken, and no step of a trip removes such a mark. The trip's clock counts every step, and the star for time is given exactly when it stopped by sunrise, for any trip of up to a million seconds.
 - Only tested: where the water is, and that a scattered family can always be got there in the end. That a melon is marked when it's taken. That the fences stand too far from the river for a nudge to be still on its way, and so uncounted, when the trip ends. That the page stops the walk just when the trip is over, and shows that trip's outcome, is checked after each event of the page's tests.
 
-**The player can skip to the map only while Zuri is at the water.** The rest of the trip is then walked at once, by the usual rules, as if the player had let go of everything, the rumble included. So the clock runs until the last of the family is in, and any hive, melon or sighting on their way counts. If Zuri's weight carries her back onto the bank, she wades in again. The trip is a finished one, with its stars, its tallies and its map, and it can take the night's record. A skip during the splashing only cuts that short.
+**The player can skip to the map only while Zuri is at the water.** The rest of the trip is then walked at once, by the usual rules, as if the player had let go of everything, the rumble included. So the clock runs until the last of the family is in, and any hive, melon or sighting on their way counts. If Zuri's weight carries her back onto the bank, she wades in again. The trip is a finished one, with its stars, its tallies and its map, and it can take the night's record. A skip during the splashing only cuts that short. If someone still weren't in after five minutes, the skip would do nothing, and the trip would go on from where it was. No trip is known to need even one.
+- Proved: the rest of a trip is walked at once only if Zuri is at the water. Such a trip ends with the whole family there, and has lost none of the footprints, disturbed hives or taken melons that it had.
+- Only tested: that a skip does get everyone there, and gives the very trip that letting go and waiting would, at 30 steps a second. A screen that takes shorter steps can differ a little. When the page shows the button and heeds K, that the button takes a tap while the other thumb is down, and that it fits a phone. That a trip with no skip goes as it did before.
 
 **At the river, the route is drawn with every footprint and every hive disturbed.** The map and its saved picture also show where each farmer walked with his lantern lit, and a sign for each sighting. Those hide no footprint or disturbed hive.
 - Proved: however long a trip is, each stride that an elephant finishes leaves a footprint, which records where it stood and is never lost or moved. Drawing the finished map paints every footprint, and paints every disturbed hive in red. It draws a sign for every sighting.
@@ -69,7 +71,7 @@ The proofs say nothing of a step that panics or never ends.
 
 Everything is in site/src.
 
-- rules/ has no vars or views. Start with trip.stet, which moves the family on by one step. The spec's three rules are in nudge.stet, refuge.stet and outcome.stet, and the claims on `Trip.advance` tie the first two to each step. They do the same for the farmers, who wake in watch.stet and walk in farmer.stet and round.stet.
+- rules/ has no vars or views. Start with trip.stet, which moves the family on by one step. The spec's three rules are in nudge.stet, refuge.stet and outcome.stet, and the claims on `Trip.advance` tie the first two to each step. They do the same for the farmers, who wake in watch.stet and walk in farmer.stet and round.stet. skip.stet takes those same steps to the end of a trip.
 - art/ draws on the canvases. scene.stet is one frame, and chart.stet is the map.
 - game.stet has the state, and the files beside it are the screens and the sound.
 
