@@ -24,21 +24,24 @@ A phone that's held upright shows at least 400 units ahead of Zuri when she walk
 
 ## The rules
 
+Under each rule is what's proved and what's only tested. The proofs say nothing of a step that panics or never ends. Nor do they cover the page around the rules: the controls, the figures that it shows and the saving of records are only tested.
+
 **A nudge spreads only along connected wires, weakening at each post.** Its strength, up to 100, comes from the elephant's weight and speed, and it loses 15 at a post. A hive that feels 30 or more is disturbed, and its bees are out for five seconds. An elephant nudges any wire that it comes up against, even if it was shoved there, unless that wire's bees are already roused. One that's walking also nudges the nearest wire that it touches, whenever a second and a half has passed since its last nudge. No other touch of a roused wire is a nudge.
 - Proved: a nudge reaches another wire only across a post that it shares with a wire that feels it more, and is weaker there by a fixed amount. It crosses every post that it reaches. Wires that share a post really meet there, and no two posts stand in one spot.
-- Proved, of every step of a trip: a hive is shaken harder only by a nudge that has spread to it from a wire that an elephant touched. So a farm that's joined to no other is left in peace until someone touches it. Whenever an elephant comes to touch a wire, however lightly, that wire's hive has been sent a nudge that's enough to disturb it, and its bees are roused unless they already were. A walking elephant that's due to nudge a wire does. A hive that's disturbed stays counted, and bees come out of no other.
-- Only tested: the distance from an elephant to a wire, which decides what it touches. So are the loss of 15, the formula for strength, and all the timing: that a nudge which is sent does arrive, how long the bees stay out, and the wait between nudges. That the lands' wires are joined wherever they meet is tested on the five nights and a sample of uncharted farms.
+- Proved, of every step of a trip: a hive is shaken harder only by a nudge that has spread to it from a wire that an elephant touched. So a farm that's joined to no other is left in peace until someone touches it. A disturbed hive stays counted, and bees come out of no other.
+- Proved, of every step too: coming up against a wire, however lightly, sends its hive a nudge that's enough to bring out the bees, unless they're already roused. Walking along a wire sends each nudge that's due, at least to the hives that haven't yet had one as hard.
+- Only tested: that walking along a wire nudges the same hives again. The distance from an elephant to a wire, which decides what it touches. The loss of 15, and the formula for strength. All the timing: that a nudge which is sent does arrive, how long the bees stay out, and the wait between nudges. That the lands' wires are joined wherever they meet is tested on the five nights and a sample of uncharted farms.
 
 **A startled calf heads for the nearest adult it can reach without crossing a fence.** "Nearest" is by walking distance, round the ends of fences if need be, and the calf chooses again at every step. A route turns only at fixed points that are 34 units clear of a corner, and is measured that way, so an adult in plain sight can win over a closer one behind a post. Once a calf has been comforted, it keeps its nerve for 5.6 seconds against all bees and lanterns, even new ones, so that it can get past them.
-- Proved, of every step of a trip: bees startle any calf that's near them, and a lantern any that's in its light, unless it has just been comforted, and it stays startled until it's beside an adult with no wire between them.
-- Proved, of every step too: whatever the player does, a startled calf walks with its aim on the next stop of a route that ends at an adult and has no leg that crosses a wire. A route's length is the sum of its legs, and no other adult's route is shorter. There is a route if any adult is in plain sight, or can be reached by way of the turning points.
+- Proved, of every step of a trip: unless a calf is keeping its nerve, it's startled by bees that are near it, or by a lantern's light. It stays startled until it's beside an adult with no wire between them.
+- Proved, of every step too: whatever the player does, a startled calf aims along a route that crosses no wire and ends at an adult. Of the routes that the search finds, one to each adult, it takes the shortest. The search finds one if any adult is in plain sight, or can be reached by way of the turning points.
 - Checked before each step is taken, and so proved: no step by any elephant crosses a wire.
-- Only tested: that the search's route to each adult is the shortest over the turning points, which is compared with a slow search. That there are enough turning points, which is compared with distances paced out on a grid. The test of whether two lines cross, which the proofs above rely on. How an elephant turns and speeds up toward its aim, that a calf does get there, and how long it keeps its nerve.
+- Only tested: that the search's route to each adult is the shortest over the turning points, which is compared with a slow search. That there are enough turning points, which is compared with distances paced out on a grid. The test of whether two lines cross, which the proofs above rely on. How an elephant turns and speeds up toward its aim, and that a calf does get there. How near the bees have to be. That a calf keeps its nerve only after it's comforted, and for how long.
 
 **Noise wakes the farmers, and no lantern is ever lit before 10 hives are disturbed.** Each homestead has one farmer, asleep at its middle, and every uncharted night has a homestead beside the way through. At 6 hives a dog barks, and the player is warned. At 10, every farmer lights a lantern. Once no bees have been out anywhere for 20 seconds, the lanterns go out and the farmers walk back. Any bees after that light them again, even from a hive that's already counted. A pause stops the farmers, and each new try begins with them asleep. The news tells of the dog, each waking, who was seen and the lanterns going out, on a line of its own.
 - Proved, of every trip: no lantern is lit while fewer than 10 hives are disturbed.
-- Proved, of every step: the warning is raised at 6 hives and the lanterns are lit at 10. After that they're lit whenever bees are out, go out 20 seconds after the last have gone in, and stay out until there are more.
-- Only tested: that a quieter trip is walked just as it was before there were farmers, by the times and footprints of six trips from that version. That each homestead has its farmer, and each uncharted night its homestead. The pause, the new try, and what the news says.
+- Proved, of every step: the farmers act on what they hear. The warning comes when they hear of 6 hives, and the lanterns are lit at 10. After that, the lanterns are lit whenever they hear bees, go out after 20 seconds of hearing none, and stay out until they hear more.
+- Only tested: that the farmers do hear of every disturbed hive, and hear bees just when some are out. That a quieter trip is walked just as it was before there were farmers, by the times and footprints of six trips from that version. That each homestead has its farmer, and each uncharted night its homestead. The pause, the new try, and what the news says.
 
 **A farmer never leaves his homestead or crosses a wire.** His round runs 30 units inside his fence. He walks at 40 units a second, from wherever he is, to the point of it that's nearest to where Zuri stood when he lit his lantern, and then follows it clockwise. He nudges no wire and blocks nobody.
 - Checked before each step is taken, and so proved: he's always at his homestead's middle or inside it, and no step of his crosses a wire.
@@ -53,7 +56,8 @@ A phone that's held upright shows at least 400 units ahead of Zuri when she walk
 - Only tested: where the water is, and that a scattered family can always be got there in the end. That a melon is marked when it's taken. That the fences stand too far from the river for a nudge to be still on its way, and so uncounted, when the trip ends. That the page stops the walk just when the trip is over, and shows that trip's outcome, is checked after each event of the page's tests.
 
 **The player can skip to the map only while Zuri is at the water.** The rest of the trip is then walked at once, by the usual rules, as if the player had let go of everything, the rumble included. So the clock runs until the last of the family is in, and any hive, melon or sighting on their way counts. If Zuri's weight carries her back onto the bank, she wades in again. The trip is a finished one, with its stars, its tallies and its map, and it can take the night's record. A skip during the splashing only cuts that short. If someone still weren't in after five minutes, the skip would do nothing, and the trip would go on from where it was. No trip is known to need even one.
-- Proved: the rest of a trip is walked at once only if Zuri is at the water. Such a trip ends with the whole family there, and has lost none of the footprints, disturbed hives or taken melons that it had.
+- Proved: the rest of a trip is walked at once only if Zuri is at the water. A skip loses none of the footprints, disturbed hives or taken melons that the trip had.
+- Checked on every skip, and so proved: it ends the trip only if the whole family has got to the water.
 - Only tested: that a skip does get everyone there, and gives the very trip that letting go and waiting would, at 30 steps a second. A screen that takes shorter steps can differ a little. When the page shows the button and heeds K, that the button takes a tap while the other thumb is down, and that it fits a phone. That a trip with no skip goes as it did before.
 
 **At the river, the route is drawn with every footprint and every hive disturbed.** The map and its saved picture also show where each farmer walked with his lantern lit, and a sign for each sighting. Those hide no footprint or disturbed hive.
@@ -61,11 +65,9 @@ A phone that's held upright shows at least 400 units ahead of Zuri when she walk
 - Only tested: that a foot lands beside the body, that there are no extra prints or red hives, that the page gets to the finished map, and that the paint shows. For that, a trip of 84 seconds through the village is played in Chromium. Every hive and every footprint is read back, with each elephant picked out in turn. So is the map with everyone's tracks, apart from prints that two elephants left in one spot. Hives and footprints are painted last, so in a crowded lane the signs for nudges, frights and sightings are easier to see with one elephant picked out. The farmers' walks and the sightings are read back after a rush through Two Ways Round.
 - The saved picture's pixels aren't read back. It's tested to have the right size, and to be the same whenever it's saved.
 
-**Also proved:** a trip's score counts its stars. Entering it in the records leaves that night's record at least as good as the trip. It never lowers the stars for any night, gives up a best time only for a better trip, and changes no other night's record.
+**Also proved:** a trip's score counts its stars. Entering it in the records leaves that night's record at least as good as the trip. It never lowers the stars for any night, gives up a best time only for more stars or a shorter time, and changes no record that another night already has.
 
-**Also only tested:** that followers cut corners and reach for melons, and what a rumble does. That each of the five nights can be walked for four stars, and that rumbling all the way is too slow. That a sample of uncharted farms can be walked for four stars too. That old records are converted, and only once. How far ahead a phone shows. Long, clumsy trips on every night are compared with a separate account of each hive, footprint and sighting, in rules/audit.tests. The controls and the figures that the page shows are read back in Chromium. Nothing checks how the sound sounds.
-
-The proofs say nothing of a step that panics or never ends.
+**Also only tested:** that followers cut corners and reach for melons, and what a rumble does. That each of the five nights can be walked for four stars, and that rumbling all the way is too slow. That a sample of uncharted farms can be walked for four stars too. That old records are converted, and only once. How far ahead a phone shows. Long, clumsy trips on every night are compared with a separate account of each hive, footprint and sighting, in rules/audit.tests. Nothing checks how the sound sounds.
 
 ## The code
 
