@@ -1,5 +1,5 @@
 import test_tabs { BrowserTab, TestColor, css, role, wait }
-import ./playing { hold, set_out, tight_turn, walk_the_wide_lane, wide_turn }
+import ./playing { hold, save_the_map, set_out, tight_turn, walk_the_wide_lane, wide_turn }
 import ./rules/farms
 import ./rules/vector { Vector, at }
 
@@ -71,8 +71,7 @@ test "the map can be saved, and the next night starts afresh" {
   tab = set_out(width: 390, height: 800)
   walk_the_wide_lane(tab, tight_turn)
   expect not tab.overflows_horizontally(css(".notes"))
-  tab.click("Save map")
-  wait(1s)
+  save_the_map(tab)
   [picture] = tab.downloads() else panic("there should be one download")
   expect picture.name == "The Wide Lane.png"
   expect picture.body.be32(16) == 2300 and picture.body.be32(20) == 1450
@@ -80,8 +79,7 @@ test "the map can be saved, and the next night starts afresh" {
   // That was saved while the page's map was half drawn, and it's the same as one saved at the end.
   wait(5s)
   tab.click(css("button", showing: "Pili"))
-  tab.click("Save map")
-  wait(1s)
+  save_the_map(tab)
   expect tab.downloads().size == 2 and tab.downloads()[1].body == picture.body
 
   tab.click("Next: Melon Row")

@@ -43,6 +43,18 @@ pub fn walk_the_wide_lane(tab: BrowserTab, first_leg: Duration) {
   tab.key_up("right")
 }
 
+// Chromium makes the picture in real time, and a `wait` only moves the page's clock. So this looks
+// for it many times, where `becomes_true` would look just twice at a page that has no timers.
+pub fn save_the_map(tab: BrowserTab) {
+  before = tab.downloads().size
+  tab.click("Save map")
+  wait(1s)
+  for _ in 0..300 {
+    if tab.downloads().size > before { break }
+    wait(100ms)
+  }
+}
+
 // Turning this late keeps the calves off the corner, and turning this early doesn't.
 pub const wide_turn = 9750ms
 pub const tight_turn = 8s

@@ -1,8 +1,8 @@
 // Skipping to the map, as a player does it.
 import test_tabs { BrowserTab, becomes_true, css, role, wait }
 import ./playing {
-  hold, open_game, perform, rehearse, set_out, set_out_on, tight_turn, walk_the_wide_lane,
-  wide_turn,
+  hold, open_game, perform, rehearse, save_the_map, set_out, set_out_on, tight_turn,
+  walk_the_wide_lane, wide_turn,
 }
 import ./rules/farms
 import ./rules/uncharted
@@ -57,8 +57,7 @@ test "a skip before the others are in gives the map, the tallies and the record 
   tab.press("k")
   expect shows_the_map(tab) and tab.is_visible("All 4 are at the water")
   skipped = (marks(tab), tracks(tab))
-  tab.click("Save map")
-  wait(1s)
+  save_the_map(tab)
   expect tab.downloads().map(file => file.name) == ["The Wide Lane.png"]
   expect_the_record(tab, if is_clean { 4 } else { 3 })
 
