@@ -120,6 +120,9 @@ pub fn minimap_at(tab: BrowserTab, land_width: F64, place: Vector) -> TestColor 
   tab.color_at(css(".minimap"), pixel.x, pixel.y)
 }
 
+// A test's random numbers are the same on every run, and this is the first that the page draws.
+pub const uncharted_seed = 208_600_600
+
 pub fn set_out_on(title: Str, width: Int = 1280, height: Int = 720) -> BrowserTab {
   tab = open_game(width: width, height: height)
   tab.click(css("button", showing: title))

@@ -1,6 +1,6 @@
 // What the player can see of the family, past the panels that lie over the stage.
 import test_tabs { BoundingBox, BrowserTab, css, wait }
-import ./playing { perform, set_out_on }
+import ./playing { perform, set_out_on, tight_turn, uncharted_seed }
 import ./rules/camera { Camera, framing }
 import ./rules/chapter { Chapter }
 import ./rules/elephant { Elephant }
@@ -11,6 +11,8 @@ with test_tabs
 
 const east = at(1.0, 0.0)
 const west = at(-1.0, 0.0)
+const north = at(0.0, -1.0)
+const still = Vector {}
 const south = at(0.0, 1.0)
 
 // The page's trip, played through the rules too. Its camera only tells how far across the screen
@@ -18,7 +20,7 @@ const south = at(0.0, 1.0)
 data Outing { tab: BrowserTab, trip: Trip, camera: Camera }
 
 fn Outing.new(chapter: Chapter, width: Int, height: Int) -> Outing {
-  trip = chapter.night(0).begin()
+  trip = chapter.night(uncharted_seed).begin()
   Outing {
     tab: set_out_on(chapter.title, width: width, height: height),
     camera: framing(trip, at(F64(width), F64(height))),
@@ -31,11 +33,17 @@ fn Outing.hold(edit self, arrows: Vector, time: Duration) {
   perform(@tab, frames)
   for _ in frames {
     for _ in 0..8 {
-      @trip.advance(Order { aim: @trip.leader().position + arrows * 200.0 }, 0.03125)
+      if @trip.is_over() or (arrows == still and @trip.seconds == 0.0) { break }
+      aim = if arrows == still { none } else { some(@trip.leader().position + arrows * 200.0) }
+      @trip.advance(Order { aim }, 0.25 / 8.0)
     }
 
     @camera.drift_to(framing(@trip, @camera.screen), 0.25)
   }
+}
+
+fn Outing.walk_until(edit self, arrows: Vector, is_there: fn(Vector) -> Bool) {
+  while not is_there(@trip.leader().position) { @hold(arrows, 1s) }
 }
 
 fn Outing.has_adult_hide_at(self, x: F64, y: F64) -> Bool {
@@ -104,4 +112,43 @@ test "on a phone, the small map doesn't hide Zuri in the southwest of The Hairpi
   outing.hold(south, 6s)
   outing.hold(west, 5s)
   outing.expect_in_plain_view([outing.trip.leader()])
+}
+
+// Until the first move that's the whole family, and after it Zuri.
+fn Outing.look_on_every_screen(edit self) {
+  for (width, height) in [
+    (320, 568), (390, 800), (568, 260), (568, 320), (740, 360), (768, 1024), (1280, 720),
+    (320, 240),
+  ] {
+    @tab.resize(width, height)
+    @hold(still, 250ms)
+    @camera = framing(@trip, at(F64(width), F64(height)))
+    @expect_in_plain_view(if @trip.seconds == 0.0 { @trip.herd[..] } else { @trip.herd[..1] })
+  }
+}
+
+test "on every night and screen, no panel hides the family at the start, or Zuri in a corner" {
+  set_time_limit(10m)
+  var outing = Outing(Chapter.all[each(0..Chapter.all.size)], 320, 240)
+  outing.look_on_every_screen()
+  southern_edge = outing.trip.land.size.y - 65.0
+  outing.walk_until(south, place => place.y > southern_edge)
+  outing.walk_until(west, place => place.x < 65.0)
+  outing.look_on_every_screen()
+  outing.walk_until(north, place => place.y < 65.0)
+  outing.hold(east, 4s)
+  outing.look_on_every_screen()
+}
+
+test "nor does one hide her at either end of the river, with the button that skips in view" {
+  set_time_limit(10m)
+  way = each(north, south)
+  var outing = Outing(:wide_lane, 320, 240)
+  outing.hold(east, tight_turn)
+  outing.hold(north, 6s)
+  outing.walk_until(east, place => place.x > 1740.0)
+  outing.walk_until(way, place => place.y < 65.0 or place.y > 1235.0)
+  outing.hold(east, 4s)
+  expect outing.tab.is_visible("Skip to the map")
+  outing.look_on_every_screen()
 }

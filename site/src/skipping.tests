@@ -1,7 +1,7 @@
 // Skipping to the map, as a player does it.
 import test_tabs { BrowserTab, becomes_true, css, role, wait }
 import ./playing {
-  hold, open_game, perform, rehearse, save_the_map, set_out, set_out_on, tight_turn,
+  hold, open_game, perform, rehearse, save_the_map, set_out, set_out_on, tight_turn, uncharted_seed,
   walk_the_wide_lane, wide_turn,
 }
 import ./rules/farms
@@ -231,9 +231,6 @@ test "on any phone, the button is big enough for a thumb, and clear of both line
     }
   }
 }
-
-// A test's random numbers are the same on every run, and this is the first that the page draws.
-const uncharted_seed = 208_600_600
 
 test "uncharted farms can be skipped too, and still keep no record" {
   set_time_limit(4m)
