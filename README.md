@@ -20,6 +20,8 @@ It's a web page that draws on a 2D canvas, written in Stet. Stet's pages are exp
 
 There are five nights laid out by hand, and uncharted farms that are new each time they're chosen. A trip earns a star for disturbing no hive, one for taking no melon, one for arriving by sunrise, and one if nobody was seen. The best trip on each of the five is kept in the browser: most stars first, and then the shortest time. A record of three stars from before there were farmers counts as four, and other old records are as they were. You can zoom the map, pick out one elephant's tracks, or save it as a picture.
 
+No panel, button or small map hides Zuri during a trip, or any of the family before the first move. The view slides up or down to keep her clear of them, and of the place where the news appears, even if that takes it past the edge of the land.
+
 A phone that's held upright shows at least 400 units ahead of Zuri when she walks east, where the land goes that far. It zooms out for that as far as the land allows, and beyond that shows less of the family behind her. On a small screen the map's key is repeated as text, so that it can be read without zooming.
 
 ## The rules
@@ -64,6 +66,10 @@ Under each rule is what's proved and what's only tested. The proofs say nothing 
 - Proved: however long a trip is, each stride that an elephant finishes leaves a footprint, which records where it stood and is never lost or moved. Drawing the finished map paints every footprint, and paints every disturbed hive in red. It draws a sign for every sighting.
 - Only tested: that a foot lands beside the body, that there are no extra prints or red hives, that the page gets to the finished map, and that the paint shows. For that, a trip of 84 seconds through the village is played in Chromium. Every hive and every footprint is read back, with each elephant picked out in turn. So is the map with everyone's tracks, apart from prints that two elephants left in one spot. Hives and footprints are painted last, so in a crowded lane the signs for nudges, frights and sightings are easier to see with one elephant picked out. The farmers' walks and the sightings are read back after a rush through Two Ways Round.
 - The saved picture's pixels aren't read back. It's tested to have the right size, and to be the same whenever it's saved.
+
+**During a trip, the player can always see Zuri.**
+- Proved: no panel that the page has measured covers any of the gap that's found for her.
+- Only tested: that she's put in that gap, that the page measures every panel, and that the gap is tall enough. For that, she's found on the canvas at the start and in both western corners of every night, and at both ends of one river, on eight screens from 320 by 240 to 1280 by 720. A smaller window may have no room for her.
 
 **Also proved:** a trip's score counts its stars. Entering it in the records leaves that night's record at least as good as the trip. It never lowers the stars for any night, gives up a best time only for more stars or a shorter time, and changes no record that another night already has.
 

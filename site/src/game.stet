@@ -6,6 +6,7 @@ import ./rules/controls { Controls, is_game_key }
 import ./rules/night { Guide }
 import ./rules/outcome { Outcome }
 import ./rules/records { Records, Score }
+import ./rules/sight { Area }
 import ./rules/skip
 import ./rules/trip { Order, longest_step }
 import ./rules/vector { Vector, at }
@@ -100,6 +101,8 @@ pub fn advance(seconds: F64, screen: Vector) {
   for _ in 0..steps { step(seconds / F64(steps)) }
   @camera.drift_to(wanted_camera(screen), seconds)
 }
+
+pub fn look_past(panels: [Area]) { @camera = sight.clear_view(@camera, @trip, panels) }
 
 fn step(seconds: F64) {
   match @phase {

@@ -37,7 +37,9 @@
 
 .minimap { grid-area: minimap; place-self: end start; width: 13.75rem; height: auto; border: 3px solid var(--night-glass); border-radius: 12px }
 
-.news { grid-area: news; place-self: end center; max-width: min(30rem, 42vw); text-align: center }
+/* The view keeps Zuri out of this box. It holds its size while there's no news, or each message
+   would move the ground under a finger that's steering. */
+.news { grid-area: news; place-self: end center; display: grid; place-items: end center; width: min(30rem, 42vw); min-height: 6rem; text-align: center }
 .news p { padding: 0.65rem 1.1rem; font: 1.1rem/1.35 var(--font-heading) }
 .news b { display: block; color: var(--honey); font-weight: 500 }
 
@@ -70,7 +72,10 @@
   .tally div { align-self: end }
   .tally dt { font-size: 0.6875rem; white-space: normal }
   .tally dd { font-size: 1.2rem }
-  .news { max-width: none }
+  .news { width: 100% }
+
+  /* The skip button pushes the news up, which would push the view up with it. */
+  .hud:has(.skip) .news { min-height: 0 }
 }
 
 /* A phone on its side has no room for the news to have a row of its own. */
@@ -88,4 +93,17 @@
   .minimap { width: 9.5rem }
   .news p { padding: 0.45rem 0.8rem; font-size: 0.95rem }
   .rumble { width: 5.5rem; height: 5.5rem }
+}
+
+/* With a browser's bars on a small phone on its side, this leaves room for Zuri between the rows. */
+@media (max-height: 300px) {
+  .hud { gap: 0.25rem; padding: 0.25rem }
+  .family { padding-block: 0.1rem }
+  .tally { padding-block: 0.15rem }
+  .minimap { width: min(9.5rem, 20vw) }
+  .news { min-height: 4.5rem }
+  .news p { padding: 0.25rem 0.5rem; font-size: 0.8125rem; line-height: 1.2 }
+  .thumb-buttons { gap: 0.25rem }
+  .skip { height: 2.75rem; padding: 0 0.25rem; font-size: 0.8125rem }
+  .rumble { width: 4.5rem; height: 4.5rem }
 }

@@ -3,6 +3,7 @@ import browser
 import icons { Icon }
 import ./art/minimap
 import ./game
+import ./rules/sight { Area }
 import ./rules/skip
 import ./rules/words
 import ./sound
@@ -21,6 +22,14 @@ pub view Hud() {
       <RumbleButton/>
     </div>
   </div>
+}
+
+// Where everything in the Hud is. It and the stage both fill the window.
+pub fn panels() -> List<Area> {
+  document.query_selector_all(".hud > *").map(panel => {
+    box = panel.get_bounding_client_rect()
+    Area { left: box.left, top: box.top, right: box.right, bottom: box.bottom }
+  })
 }
 
 view Family() {

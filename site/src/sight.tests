@@ -1,5 +1,5 @@
 // What the player can see of the family, past the panels that lie over the stage.
-import test_tabs { BoundingBox, BrowserTab, css, wait }
+import test_tabs { BoundingBox, BrowserTab, TestColor, css, wait }
 import ./playing { perform, set_out_on, tight_turn, uncharted_seed }
 import ./rules/camera { Camera, framing }
 import ./rules/chapter { Chapter }
@@ -46,9 +46,12 @@ fn Outing.walk_until(edit self, arrows: Vector, is_there: fn(Vector) -> Bool) {
   while not is_there(@trip.leader().position) { @hold(arrows, 1s) }
 }
 
-fn Outing.has_adult_hide_at(self, x: F64, y: F64) -> Bool {
-  color = @tab.color_at(css("#stage"), x, y)
+fn is_adult_hide(color: TestColor) -> Bool {
   162 <= color.r <= 189 and 7 <= color.g - color.r <= 9 and 21 <= color.b - color.g <= 28
+}
+
+fn is_hide_in_the_glow_of_bees(color: TestColor) -> Bool {
+  color.r > 165 and color.g > 150 and color.b > 140
 }
 
 // Where her middle is drawn.
@@ -58,7 +61,12 @@ fn Outing.find_zuri(self) -> Vector {
   expect others.all(other => (other.position.x - zuri.x).abs() > 50.0)
   (x, gap) = (@camera.to_screen(zuri).x, 7.0 * @camera.zoom)
   column = List.filled_by((@camera.screen.y / gap).to_int_clamped(), row => F64(row) * gap)
-  found = column.filter(y => @has_adult_hide_at(x, y))
+  has_bees = @trip.hives.any(hive => hive.swarming > 0.0)
+  found = column.filter(y => {
+    color = @tab.color_at(css("#stage"), x, y)
+    is_adult_hide(color) or (has_bees and is_hide_in_the_glow_of_bees(color))
+  })
+
   expect not found.is_empty()
   at(x, (found[0] + found[found.size - 1]) / 2.0)
 }

@@ -3,6 +3,7 @@ import browser
 import ./art/ground
 import ./art/scene { Frame }
 import ./game
+import ./hud
 import ./rules/vector { Vector, at }
 
 // A longer gap between frames counts as this one, so that a stall doesn't walk anyone into a fence.
@@ -33,6 +34,10 @@ fn animate(canvas: HTMLCanvasElement) {
     now = await Window.next_frame()
     game.advance(min((now - last_frame) / 1000.0, longest_frame), fit_to_its_box(canvas))
     last_frame = now
+
+    // That may have brought news or a button, which this very frame has to keep clear of.
+    await next_draw()
+    game.look_past(hud.panels())
     frame = Frame {
       trip: game.trip,
       camera: game.camera,

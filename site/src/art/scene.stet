@@ -21,7 +21,7 @@ pub fn draw(pen: Pen, scenery: HTMLCanvasElement, frame: Frame) {
   scale = camera.zoom * F64(pen.canvas.width) / camera.screen.x
   corner = camera.to_ground(Vector {})
   pen.set_transform(scale, 0, 0, scale, -corner.x * scale, -corner.y * scale)
-  pen.draw_image(scenery, 0, 0, trip.land.size.x, trip.land.size.y)
+  draw_ground(pen, scenery, trip.land.size, camera)
 
   draw_footprints(pen, trip, camera)
   light.draw_water(pen, trip, camera, time)
@@ -37,6 +37,31 @@ pub fn draw(pen: Pen, scenery: HTMLCanvasElement, frame: Frame) {
   light.draw_fireflies(pen, trip.land, camera, frame.dawn, time)
   fences.draw_bees(pen, trip, camera, time)
   signs.draw(pen, trip)
+}
+
+// The view goes past the north or south edge to keep Zuri clear of a panel. The scrub and the river
+// are mirrored there, and fade into the dark.
+fn draw_ground(pen: Pen, scenery: HTMLCanvasElement, size: Vector, camera: Camera) {
+  pen.draw_image(scenery, 0, 0, size.x, size.y)
+  (first, last) = (camera.to_ground(Vector {}), camera.to_ground(camera.screen))
+  if first.y < -0.01 { draw_beyond(pen, scenery, size, 0.0, first.y) }
+  if last.y > size.y + 0.01 { draw_beyond(pen, scenery, size, size.y, last.y) }
+}
+
+fn draw_beyond(pen: Pen, scenery: HTMLCanvasElement, size: Vector, edge: F64, end: F64) {
+  outward = if end < edge { -1.0 } else { 1.0 }
+
+  // The two overlap a little, so that there's no seam.
+  pen.save()
+  pen.translate(0, 2.0 * edge - outward * 4.0)
+  pen.scale(1, -1)
+  pen.draw_image(scenery, 0, 0, size.x, size.y)
+  pen.restore()
+  fade = pen.create_linear_gradient(0, edge, 0, edge + outward * 44.0)
+  fade.add_color_stop(0, "rgb(19 33 48 / 0)")
+  fade.add_color_stop(1, "rgb(19 33 48)")
+  pen.fill_style = fade
+  pen.fill_rect(0, edge, size.x, end - edge + outward * 4.0)
 }
 
 fn draw_footprints(pen: Pen, trip: Trip, camera: Camera) {
