@@ -1,0 +1,37 @@
+// Playing with more than one finger on the screen.
+import test_tabs { BrowserTab, css, wait }
+import ./playing { minimap_at, set_out }
+import ./rules/vector { at }
+
+with test_tabs
+
+const ground = css("#stage")
+
+fn hives(tab: BrowserTab) -> Text { tab.texts(css(".tally dd"))[0] }
+
+fn set_out_on_a_phone() -> BrowserTab {
+  tab = set_out(width: 390, height: 800)
+  wait(500ms)
+  tab
+}
+
+test "after a tap that just misses Rumble, Zuri follows the first finger, moving or still" {
+  set_time_limit(3m)
+  is_dragged = each(true, false)
+  tab = set_out_on_a_phone()
+  tab.finger_down(ground, 330.0, 555.0)
+  wait(1s)
+  tab.finger_down(ground, 285.0, 750.0, finger: 2)
+  tab.finger_up(finger: 2)
+  for second in 0..8 {
+    if is_dragged {
+      tab.finger_move(ground, if second % 2 == 0 { 330.0 } else { 324.0 }, 530.0)
+    }
+
+    wait(1s)
+  }
+
+  // She's a white dot on the small map, far down the lane.
+  expect hives(tab) == "0"
+  expect minimap_at(tab, 2300.0, at(1065.0, 885.0)).r > 240
+}
