@@ -53,3 +53,46 @@ test "a destination is forgotten once she's there" {
   controls.release_pointer(1)
   expect aim_of(edit controls) is none
 }
+
+type Finger = Int where 1 <= it <= 3
+type Touch = down(Finger, u8) | slide(Finger, u8) | lift(Finger) | frame(u8)
+
+// What the player knows of one finger. Pixels and places are all along one line.
+data Known { down_since: Int? = none, pixel: F64 = 0.0 }
+
+test "the newest finger on the ground steers, and the last to lift leaves its mark" (
+  touches: List<Touch>,
+) {
+  var controls = Controls(), fingers = List.filled(4, Known {}), camera_x = 0.0
+  var mark: Vector? = none
+  for time, touch in touches + [:frame(7)] {
+    match touch {
+      :down(finger, x) => {
+        controls.press_pointer(finger, at(F64(x), 0.0), looking_at(camera_x))
+        fingers[finger] = Known { down_since: time, pixel: F64(x) }
+      }
+      :slide(finger, x) => {
+        controls.move_pointer(finger, at(F64(x), 0.0), looking_at(camera_x))
+        fingers[finger].pixel = F64(x)
+      }
+      :lift(finger) => {
+        controls.release_pointer(finger)
+        if fingers[finger].down_since.take() is not none {
+          mark = at(camera_x + fingers[finger].pixel, 0.0)
+        }
+      }
+      :frame(x) => {
+        camera_x = F64(x)
+        held = fingers.filter(finger => finger.down_since is not none)
+        newest = held.max_by(finger => finger.down_since else 0)
+        expected = if newest is some(finger) {
+          some(at(camera_x + finger.pixel, 0.0))
+        } else {
+          mark
+        }
+
+        expect aim_of(edit controls, camera_x: camera_x) == expected
+      }
+    }
+  }
+}
