@@ -18,6 +18,8 @@ It's a web page that draws on a 2D canvas, written in Stet. Stet's pages are exp
 | Pause, start again, sound | Esc, R and M. R gives up the trip at once, without asking. Where one of those is in the place of WASD, as R is in Colemak, it steers, and works as a command only in a pause |
 | Skip to the map | Press K or the button, which shows whenever Zuri is at the water, even while the family splashes. K does nothing in a pause, on the title or on the map |
 
+The newest finger on the ground steers. When it lifts, the newest one that's still down takes over at once, and when the last lifts, Zuri walks on to where it was. She rumbles while any finger is on Rumble.
+
 There are five nights laid out by hand, and uncharted farms that are new each time they're chosen. A trip earns a star for disturbing no hive, one for taking no melon, one for arriving by sunrise, and one if nobody was seen. The best trip on each of the five is kept in the browser: most stars first, and then the shortest time. A record of three stars from before there were farmers counts as four, and other old records are as they were. You can zoom the map, pick out one elephant's tracks, or save it as a picture.
 
 No panel, button or small map hides Zuri during a trip, or any of the family before the first move. The view slides up or down to keep her clear of them, and of the place where the news appears, even if that takes it past the edge of the land.

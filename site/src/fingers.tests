@@ -35,3 +35,18 @@ test "after a tap that just misses Rumble, Zuri follows the first finger, moving
   expect hives(tab) == "0"
   expect minimap_at(tab, 2300.0, at(1065.0, 885.0)).r > 240
 }
+
+fn is_rumbling(tab: BrowserTab) -> Bool { tab.texts(css(".family li"))[0] == "Zuri rumbling" }
+
+test "a stray tap on Rumble doesn't end the rumble that another finger is holding" {
+  set_time_limit(2m)
+  tab = set_out_on_a_phone()
+  tab.finger_down("Rumble", 30.0, 44.0)
+  tab.finger_down("Rumble", 60.0, 44.0, finger: 2)
+  tab.finger_up(finger: 2)
+  wait(1s)
+  expect is_rumbling(tab)
+  tab.finger_up()
+  wait(1s)
+  expect not is_rumbling(tab)
+}

@@ -170,7 +170,7 @@ pub fn release_key(event: KeyEvent) {
   @controls.release_key(event.code)
 }
 
-pub fn hold_rumble_button(is_held: Bool) { @controls.hold_rumble_button(is_held) }
+pub fn press_rumble(event: PointerEvent) { @controls.press_rumble(event.id) }
 
 pub fn press_pointer(event: PointerEvent) {
   if @phase != :walking or event.button != 0 { return }

@@ -128,10 +128,10 @@ view RumbleButton() {
   <button
     class="rumble plain"
     style.--hush="{game.trip.hush}"
-    on.pointerdown={game.hold_rumble_button(true)}
+    on.pointerdown={game.press_rumble(event)}
     on.pointermove={}
-    on.pointerup={game.hold_rumble_button(false)}
-    on.pointercancel={game.hold_rumble_button(false)}
+    on.pointerup={game.release_pointer(event)}
+    on.pointercancel={game.release_pointer(event)}
     on.contextmenu={event.prevent_default()}
   >
     <Icon name={icons.audio_lines}/>

@@ -17,15 +17,17 @@ const rumble_key = "Space"
 
 pub fn is_game_key(code: Str) -> Bool { code == rumble_key or direction_of(code) is not none }
 
-// A finger or a mouse button that's down, and where on the screen it is.
-data Grip { pointer: Int, pixel: Vector }
+// A finger or a mouse button that's down, where on the screen it is, and the ground that's under
+// it.
+data Grip { pointer: Int, pixel: Vector, place: Vector }
 
-// `destination` is on the ground, and stays there after the pointer is lifted.
+// The last of `grips` is the newest, and steers. `destination` is on the ground, and stays there
+// after the last pointer is lifted.
 pub type Controls {
   pub readonly destination: Vector? = none,
-  grip: Grip? = none,
+  grips: List<Grip> = [],
   held_keys: Set<Text> = Set(),
-  is_button_held: Bool = false,
+  on_rumble: Set<Int> = Set(),
 }
 
 pub fn Controls.new() -> Controls { Controls {} }
@@ -34,36 +36,50 @@ pub fn Controls.press_key(edit self, code: Str) {
   @held_keys.add(code)
   if direction_of(code) is none { return }
   @destination = none
-  @grip = none
+  @grips.clear()
 }
 
 pub fn Controls.release_key(edit self, code: Str) { @held_keys.swap_remove(code) }
 
-pub fn Controls.hold_rumble_button(edit self, is_held: Bool) { @is_button_held = is_held }
+pub fn Controls.press_rumble(edit self, pointer: Int) { @on_rumble.add(pointer) }
 
 pub fn Controls.press_pointer(edit self, pointer: Int, pixel: Vector, camera: Camera) {
-  @grip = Grip { pointer, pixel }
-  @destination = camera.to_ground(pixel)
+  @release_pointer(pointer)
+  @grips.push(Grip { pointer, pixel, place: camera.to_ground(pixel) })
+  @follow_the_newest()
 }
 
 pub fn Controls.move_pointer(edit self, pointer: Int, pixel: Vector, camera: Camera) {
-  if @grip?.pointer == pointer { @press_pointer(pointer, pixel, camera) }
+  for edit grip in @grips {
+    if grip.pointer == pointer {
+      grip = Grip { pointer, pixel, place: camera.to_ground(pixel) }
+    }
+  }
+
+  @follow_the_newest()
 }
 
 pub fn Controls.release_pointer(edit self, pointer: Int) {
-  if @grip?.pointer == pointer { @grip = none }
+  @on_rumble.swap_remove(pointer)
+  @grips.retain(grip => grip.pointer != pointer)
+  @follow_the_newest()
+}
+
+fn Controls.follow_the_newest(edit self) {
+  if @grips.last() is some(newest) { @destination = newest.place }
 }
 
 pub fn Controls.next_order(edit self, leader: Vector, camera: Camera) -> Order {
-  // The ground slides under a pointer that's held still.
-  if @grip is some(grip) {
-    @destination = camera.to_ground(grip.pixel)
-  } else if @destination is some(place) and place.distance_to(leader) < arrival_range {
+  if @destination is some(place) and place.distance_to(leader) < arrival_range {
     @destination = none
   }
+
+  // The ground slides under a pointer that's held still.
+  for edit grip in @grips { grip.place = camera.to_ground(grip.pixel) }
+  @follow_the_newest()
 
   var direction = Vector {}
   for code in @held_keys { direction += direction_of(code) else Vector {} }
   aim = if direction == Vector {} { @destination } else { leader + direction * 200.0 }
-  Order { aim, is_rumbling: @is_button_held or @held_keys.has(rumble_key) }
+  Order { aim, is_rumbling: not @on_rumble.is_empty() or @held_keys.has(rumble_key) }
 }
