@@ -1,6 +1,6 @@
 // Helpers for tests that play the game.
 import math { tau }
-import test_tabs { BrowserTab, TestColor, becomes_true, css, open_blank_tab, wait }
+import test_tabs { BrowserTab, TestColor, becomes_true, css, open_blank_tab, role, wait }
 import ./rules/night { Guide, Night }
 import ./rules/trip { Order, Trip }
 import ./rules/vector { Vector, at, toward }
@@ -42,6 +42,17 @@ pub fn walk_the_wide_lane(tab: BrowserTab, first_leg: Duration) {
   expect becomes_true(30s, () => tab.is_visible("Try again"))
   tab.key_up("right")
 }
+
+// Zuri ends in the river of The Wide Lane, and the others are still on their way.
+pub fn lead_zuri_in(tab: BrowserTab, is_clean: Bool = true) {
+  hold(tab, "right", if is_clean { wide_turn } else { tight_turn })
+  hold(tab, "up", 6s)
+  hold(tab, "right", if is_clean { 13s } else { 14s })
+  expect tab.has_text(role(:status), "Zuri is in the river") and tab.is_visible("Skip to the map")
+}
+
+pub fn clock(tab: BrowserTab) -> Text { tab.texts(css(".tally dd"))[2] }
+pub fn shows_the_map(tab: BrowserTab) -> Bool { tab.is_visible(css("#chart")) }
 
 // Chromium makes the picture in real time, and a `wait` only moves the page's clock. So this looks
 // for it many times, where `becomes_true` would look just twice at a page that has no timers.

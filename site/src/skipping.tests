@@ -1,7 +1,7 @@
 // Skipping to the map, as a player does it.
 import test_tabs { BrowserTab, becomes_true, css, role, wait }
 import ./playing {
-  hold, open_game, perform, rehearse, save_the_map, set_out, set_out_on, tight_turn, uncharted_seed,
+  clock, hold, lead_zuri_in, open_game, shows_the_map, perform, rehearse, save_the_map, set_out, set_out_on, uncharted_seed,
   walk_the_wide_lane, wide_turn,
 }
 import ./rules/farms
@@ -13,19 +13,9 @@ with test_tabs
 
 const button = "Skip to the map"
 
-fn clock(tab: BrowserTab) -> Text { tab.texts(css(".tally dd"))[2] }
-fn shows_the_map(tab: BrowserTab) -> Bool { tab.is_visible(css("#chart")) }
 fn stars(tab: BrowserTab) -> Int { tab.count(css(".earned")) }
 fn marks(tab: BrowserTab) -> List<Text> { tab.texts(css(".marks li")) }
 fn tracks(tab: BrowserTab) -> List<Text> { tab.texts(css(".walkers small")) }
-
-// Zuri ends in the river of The Wide Lane, and the others are still on their way.
-fn lead_zuri_in(tab: BrowserTab, is_clean: Bool = true) {
-  hold(tab, "right", if is_clean { wide_turn } else { tight_turn })
-  hold(tab, "up", 6s)
-  hold(tab, "right", if is_clean { 13s } else { 14s })
-  expect tab.has_text(role(:status), "Zuri is in the river") and tab.is_visible(button)
-}
 
 fn wait_for_the_splashing(tab: BrowserTab) {
   expect becomes_true(10s, () => tab.is_visible("Everyone is at the water."))

@@ -1,0 +1,140 @@
+// Going from one screen to the next, with presses that come twice, early or late.
+import test_tabs { BrowserTab, becomes_true, css, wait }
+import ./playing { clock, hold, lead_zuri_in, open_game, set_out, shows_the_map }
+import ./rules/vector { Vector, at }
+
+with test_tabs
+
+fn middle_of(tab: BrowserTab, target: Str) -> Vector {
+  box = tab.bounding_box(target)
+  at(box.x + box.width / 2.0, box.y + box.height / 2.0)
+}
+
+type Pointer = mouse | finger
+
+// This goes by the place in the window, and presses whatever is there by now.
+fn Pointer.press(self, tab: BrowserTab, place: Vector) {
+  top = css(if tab.is_visible(css("dialog")) { "dialog" } else { "main" })
+  box = tab.bounding_box(top)
+  if self == :finger {
+    return tab.finger_down(top, place.x - box.x, place.y - box.y)
+  }
+
+  tab.point_at(top, place.x - box.x, place.y - box.y)
+  tab.pointer_down()
+}
+
+fn Pointer.lift(self, tab: BrowserTab) {
+  if self == :finger { tab.finger_up() } else { tab.pointer_up() }
+}
+
+fn Pointer.tap(self, tab: BrowserTab, place: Vector) {
+  @press(tab, place)
+  @lift(tab)
+}
+
+fn click_twice(tab: BrowserTab, button: Str) {
+  place = middle_of(tab, button)
+  Pointer.mouse.tap(tab, place)
+  wait(125ms)
+  Pointer.mouse.tap(tab, place)
+}
+
+fn expect_the_map_of_a_clean_trip(tab: BrowserTab) {
+  expect shows_the_map(tab) and tab.count(css(".earned")) == 4
+  expect tab.texts(css(".marks li"))[2] == "Arrived at 0:32, with sunrise at 0:48"
+}
+
+test "a double tap on the button that skips keeps the map, and a later tap goes on" {
+  set_time_limit(4m)
+  tab = set_out(width: 390, height: each(800, 844))
+  lead_zuri_in(tab)
+  place = middle_of(tab, "Skip to the map")
+  Pointer.finger.tap(tab, place)
+  wait(250ms)
+  Pointer.finger.tap(tab, place)
+  wait(1s)
+  expect_the_map_of_a_clean_trip(tab)
+
+  // A picture takes real time to make, so this looks as often as `save_the_map` would.
+  for _ in 0..300 { wait(10ms) }
+  expect tab.downloads().is_empty()
+  tab.tap("Next: Melon Row")
+  expect tab.texts(css(".family h1")) == ["Melon Row"]
+}
+
+test "a tap that's too late to skip doesn't lose the map" {
+  set_time_limit(3m)
+  tab = set_out(width: 390, height: 800)
+  lead_zuri_in(tab)
+  place = middle_of(tab, "Skip to the map")
+  expect becomes_true(10s, () => shows_the_map(tab))
+  Pointer.finger.tap(tab, place)
+  wait(1s)
+  expect_the_map_of_a_clean_trip(tab)
+}
+
+test "lifting a finger that was on Rumble presses nothing on the map" {
+  set_time_limit(3m)
+  tab = set_out(width: 640, height: 360)
+  lead_zuri_in(tab)
+  tab.finger_down("Rumble", 44.0, 44.0)
+  tab.press("k")
+  wait(each(250ms, 2s))
+  tab.finger_up()
+  wait(1s)
+  expect_the_map_of_a_clean_trip(tab)
+}
+
+test "a double click on the button that walks on doesn't send Zuri anywhere" {
+  set_time_limit(3m)
+  tab = set_out()
+  hold(tab, "right", 4s)
+  tab.press("escape")
+  click_twice(tab, "Walk on")
+  wait(8s)
+  expect tab.texts(css(".tally dd")) == ["0", "0", "0:36"]
+}
+
+test "a double click that sets out, or tries again, doesn't start the clock" {
+  set_time_limit(3m)
+  tab = open_game()
+  click_twice(tab, "Set out")
+  wait(5s)
+  expect clock(tab) == "0:48"
+  lead_zuri_in(tab)
+  tab.press("k")
+  wait(1s)
+  click_twice(tab, "Try again")
+  wait(5s)
+  expect clock(tab) == "0:48"
+}
+
+fn has_begun(tab: BrowserTab) -> Bool { not tab.has_text(css(".news"), "Press the ground") }
+
+test "an arrow works straight after a button, and so does a click after a key" {
+  set_time_limit(2m)
+  tab = open_game()
+  tab.click("Set out")
+  hold(tab, "right", 250ms)
+  expect has_begun(tab)
+  wait(250ms)
+  tab.press("escape")
+  tab.click("Walk on")
+  expect not tab.is_visible("Walk on")
+}
+
+test "a press on the ground or Rumble that's held works once the half second is up" {
+  set_time_limit(2m)
+  target = each(css("#stage"), "Rumble")
+  tab = open_game(width: 640, height: 360)
+  tab.set_frame_rate(20)
+  wait(250ms)
+  tab.click("Set out")
+  wait(250ms)
+  tab.finger_down(target, 44.0, 44.0)
+  wait(240ms)
+  expect not has_begun(tab)
+  wait(70ms)
+  expect has_begun(tab)
+}
