@@ -138,3 +138,96 @@ test "a press on the ground or Rumble that's held works once the half second is 
   wait(70ms)
   expect has_begun(tab)
 }
+
+// The middle of each button that's in the window, and a spot that's ground, backdrop or map.
+fn places_to_press(tab: BrowserTab) -> List<Vector> {
+  boxes =
+    tab.bounding_boxes(css(if tab.is_visible(css("dialog")) { "dialog button" } else { "button" }))
+  middles = boxes.map(box => at(box.x + box.width / 2.0, box.y + box.height / 2.0))
+  middles.filter(middle => middle.y < 360.0) + [at(30.0, 150.0)]
+}
+
+// What the page shows, and where the next key would go.
+fn state_of(tab: BrowserTab) -> (Text, List<Text>) { (tab.screen(), tab.texts(css(":focus"))) }
+
+// Each way for the screen to change that begins the half second, and the screen that it's on.
+table Change  | from: Str | button: Str {
+  set_out     | "title"   | "Set out"
+  pause       | "trip"    | "Pause"
+  walk_on     | "pause"   | "Walk on"
+  start_again | "pause"   | "Start again"
+  choose      | "pause"   | "Choose a night"
+  backdrop    | "pause"   | ""
+  skip        | "river"   | "Skip to the map"
+  splash      | "river"   | ""
+  next        | "map"     | "Next: Melon Row"
+  try_again   | "map"     | "Try again"
+  all_nights  | "map"     | "All nights"
+}
+
+fn Change.make(self, pointer: Pointer) -> BrowserTab {
+  tab = if @from == "title" {
+    open_game(width: 640, height: 360)
+  } else {
+    set_out(width: 640, height: 360)
+  }
+
+  if @from is "river" | "map" { lead_zuri_in(tab) }
+  if @from is "pause" | "map" {
+    tab.press(if @from == "map" { "k" } else { "escape" })
+    wait(1s)
+  }
+
+  match self {
+    :splash => expect becomes_true(10s, () => shows_the_map(tab))
+    :backdrop => pointer.tap(tab, at(30.0, 150.0))
+    else => pointer.tap(tab, middle_of(tab, @button))
+  }
+
+  tab
+}
+
+test "for half a second after any change of screen, no click or tap does anything, anywhere" {
+  set_time_limit(10m)
+  (change, pointer) = (Change.all[each(0..Change.all.size)], each(Pointer.mouse, Pointer.finger))
+  tab = change.make(pointer)
+  (before, places) = (state_of(tab), places_to_press(tab))
+  for delay in [0ms, 490ms] {
+    wait(delay)
+    for place in places { pointer.tap(tab, place) }
+  }
+
+  // A press on a button that began too soon does nothing, however late it's lifted.
+  pointer.press(tab, places[0])
+  wait(1s)
+  pointer.lift(tab)
+  if pointer == :mouse {
+    tab.hover(css(if change == :pause { "dialog h2" } else { "main" }))
+  }
+
+  wait(1s)
+  expect state_of(tab) == before and tab.downloads().is_empty()
+}
+
+test "a press that's held while a key pauses or walks on presses nothing when it's lifted" {
+  set_time_limit(5m)
+  (pointer, is_paused) = (each(Pointer.mouse, Pointer.finger), each(false, true))
+  tab = set_out(width: 640, height: 360)
+  var places = places_to_press(tab)
+  tab.press("escape")
+  wait(1s)
+  places += places_to_press(tab)
+  if not is_paused { tab.press("escape") }
+
+  // Two presses of the key come back to a screen that looks the same, but isn't the one pressed.
+  for keys in [1, 2] {
+    for place in places {
+      pointer.press(tab, place)
+      for _ in 0..keys { tab.press("escape") }
+      before = tab.screen()
+      pointer.lift(tab)
+      expect tab.screen() == before
+      if keys == 1 { tab.press("escape") }
+    }
+  }
+}
