@@ -20,6 +20,8 @@ It's a web page that draws on a 2D canvas, written in Stet. Stet's pages are exp
 
 The newest finger on the ground steers. When it lifts, the newest one that's still down takes over at once, and when the last lifts, Zuri walks on to where it was. She rumbles while any finger is on Rumble.
 
+The screens are the title, a trip, its pause and the map. For half a second after the map appears, or a button changes the screen, a click or tap does nothing. That goes for "Try again" too, and a click outside the pause counts as a button. Lifting a finger that went down on an earlier screen never presses anything. A press on the ground or Rumble that begins in that half second, and is still held when it ends, works from then on. Keys work at once.
+
 There are five nights laid out by hand, and uncharted farms that are new each time they're chosen. A trip earns a star for disturbing no hive, one for taking no melon, one for arriving by sunrise, and one if nobody was seen. The best trip on each of the five is kept in the browser: most stars first, and then the shortest time. A record of three stars from before there were farmers counts as four, and other old records are as they were. You can zoom the map, pick out one elephant's tracks, or save it as a picture.
 
 No panel, button or small map hides Zuri during a trip, or any of the family before the first move. The view slides up or down to keep her clear of them, and of the place where the news appears, even if that takes it past the edge of the land.

@@ -5,6 +5,7 @@ import ./game
 import ./hud { Hud }
 import ./journal { Journal }
 import ./pause { Pause }
+import ./presses
 import ./stage { Stage }
 import ./title { Title }
 

@@ -58,6 +58,7 @@ test "leaving the tab pauses the trip, from where another night can be chosen" {
   tab.hide()
   tab.show()
   tab.click("Choose a night")
+  wait(500ms)
   tab.click(css("button", showing: "The Hairpins"))
   expect tab.texts(css("[aria-pressed=true] .night-title")) == ["The Hairpins"]
 }

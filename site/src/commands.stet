@@ -23,8 +23,8 @@ pub fn press_key(event: KeyEvent) {
 
   if event.repeat and browser_keys.has(event.key) { event.prevent_default() }
   match action_for(event, game.phase, edit @listener) {
-    some(:pause) => if game.phase == :paused { game.resume() } else { game.pause() }
-    some(:start_again) => game.set_out()
+    some(:pause) => if game.phase == :paused { game.resume(:key) } else { game.pause(:key) }
+    some(:start_again) => game.set_out(:key)
     some(:toggle_sound) => sound.toggle()
     some(:skip_to_the_map) => game.skip_to_the_map()
     none => game.press_key(event)

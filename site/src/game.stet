@@ -17,8 +17,23 @@ const head_start = 7.0
 // The family plays in the water for this long before the map is shown.
 const celebration = 2500ms
 
+// After the map appears or a button changes the screen, a click or tap does nothing for this long.
+const settling_time = 500ms
+
 // The last two need an Outcome, which exists only once everyone is at the water.
 pub type Phase = choosing | walking | paused | celebrating(Outcome) | looking_back(Outcome)
+
+type Screen = title | trip | pause | map
+
+table screen_of(phase: Phase) -> Screen {
+  :choosing                   => :title
+  :walking or :celebrating(_) => :trip
+  :paused                     => :pause
+  :looking_back(_)            => :map
+}
+
+// What asked for a change of screen. A click outside the pause counts as a button.
+pub type Cause = button | key | game
 
 pub var phase = Phase.choosing
 pub var chapter = Chapter.wide_lane
@@ -31,6 +46,10 @@ var guide = Guide { path: [] }
 // This goes up whenever the land changes, so that the stage knows to paint it again.
 pub var land_version = 0
 
+// This goes up with each change of screen, which tells a press on this one from an earlier press.
+pub var screens_shown = 0
+pub live is_screen_new = settle.running
+
 // A trip goes on until everyone is at the water, and the map is always of one that has got there.
 tested claim match @phase {
   :choosing => true
@@ -42,12 +61,27 @@ live records = storage.slot("records", Records {})
 
 pub fn best_on(choice: Chapter) -> Score? { @records.value.bests.get(choice.name) }
 
-task open_on_the_title { show_title() }
+fn enter(next: Phase, cause: Cause) {
+  is_change = screen_of(next) != screen_of(@phase)
+  @phase = next
+  if not is_change { return }
+  @screens_shown += 1
+  if cause == :button or screen_of(next) == :map { settle() }
+}
+
+action settle() {
+  restart if running
+
+  await sleep(settling_time)
+  @controls.heed_early_presses()
+}
+
+task open_on_the_title { show_title(:game) }
 
 pub fn choose(choice: Chapter) {
   if choice == @chapter and choice != :uncharted { return }
   load(choice)
-  show_title()
+  show_title(:button)
 }
 
 fn load(choice: Chapter) {
@@ -58,11 +92,11 @@ fn load(choice: Chapter) {
 
 pub fn go_on() {
   load(@chapter.next())
-  set_out()
+  set_out(:button)
 }
 
-pub fn show_title() {
-  @phase = :choosing
+pub fn show_title(cause: Cause) {
+  enter(:choosing, cause)
   @controls = Controls()
   @trip = @night.begin()
   @guide = Guide { path: @night.old_path }
@@ -70,28 +104,28 @@ pub fn show_title() {
   @camera = wanted_camera(@camera.screen)
 }
 
-pub fn set_out() {
-  @phase = :walking
+pub fn set_out(cause: Cause) {
+  enter(:walking, cause)
   @controls = Controls()
   @trip = @night.begin()
   @camera = wanted_camera(@camera.screen)
 }
 
 // A key that's let go during a pause is never reported, so a pause lets go of everything.
-pub fn pause() {
+pub fn pause(cause: Cause) {
   if @phase != :walking { return }
-  @phase = :paused
+  enter(:paused, cause)
   @controls = Controls()
 }
 
-pub fn resume() {
-  if @phase == :paused { @phase = :walking }
+pub fn resume(cause: Cause) {
+  if @phase == :paused { enter(:walking, cause) }
 }
 
 task pause_when_left {
   loop {
     await Window.wait_for(["blur"])
-    pause()
+    pause(:game)
   }
 }
 
@@ -106,7 +140,7 @@ pub fn look_past(panels: [Area]) { @camera = sight.clear_view(@camera, @trip, pa
 
 fn step(seconds: F64) {
   match @phase {
-    :choosing => if @trip.is_over() { show_title() } else { demonstrate(seconds) }
+    :choosing => if @trip.is_over() { show_title(:game) } else { demonstrate(seconds) }
     :walking => walk(@controls.next_order(@trip.leader().position, @camera), seconds)
     :paused | :celebrating(_) | :looking_back(_) => {}
   }
@@ -123,7 +157,7 @@ fn walk(order: Order, seconds: F64) {
 
 fn end_if_all_have_arrived() {
   result = outcome.of(@trip, @night.sunrise) else return
-  @phase = :celebrating(result)
+  enter(:celebrating(result), :game)
   @controls = Controls()
 
   // No two uncharted nights are alike, so they have no record.
@@ -140,7 +174,7 @@ task celebrate {
 }
 
 fn show_the_map() {
-  if @phase is :celebrating(result) { @phase = :looking_back(result) }
+  if @phase is :celebrating(result) { enter(:looking_back(result), :game) }
 }
 
 pub fn skip_to_the_map() {
@@ -170,11 +204,13 @@ pub fn release_key(event: KeyEvent) {
   @controls.release_key(event.code)
 }
 
-pub fn press_rumble(event: PointerEvent) { @controls.press_rumble(event.id) }
+pub fn press_rumble(event: PointerEvent) {
+  @controls.press_rumble(event.id, is_early: @is_screen_new)
+}
 
 pub fn press_pointer(event: PointerEvent) {
   if @phase != :walking or event.button != 0 { return }
-  @controls.press_pointer(event.id, at(event.x, event.y), @camera)
+  @controls.press_pointer(event.id, at(event.x, event.y), @camera, is_early: @is_screen_new)
 }
 
 pub fn move_pointer(event: PointerEvent) {

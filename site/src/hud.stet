@@ -78,7 +78,7 @@ view Buttons() {
       aria-label="Pause"
       data-tip="Pause"
       data-tip-keys="Esc"
-      on.click={game.pause()}
+      on.click={game.pause(:button)}
     >
       <Icon name={icons.pause}/>
     </button>

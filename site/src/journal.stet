@@ -127,8 +127,8 @@ view Walkers(edit chosen: Member?) {
 view Actions() {
   <div class="actions">
     <button class="primary" on.click={game.go_on()}>"Next: {game.chapter.next().title}"</button>
-    <button on.click={game.set_out()}>"Try again"</button>
-    <button on.click={game.show_title()}>"All nights"</button>
+    <button on.click={game.set_out(:button)}>"Try again"</button>
+    <button on.click={game.show_title(:button)}>"All nights"</button>
     <button on.click={save_map()}>"Save map"</button>
   </div>
 }

@@ -71,6 +71,7 @@ test "the map can be saved, and the next night starts afresh" {
   tab = set_out(width: 390, height: 800)
   walk_the_wide_lane(tab, tight_turn)
   expect not tab.overflows_horizontally(css(".notes"))
+  wait(500ms)
   save_the_map(tab)
   [picture] = tab.downloads() else panic("there should be one download")
   expect picture.name == "The Wide Lane.png"

@@ -56,9 +56,8 @@ test "a double tap on the button that skips keeps the map, and a later tap goes 
   wait(1s)
   expect_the_map_of_a_clean_trip(tab)
 
-  // A picture takes real time to make, so this looks as often as `save_the_map` would.
-  for _ in 0..300 { wait(10ms) }
-  expect tab.downloads().is_empty()
+  // A picture takes real time to make, but a press on its button would take the focus at once.
+  expect tab.downloads().is_empty() and tab.is_focused(css("h1"))
   tab.tap("Next: Melon Row")
   expect tab.texts(css(".family h1")) == ["Melon Row"]
 }
@@ -178,12 +177,14 @@ fn Change.make(self, pointer: Pointer) -> BrowserTab {
     wait(1s)
   }
 
+  before = tab.texts(css("button"))
   match self {
     :splash => expect becomes_true(10s, () => shows_the_map(tab))
     :backdrop => pointer.tap(tab, at(30.0, 150.0))
     else => pointer.tap(tab, middle_of(tab, @button))
   }
 
+  expect tab.texts(css("button")) != before
   tab
 }
 

@@ -1,8 +1,8 @@
 // Skipping to the map, as a player does it.
 import test_tabs { BrowserTab, becomes_true, css, role, wait }
 import ./playing {
-  clock, hold, lead_zuri_in, open_game, shows_the_map, perform, rehearse, save_the_map, set_out, set_out_on, uncharted_seed,
-  walk_the_wide_lane, wide_turn,
+  clock, hold, lead_zuri_in, open_game, perform, rehearse, save_the_map, set_out, set_out_on,
+  shows_the_map, uncharted_seed, walk_the_wide_lane, wide_turn,
 }
 import ./rules/farms
 import ./rules/uncharted
@@ -47,6 +47,7 @@ test "a skip before the others are in gives the map, the tallies and the record 
   tab.press("k")
   expect shows_the_map(tab) and tab.is_visible("All 4 are at the water")
   skipped = (marks(tab), tracks(tab))
+  wait(500ms)
   save_the_map(tab)
   expect tab.downloads().map(file => file.name) == ["The Wide Lane.png"]
   expect_the_record(tab, if is_clean { 4 } else { 3 })
@@ -83,6 +84,7 @@ test "K cuts the splashing short, a worse trip takes no record, and the next try
   set_time_limit(4m)
   tab = set_out(width: 640, height: 360)
   walk_the_wide_lane(tab, wide_turn)
+  wait(500ms)
   tab.click("Try again")
   wait(500ms)
   lead_zuri_in(tab, is_clean: false)
@@ -96,6 +98,7 @@ test "K cuts the splashing short, a worse trip takes no record, and the next try
   tab.press("k")
   expect tab.screen() == before
 
+  wait(500ms)
   tab.click("Try again")
   expect not tab.is_visible(button)
   wait(5s)

@@ -38,7 +38,7 @@ pub view Title() {
 
 fn begin() {
   sound.wake()
-  game.set_out()
+  game.set_out(:button)
 }
 
 view Best(score: Score?) {

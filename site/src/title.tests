@@ -11,10 +11,13 @@ test "the best trip is kept after a worse one, and after a reload" {
   set_time_limit(4m)
   tab = set_out(width: 640, height: 360)
   walk_the_wide_lane(tab, wide_turn)
+  wait(500ms)
   tab.click("Try again")
   wait(500ms)
   walk_the_wide_lane(tab, tight_turn)
+  wait(500ms)
   tab.click("All nights")
+  expect tab.is_visible("Set out")
   expect stars_on(tab, 1) == 4
   tab.reload()
   expect stars_on(tab, 1) == 4 and stars_on(tab, 2) == 0
@@ -104,7 +107,9 @@ test "the uncharted farms are new each time they're chosen, but not when the tri
   wait(1s)
   expect layout(tab) == first
   tab.click("Pause")
+  wait(500ms)
   tab.click("Choose a night")
+  wait(500ms)
   tab.click(css("button", showing: "Uncharted Farms"))
   tab.click("Set out")
   wait(1s)

@@ -19,15 +19,16 @@ pub fn is_game_key(code: Str) -> Bool { code == rumble_key or direction_of(code)
 
 // A finger or a mouse button that's down, where on the screen it is, and the ground that's under
 // it.
-data Grip { pointer: Int, pixel: Vector, place: Vector }
+data Grip { pointer: Int, pixel: Vector, place: Vector, is_early: Bool }
 
 // The last of `grips` is the newest, and steers. `destination` is on the ground, and stays there
-// after the last pointer is lifted.
+// after the last pointer is lifted. An early press does nothing until it's heeded.
 pub type Controls {
   pub readonly destination: Vector? = none,
   grips: List<Grip> = [],
   held_keys: Set<Text> = Set(),
   on_rumble: Set<Int> = Set(),
+  early_on_rumble: Set<Int> = Set(),
 }
 
 pub fn Controls.new() -> Controls { Controls {} }
@@ -36,23 +37,31 @@ pub fn Controls.press_key(edit self, code: Str) {
   @held_keys.add(code)
   if direction_of(code) is none { return }
   @destination = none
-  @grips.clear()
+  @grips.retain(grip => grip.is_early)
 }
 
 pub fn Controls.release_key(edit self, code: Str) { @held_keys.swap_remove(code) }
 
-pub fn Controls.press_rumble(edit self, pointer: Int) { @on_rumble.add(pointer) }
+pub fn Controls.press_rumble(edit self, pointer: Int, is_early: Bool = false) {
+  if is_early { @early_on_rumble.add(pointer) } else { @on_rumble.add(pointer) }
+}
 
-pub fn Controls.press_pointer(edit self, pointer: Int, pixel: Vector, camera: Camera) {
+pub fn Controls.press_pointer(
+  edit self,
+  pointer: Int,
+  pixel: Vector,
+  camera: Camera,
+  is_early: Bool = false,
+) {
   @release_pointer(pointer)
-  @grips.push(Grip { pointer, pixel, place: camera.to_ground(pixel) })
+  @grips.push(Grip { pointer, pixel, place: camera.to_ground(pixel), is_early })
   @follow_the_newest()
 }
 
 pub fn Controls.move_pointer(edit self, pointer: Int, pixel: Vector, camera: Camera) {
   for edit grip in @grips {
     if grip.pointer == pointer {
-      grip = Grip { pointer, pixel, place: camera.to_ground(pixel) }
+      grip = Grip { ..grip, pixel, place: camera.to_ground(pixel) }
     }
   }
 
@@ -61,12 +70,20 @@ pub fn Controls.move_pointer(edit self, pointer: Int, pixel: Vector, camera: Cam
 
 pub fn Controls.release_pointer(edit self, pointer: Int) {
   @on_rumble.swap_remove(pointer)
+  @early_on_rumble.swap_remove(pointer)
   @grips.retain(grip => grip.pointer != pointer)
   @follow_the_newest()
 }
 
+pub fn Controls.heed_early_presses(edit self) {
+  for pointer in @early_on_rumble { @on_rumble.add(pointer) }
+  @early_on_rumble.clear()
+  for edit grip in @grips { grip.is_early = false }
+  @follow_the_newest()
+}
+
 fn Controls.follow_the_newest(edit self) {
-  if @grips.last() is some(newest) { @destination = newest.place }
+  if @grips.last_where(grip => not grip.is_early) is some(newest) { @destination = newest.place }
 }
 
 pub fn Controls.next_order(edit self, leader: Vector, camera: Camera) -> Order {

@@ -96,3 +96,21 @@ test "the newest finger on the ground steers, and the last to lift leaves its ma
     }
   }
 }
+
+test "an early press does nothing, unless it's still held when it's heeded" {
+  var controls = Controls()
+  controls.press_pointer(1, at(400.0, 0.0), looking_at(0.0), is_early: true)
+  controls.press_pointer(2, at(0.0, 400.0), looking_at(0.0), is_early: true)
+  controls.press_rumble(3, is_early: true)
+  controls.press_rumble(4, is_early: true)
+  controls.move_pointer(1, at(500.0, 0.0), looking_at(0.0))
+  controls.press_key("ArrowDown")
+  controls.release_key("ArrowDown")
+  for pointer in [2, 4] { controls.release_pointer(pointer) }
+  expect controls.next_order(leader, looking_at(0.0)) == Order {}
+  controls.heed_early_presses()
+  expect controls.next_order(leader, looking_at(0.0))
+    == Order { aim: at(500.0, 0.0), is_rumbling: true }
+  controls.release_pointer(3)
+  expect not controls.next_order(leader, looking_at(0.0)).is_rumbling
+}
