@@ -1,6 +1,6 @@
 // Playing with more than one finger on the screen.
 import test_tabs { BrowserTab, css, wait }
-import ./playing { minimap_at, set_out }
+import ./playing { clock, minimap_at, set_out }
 import ./rules/vector { at }
 
 with test_tabs
@@ -49,4 +49,40 @@ test "a stray tap on Rumble doesn't end the rumble that another finger is holdin
   tab.finger_up()
   wait(1s)
   expect not is_rumbling(tab)
+}
+
+fn is_paused(tab: BrowserTab) -> Bool { tab.is_visible(css("dialog")) }
+
+fn tap_with_another_finger(tab: BrowserTab, button: Str) {
+  tab.finger_down(button, 20.0, 20.0, finger: 2)
+  tab.finger_up(finger: 2)
+}
+
+test "a tap pauses while the other thumb steers, and that thumb stays let go" {
+  set_time_limit(3m)
+  is_lifted = each(true, false)
+  tab = set_out_on_a_phone()
+  tab.finger_down(ground, 330.0, 555.0)
+  wait(1s)
+  tap_with_another_finger(tab, "Pause")
+  if is_lifted { tab.finger_up() }
+  wait(1s)
+  expect is_paused(tab) and clock(tab) == "0:47"
+  tap_with_another_finger(tab, "Walk on")
+  wait(4s)
+  expect not is_paused(tab) and clock(tab) == "0:43"
+  expect minimap_at(tab, 2300.0, at(490.0, 900.0)).r > 240
+  expect minimap_at(tab, 2300.0, at(700.0, 900.0)).r < 240
+}
+
+test "taps turn the sound off and on while the other thumb rumbles" {
+  set_time_limit(2m)
+  tab = set_out_on_a_phone()
+  tab.finger_down("Rumble", 44.0, 44.0)
+  wait(1s)
+  for button in ["Turn the sound off", "Turn the sound on"] {
+    tap_with_another_finger(tab, button)
+    wait(1s)
+    expect not tab.is_visible(button) and is_rumbling(tab)
+  }
 }
