@@ -1,6 +1,6 @@
 // Playing with more than one finger on the screen.
 import test_tabs { BrowserTab, css, wait }
-import ./playing { clock, minimap_at, set_out }
+import ./playing { clock, hold, minimap_at, set_out }
 import ./rules/vector { at }
 
 with test_tabs
@@ -85,4 +85,52 @@ test "taps turn the sound off and on while the other thumb rumbles" {
     wait(1s)
     expect not tab.is_visible(button) and is_rumbling(tab)
   }
+}
+
+// Rumble is held and not tapped, and the button that skips is in skipping.tests.
+table Button  | label: Str           | is_in_pause: Bool | leads_to: Str {
+  sound       | "Turn the sound off" | false             | "Turn the sound on"
+  pause       | "Pause"              | false             | "Walk on"
+  walk_on     | "Walk on"            | true              | "0:47"
+  start_again | "Start again"        | true              | "0:48"
+  choose      | "Choose a night"     | true              | "Set out"
+}
+
+type Other = nothing | ground | rumble | elsewhere | the_same_button
+
+test "each button of a trip or its pause acts once for a tap, whatever another finger is holding" {
+  set_time_limit(10m)
+  (button, other) = (Button.all[each(0..Button.all.size)], Other.all[each(0..Other.all.size)])
+  tab = set_out(width: 640, height: 360)
+  hold(tab, "right", 1s)
+  if other == :ground { tab.finger_down(ground, 400.0, 180.0) }
+  if other == :rumble { tab.finger_down("Rumble", 44.0, 44.0) }
+  if button.is_in_pause { tab.press("escape") }
+
+  // A button that's added later has to join the table.
+  expect tab.count(
+    css(if button.is_in_pause { "dialog button" } else { ".hud button:not(.rumble)" })
+  ) == Button.all.count(listed => listed.is_in_pause == button.is_in_pause)
+  if other == :elsewhere {
+    tab.finger_down(if button.is_in_pause { css("dialog") } else { ground }, 10.0, 150.0)
+  }
+
+  if other == :the_same_button { tab.finger_down(button.label, 10.0, 10.0) }
+  tap_with_another_finger(tab, button.label)
+  wait(250ms)
+  expect tab.is_visible(button.leads_to) and is_paused(tab) == (button == :pause)
+}
+
+test "a finger that slides off a button, or is interrupted, presses nothing" {
+  set_time_limit(5m)
+  button = Button.all[each(0..Button.all.size)]
+  tab = set_out(width: 640, height: 360)
+  if button.is_in_pause { tab.press("escape") }
+  before = tab.screen()
+  tab.finger_down(button.label, 20.0, 20.0)
+  tab.finger_move(button.label, -60.0, 20.0)
+  tab.finger_up()
+  tab.finger_down(button.label, 20.0, 20.0)
+  tab.cancel_touch()
+  expect tab.screen() == before
 }
