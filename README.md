@@ -18,7 +18,7 @@ It's a web page that draws on a 2D canvas, written in Stet. Stet's pages are exp
 | Pause, start again, sound | Esc, R and M. R gives up the trip at once, without asking. Where one of those is in the place of WASD, as R is in Colemak, it steers, and works as a command only in a pause |
 | Skip to the map | Press K or the button, which shows whenever Zuri is at the water, even while the family splashes. K does nothing in a pause, on the title or on the map |
 
-The newest finger on the ground steers. When it lifts, the newest one that's still down takes over at once, and when the last lifts, Zuri walks on to where it was. She rumbles while any finger is on Rumble.
+The newest finger on the ground steers. When it lifts, the newest one that's still down takes over at once, and when the last lifts, Zuri walks on to where it was. She rumbles while any finger is on Rumble. Each button of a trip or its pause acts once for a tap, whatever another finger is holding, and a pause lets go of everything.
 
 The screens are the title, a trip, its pause and the map. For half a second after the map appears, or a button changes the screen, a click or tap does nothing. That goes for "Try again" too, and a click outside the pause counts as a button. Lifting a finger that went down on an earlier screen never presses anything. A press on the ground or Rumble that begins in that half second, and is still held when it ends, works from then on. Keys work at once.
 

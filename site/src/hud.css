@@ -46,7 +46,7 @@
 /* The skip button sits on top of the rumble button, so it stays put as the news comes and goes. */
 .thumb-buttons { grid-area: rumble; place-self: end; display: grid; gap: 0.875rem; width: min-content }
 
-.skip { height: 3.25rem; padding: 0 0.6rem; font-weight: 600; line-height: 1.2; white-space: normal; text-wrap: balance; touch-action: none }
+.skip { height: 3.25rem; padding: 0 0.6rem; font-weight: 600; line-height: 1.2; white-space: normal; text-wrap: balance }
 
 .rumble {
   display: grid;

@@ -7,6 +7,7 @@ import ./rules/sight { Area }
 import ./rules/skip
 import ./rules/words
 import ./sound
+import ./thumbs { ThumbButton }
 
 const minimap_width = 440.0
 
@@ -64,24 +65,24 @@ view Buttons() {
   live sound_label = if sound.is_muted { "Turn the sound on" } else { "Turn the sound off" }
 
   <div class="buttons">
-    <button
+    <ThumbButton
       class="icon"
       aria-label={@sound_label}
       data-tip={@sound_label}
       data-tip-keys="M"
-      on.click={sound.toggle()}
+      on.press={sound.toggle()}
     >
       <Icon name={if sound.is_muted { icons.volume_x } else { icons.volume_2 }}/>
-    </button>
-    <button
+    </ThumbButton>
+    <ThumbButton
       class="icon"
       aria-label="Pause"
       data-tip="Pause"
       data-tip-keys="Esc"
-      on.click={game.pause(:button)}
+      on.press={game.pause(:button)}
     >
       <Icon name={icons.pause}/>
-    </button>
+    </ThumbButton>
   </div>
 }
 
@@ -104,23 +105,15 @@ view News() {
   </div>
 }
 
-// A tap brings no click while the other thumb is steering or rumbling, so this hears the finger
-// itself. It prevents the click of a lone tap, which would land on the map's own buttons.
 view SkipButton() {
-  <button
+  <ThumbButton
     class="skip primary"
     data-tip="Skip to the map"
     data-tip-keys="K"
-    on.click={game.skip_to_the_map()}
-    on.touchstart.prevent={}
-    on.pointerup={if (event.touch or event.pen) and is_inside(event) { game.skip_to_the_map() }}
+    on.press={game.skip_to_the_map()}
   >
     "Skip to the map"
-  </button>
-}
-
-fn is_inside(event: PointerEvent) -> Bool {
-  0.0 <= event.x <= event.width and 0.0 <= event.y <= event.height
+  </ThumbButton>
 }
 
 // Its empty on.pointermove makes it hear of a finger that slides off before it's lifted.

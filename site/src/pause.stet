@@ -2,6 +2,7 @@ import widgets/dialog { Dialog }
 import widgets/shortcuts
 import ./commands
 import ./game
+import ./thumbs { ThumbButton }
 import ./title { HowToPlay }
 
 pub view Pause() {
@@ -15,9 +16,9 @@ pub view Pause() {
       <HowToPlay/>
       <shortcuts.Sheet commands={commands.all}/>
       <div class="row">
-        <button class="primary" autofocus on.click={game.resume(:button)}>"Walk on"</button>
-        <button on.click={game.set_out(:button)}>"Start again"</button>
-        <button on.click={game.show_title(:button)}>"Choose a night"</button>
+        <ThumbButton class="primary" autofocus on.press={game.resume(:button)}>"Walk on"</ThumbButton>
+        <ThumbButton on.press={game.set_out(:button)}>"Start again"</ThumbButton>
+        <ThumbButton on.press={game.show_title(:button)}>"Choose a night"</ThumbButton>
       </div>
     </div>
   </Dialog>

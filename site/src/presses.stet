@@ -3,7 +3,7 @@
 import browser
 import ./game
 
-type Press = too_soon | on_screen(Int)
+type Press = too_soon | acted_on | on_screen(Int)
 
 // A browser clicks only for a pointer that's alone, so a click is always the latest press's. A key
 // or a screen reader clicks with no press.
@@ -27,6 +27,9 @@ fn note_press(event: browser.PointerEvent) {
   is_for_holding = event.target_element?.closest("#stage, .rumble") is not none
   if game.is_screen_new and not is_for_holding { event.stop_propagation() }
 }
+
+// For a button that has acted as the finger lifted, and mustn't act again.
+pub fn forgo_the_click() { @latest = :acted_on }
 
 fn is_stray() -> Bool {
   press = @latest else return game.is_screen_new
