@@ -42,7 +42,7 @@ function connect(chromium) {
 }
 
 // Runs `prepare` in the page before its own scripts, and then `steps` here.
-export async function withTheSite({ width, height, prepare }, steps) {
+export async function withTheSite(prepare, steps) {
   const server = serveTheSite()
   const profile = await mkdtemp(join(tmpdir(), "hives-"))
   const program = process.env.CHROME_PATH ?? process.env.CHROME ?? "chromium"
@@ -65,12 +65,15 @@ export async function withTheSite({ width, height, prepare }, steps) {
       return result.value
     }
 
+    const resize = (width, height) => page("Emulation.setDeviceMetricsOverride", {
+      width, height, deviceScaleFactor: 1, mobile: false,
+    })
+
     await page("Page.enable")
     await page("Emulation.setFocusEmulationEnabled", { enabled: true })
-    await page("Emulation.setDeviceMetricsOverride", { width, height, deviceScaleFactor: 1, mobile: false })
     await page("Page.addScriptToEvaluateOnNewDocument", { source: `(${prepare})()` })
     await page("Page.navigate", { url: `http://127.0.0.1:${server.address().port}/` })
-    await steps({ browser, page, run })
+    await steps({ browser, page, run, resize })
   }
 
   try {

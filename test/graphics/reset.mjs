@@ -47,7 +47,7 @@ async function countChanges(...pictures) {
   return count
 }
 
-await withTheSite({ width: 390, height: 800, prepare }, async ({ browser, page, run }) => {
+await withTheSite(prepare, async ({ browser, page, run, resize }) => {
   const pass = seconds => run(seconds => pass(seconds), seconds)
   const key = (type, key, code) => page("Input.dispatchKeyEvent", { type, key, code })
 
@@ -58,7 +58,7 @@ await withTheSite({ width: 390, height: 800, prepare }, async ({ browser, page, 
   }
 
   const click = label => run(async label => {
-    const find = () => [...document.querySelectorAll("button")].find(it => it.innerText.includes(label))
+    const find = () => [...document.querySelectorAll("button")].find(it => (it.ariaLabel ?? it.innerText).includes(label))
     await until(find, label)
     find().click()
   }, label)
@@ -84,9 +84,14 @@ await withTheSite({ width: 390, height: 800, prepare }, async ({ browser, page, 
     await expectToSee(before, what)
   }
 
+  await resize(390, 800)
+  await click("The Wide Lane")
+  await survivesAReset("the title")
   await click("Set out")
   await hold("ArrowRight", 2)
   await survivesAReset("a trip")
+  await click("Pause")
+  await survivesAReset("its pause")
 
   await hold("r", 0, "KeyR")
   await hold("ArrowRight", 9.75)
@@ -95,4 +100,21 @@ await withTheSite({ width: 390, height: 800, prepare }, async ({ browser, page, 
   await hold("k", 5, "KeyK")
   await click("Tumbo")
   await survivesAReset("the map, with Tumbo picked out")
+
+  // What's out of sight during a reset has to come back too. A wide window hides the map's key.
+  const map = await look()
+  await resize(1280, 720)
+  await survivesAReset("the map in a wide window")
+  await resize(390, 800)
+  await expectToSee(map, "the map's key, which was hidden")
+
+  // The ground was painted before those resets, and is painted afresh for another night.
+  await click("Try again")
+  const kept = await look()
+  for (const label of ["Pause", "Choose a night", "Melon Row", "The Wide Lane", "Set out"]) {
+    await click(label)
+    await pass(0)
+  }
+
+  await expectToSee(kept, "the ground, which was kept while the map showed")
 })
