@@ -28,6 +28,8 @@ No panel, button or small map hides Zuri during a trip, or any of the family bef
 
 A phone that's held upright shows at least 400 units ahead of Zuri when she walks east, where the land goes that far. It zooms out for that as far as the land allows, and beyond that shows less of the family behind her. On a small screen the map's key is repeated as text, so that it can be read without zooming.
 
+If the browser resets its graphics, everything is drawn as before within a second of their coming back, and the trip or its map is unchanged.
+
 ## The rules
 
 Under each rule is what's proved and what's only tested. The proofs say nothing of a step that panics or never ends. Nor do they cover the page around the rules: the controls, the figures that it shows and the saving of records are only tested.

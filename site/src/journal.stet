@@ -46,7 +46,8 @@ view RouteMap(chosen: Member?) {
     restart on @share_drawn, chosen
 
     await next_draw()
-    draw_on(document.element("canvas#chart"), @share_drawn, chosen)
+    canvas = document.element("canvas#chart")
+    await keep_drawn(canvas, () => draw_on(canvas, @share_drawn, chosen))
   }
 
   <Zoomable label="Map of the trip" fills wheel_zooms most={5.0}>
@@ -58,6 +59,14 @@ view RouteMap(chosen: Member?) {
       aria-label="The route, with {game.trip.trail.footprints.size.with_noun("footprint", "footprints")}"
     ></canvas>
   </Zoomable>
+}
+
+// A browser that resets its graphics gives each canvas back empty.
+fn keep_drawn(canvas: HTMLCanvasElement, draw: fn()) {
+  loop {
+    draw()
+    _ = await canvas.next_contextrestored()
+  }
 }
 
 fn draw_on(canvas: HTMLCanvasElement, share: F64, chosen: Member?) {
@@ -75,7 +84,7 @@ view Key() {
           width="80"
           height="48"
           aria-hidden="true"
-          on.mount={draw_sample(element, symbol)}
+          on.mount={await keep_drawn(element, () => draw_sample(element, symbol))}
         ></canvas>
         {symbol.label}
       </li>

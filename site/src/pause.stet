@@ -16,7 +16,9 @@ pub view Pause() {
       <HowToPlay/>
       <shortcuts.Sheet commands={commands.all}/>
       <div class="row">
-        <ThumbButton class="primary" autofocus on.press={game.resume(:button)}>"Walk on"</ThumbButton>
+        <ThumbButton class="primary" autofocus on.press={game.resume(:button)}>
+          "Walk on"
+        </ThumbButton>
         <ThumbButton on.press={game.set_out(:button)}>"Start again"</ThumbButton>
         <ThumbButton on.press={game.show_title(:button)}>"Choose a night"</ThumbButton>
       </div>

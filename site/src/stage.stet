@@ -14,6 +14,15 @@ data Scenery { land_version: Int, picture: HTMLCanvasElement }
 
 var scenery: Scenery? = none
 
+// A browser that resets its graphics gives each canvas back empty, even while the map is showing.
+task forget_wiped_scenery {
+  restart on @scenery
+
+  kept = @scenery else return
+  _ = await kept.picture.next_contextrestored()
+  @scenery = none
+}
+
 pub view Stage() {
   <canvas
     id="stage"

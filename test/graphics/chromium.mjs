@@ -8,7 +8,8 @@ import { extname, join } from "node:path"
 
 const types = { ".html": "text/html", ".js": "text/javascript", ".css": "text/css" }
 
-// The GPU is drawn in software, so this needs no graphics card.
+// The GPU is drawn in software, so this needs no graphics card. Chromium has no sandbox in a
+// container, and loads only this site.
 const flags = [
   "--headless", "--no-sandbox", "--remote-debugging-pipe", "--mute-audio",
   "--disable-background-networking", "--use-gl=angle", "--use-angle=swiftshader",
@@ -48,7 +49,7 @@ export async function withTheSite(prepare, steps) {
   const program = process.env.CHROME_PATH ?? process.env.CHROME ?? "chromium"
   const chromium = spawn(program, [...flags, `--user-data-dir=${profile}`], {
     stdio: ["ignore", "ignore", "ignore", "pipe", "pipe"],
-    timeout: 300_000,
+    timeout: 540_000,
   })
 
   const closed = once(chromium, "close")

@@ -6,7 +6,7 @@ import { withTheSite } from "./chromium.mjs"
 function prepare() {
   const request = requestAnimationFrame.bind(window)
   const nextFrame = () => new Promise(request)
-  let now = 0
+  window.now = 0
   window.requestAnimationFrame = callback => request(() => callback(now))
   window.pass = async seconds => {
     for (let frame = 0; frame < 3; frame++) await nextFrame()
@@ -18,7 +18,8 @@ function prepare() {
     await nextFrame()
   }
 
-  window.restored = 0
+  window.lost = window.restored = 0
+  addEventListener("contextlost", () => window.lost++, true)
   addEventListener("contextrestored", () => window.restored++, true)
   window.until = async (isDone, what) => {
     for (let tries = 0; !isDone(); tries++) {
@@ -77,9 +78,9 @@ await withTheSite(prepare, async ({ browser, page, run, resize }) => {
 
   async function survivesAReset(what) {
     const before = await look()
-    await run(() => { window.restored = 0 })
+    await run(() => { lost = restored = 0 })
     await browser("Browser.crashGpuProcess")
-    await run(() => until(() => restored > 0, "the canvases to be restored"))
+    await run(() => until(() => restored > 0 && restored >= lost, "the canvases to be restored"))
     await new Promise(resolve => setTimeout(resolve, 1000))
     await expectToSee(before, what)
   }
@@ -93,11 +94,17 @@ await withTheSite(prepare, async ({ browser, page, run, resize }) => {
   await click("Pause")
   await survivesAReset("its pause")
 
+  // A GPU in software draws a small window sooner.
+  await resize(160, 120)
   await hold("r", 0, "KeyR")
   await hold("ArrowRight", 9.75)
   await hold("ArrowUp", 6)
   await hold("ArrowRight", 13)
-  await hold("k", 5, "KeyK")
+  await resize(390, 800)
+  await hold("k", 0, "KeyK")
+
+  // The map is finished four seconds after it appears.
+  await run(() => { now += 5000 })
   await click("Tumbo")
   await survivesAReset("the map, with Tumbo picked out")
 
