@@ -21,7 +21,7 @@ It's a web page that draws on a 2D canvas, written in Stet. Stet's pages are exp
 
 K, R and M go by their letters, so a keyboard layout that lacks one has only the button. M does nothing while the family splashes.
 
-The newest finger on the ground steers. When it lifts, the newest one that's still down takes over at once, and when the last lifts, Zuri walks on to where it was. She rumbles while any finger is on Rumble. Each button of a trip or its pause acts once for a tap, whatever another finger is holding, and a pause lets go of everything.
+The newest finger on the ground steers. When it lifts, the newest one that's still down takes over at once, and when the last lifts, Zuri walks on to where it was. She rumbles while any finger is on Rumble. Each button of a trip or its pause acts once for a tap, whatever another finger is holding, and a pause lets go of everything. The buttons of the title and the map ignore a tap while another finger is down. Where the view follows Zuri, a finger that's held beyond her keeps drawing her that way.
 
 The screens are the title, a trip, its pause and the map. For half a second after the map appears, or a button changes the screen, a click or tap does nothing. That goes for "Try again" too, and a click outside the pause counts as a button. Lifting a finger that went down on an earlier screen never presses anything. A press on the ground or Rumble that begins in that half second, and is still held when it ends, works from then on. Keys work at once.
 
