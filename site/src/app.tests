@@ -1,6 +1,8 @@
-import test_tabs { becomes_true, css, role, wait }
+import test_tabs { BrowserTab, becomes_true, css, role, wait }
 import ./commands
-import ./playing { hold, open_game, set_out, shows_an_elephant_at, wide_turn }
+import ./playing {
+  clock, hold, lead_zuri_in, open_game, set_out, shows_an_elephant_at, shows_the_map, wide_turn,
+}
 
 with test_tabs
 
@@ -130,4 +132,48 @@ test "pressing things at random breaks nothing" {
   tab = set_out(width: 640, height: 360)
   tab.run_random_steps(30)
   expect tab.is_visible(css("#stage"))
+}
+
+fn hold_with(tab: BrowserTab, modifier: Str, key: Str) {
+  tab.key_down(modifier)
+  hold(tab, key, 2s)
+  tab.key_up(modifier)
+}
+
+test "a key doesn't steer with Ctrl or Alt, nor does a right click, but a key does with Shift" {
+  set_time_limit(2m)
+  tab = set_out(width: 640, height: 360)
+  hold_with(tab, "ctrl", "right")
+  hold_with(tab, "alt", "d")
+  tab.right_click(css("#stage"))
+  wait(2s)
+  expect clock(tab) == "0:48"
+  hold_with(tab, "shift", "right")
+  expect clock(tab) == "0:46"
+}
+
+test "while the family splashes, M and Pause do nothing, but the sound's button works" {
+  set_time_limit(3m)
+  tab = set_out(width: 640, height: 360)
+  lead_zuri_in(tab)
+  expect becomes_true(10s, () => tab.is_visible("Everyone is at the water."))
+  tab.press("m")
+  expect tab.is_visible("Turn the sound off")
+  tab.click("Turn the sound off")
+  expect tab.is_visible("Turn the sound on")
+  tab.click("Pause")
+  expect not tab.is_visible(role(:dialog, "Paused"))
+  wait(3s)
+  expect shows_the_map(tab)
+}
+
+test "M turns the sound off in a pause, and leaves the pause open" {
+  set_time_limit(2m)
+  tab = set_out(width: 640, height: 360)
+  hold(tab, "right", 2s)
+  for key in ["escape", "m"] { tab.press(key) }
+  expect tab.is_visible(role(:dialog, "Paused"))
+  tab.press("escape")
+  expect not tab.is_visible(role(:dialog, "Paused"))
+  expect tab.is_visible("Turn the sound on") and clock(tab) == "0:46"
 }

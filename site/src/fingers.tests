@@ -36,6 +36,20 @@ test "after a tap that just misses Rumble, Zuri follows the first finger, moving
   expect minimap_at(tab, 2300.0, at(1065.0, 885.0)).r > 240
 }
 
+test "an arrow lets go of the finger that was steering, wherever that's dragged next" {
+  set_time_limit(3m)
+  tab = set_out(width: 390, height: 800)
+  tab.finger_down(ground, 330.0, 555.0)
+  wait(1s)
+  hold(tab, "right", 250ms)
+  tab.finger_move(ground, 330.0, 200.0)
+  for _ in 0..2 {
+    wait(4s)
+    expect minimap_at(tab, 2300.0, at(520.0, 900.0)).r > 240
+    expect minimap_at(tab, 2300.0, at(590.0, 900.0)).r < 240 and hives(tab) == "0"
+  }
+}
+
 fn is_rumbling(tab: BrowserTab) -> Bool { tab.texts(css(".family li"))[0] == "Zuri rumbling" }
 
 test "a stray tap on Rumble doesn't end the rumble that another finger is holding" {

@@ -1,5 +1,8 @@
-import test_tabs { BrowserTab, TestColor, css, role, wait }
-import ./playing { hold, save_the_map, set_out, tight_turn, walk_the_wide_lane, wide_turn }
+import test_tabs { BrowserTab, TestColor, becomes_true, css, role, wait }
+import ./playing {
+  clock, hold, lead_zuri_in, save_the_map, set_out, shows_the_map, tight_turn, walk_the_wide_lane,
+  wide_turn,
+}
 import ./rules/farms
 import ./rules/vector { Vector, at }
 
@@ -108,4 +111,54 @@ test "on an upright phone, the whole key is in view, at the size of ordinary tex
   (hive, walk) = (css(".key li:nth-child(1) canvas"), css(".key li:nth-child(5) canvas"))
   wait(1s)
   expect tab.color_at(hive, 15.0, 9.0).g == 0x43 and tab.color_at(walk, 15.0, 9.0).g == 0x9b
+}
+
+test "a quiet trip that ends after sunrise is late, and earns three stars" {
+  set_time_limit(3m)
+  tab = set_out(width: 640, height: 360)
+  hold(tab, "right", 250ms)
+  wait(50s)
+  expect clock(tab) == "Risen"
+  lead_zuri_in(tab)
+  tab.press("k")
+  expect tab.texts(role(:heading))[0] == "Quiet, but late." and tab.count(css(".earned")) == 3
+  expect tab.texts(css(".marks li"))[2] == "Arrived at 1:22, with sunrise at 0:48"
+}
+
+test "the bees notice a cut corner, and the whole valley hears a trip that earns no star" {
+  set_time_limit(4m)
+  tab = set_out(width: 640, height: 360)
+  lead_zuri_in(tab, is_clean: false)
+  tab.press("k")
+  expect tab.texts(role(:heading))[0] == "The bees noticed."
+  expect tab.texts(css(".marks li"))[0] == "9 hives disturbed"
+
+  wait(500ms)
+  tab.click("Try again")
+  hold(tab, "right", 25s)
+  hold(tab, "up", 20s)
+  tab.key_down("right")
+  expect becomes_true(30s, () => shows_the_map(tab))
+  expect tab.texts(role(:heading))[0] == "The whole valley heard."
+    and tab.count(css(".earned")) == 0
+  expect tab.texts(css(".marks li")) == [
+    "23 hives disturbed",
+    "1 melon taken",
+    "Arrived at 1:02, with sunrise at 0:48",
+    "1 sighting by lantern light",
+  ]
+}
+
+test "a hive turns red as the route is drawn, or at once if the browser asks for reduced motion" {
+  set_time_limit(4m)
+  is_reduced = each(false, true)
+  tab = set_out()
+  tab.set_reduced_motion(is_reduced)
+  lead_zuri_in(tab, is_clean: false)
+  tab.press("k")
+  (hive, yellow, red) = (at(1011.0, 726.0), 0xb5, 0x43)
+  wait(500ms)
+  expect ink_at(tab, hive).g == if is_reduced { red } else { yellow }
+  wait(4s)
+  expect ink_at(tab, hive).g == red
 }

@@ -123,6 +123,23 @@ test "an arrow works straight after a button, and so does a click after a key" {
   expect not tab.is_visible("Walk on")
 }
 
+test "Enter on a button begins the half second, and R doesn't" {
+  set_time_limit(2m)
+  tab = open_game(width: 640, height: 360)
+  tab.press("enter")
+  wait(250ms)
+  tab.click("Pause")
+  expect not tab.is_visible("Walk on")
+  wait(500ms)
+  tab.click("Pause")
+  expect tab.is_visible("Walk on")
+  wait(1s)
+  tab.press("r")
+  expect not tab.is_visible("Walk on")
+  tab.click("Pause")
+  expect tab.is_visible("Walk on")
+}
+
 test "a press on the ground or Rumble that's held works once the half second is up" {
   set_time_limit(2m)
   target = each(css("#stage"), "Rumble")
