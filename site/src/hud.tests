@@ -1,7 +1,6 @@
-import test_tabs { BrowserTab, TestColor, becomes_true, css, role, wait }
-import ./playing {
-  hold, minimap_at, open_game, perform, rehearse, set_out, set_out_on, shows_an_elephant_at,
-}
+import test_tabs { BrowserTab, becomes_true, css, role, wait }
+import ./playing { hold, minimap_at, open_game, set_out, set_out_on, shows_an_elephant_at }
+import ./rehearsal { Rehearsal, perform, rehearse }
 import ./rules/farms
 import ./rules/vector { Vector, at }
 
@@ -123,7 +122,7 @@ test "on any screen, the panels are in view, clear of each other, and clear of t
 
 test "so they are when there's news of the farmers and of the family at once" {
   set_time_limit(4m)
-  (trip, frames) = rehearse(farms.village(), now => {
+  Rehearsal { trip, frames, .. } = rehearse(farms.village(), now => {
     (words.news_of_farmers(now)?.size else 0) > 35 and (words.news(now)?.size else 0) > 35
   })
 

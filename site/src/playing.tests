@@ -1,9 +1,6 @@
 // Helpers for tests that play the game.
-import math { tau }
 import test_tabs { BrowserTab, TestColor, becomes_true, css, open_blank_tab, role, wait }
-import ./rules/night { Guide, Night }
-import ./rules/trip { Order, Trip }
-import ./rules/vector { Vector, at, toward }
+import ./rules/vector { Vector }
 
 // At this size a pixel is one unit of ground. A low frame rate makes a long walk quick to test.
 pub fn open_game(width: Int = 1280, height: Int = 720) -> BrowserTab {
@@ -69,61 +66,6 @@ pub fn save_the_map(tab: BrowserTab) {
 // Turning this late keeps the calves off the corner, and turning this early doesn't.
 pub const wide_turn = 9750ms
 pub const tight_turn = 8s
-
-// The arrows are held for a frame at a time, and the page takes eight steps in each.
-const frame = 250ms
-const steps_in_a_frame = 8
-
-fn arrows_toward(way: Vector) -> Vector {
-  eighth = toward((way.angle() / (tau / 8.0)).round() * (tau / 8.0))
-  at(eighth.x.round(), eighth.y.round())
-}
-
-fn keys_for(arrows: Vector) -> List<Text> {
-  var keys = List<Text>()
-  if arrows.x != 0.0 {
-    keys.push(if arrows.x < 0.0 { "left" } else { "right" })
-  }
-
-  if arrows.y != 0.0 {
-    keys.push(if arrows.y < 0.0 { "up" } else { "down" })
-  }
-
-  keys
-}
-
-// Follows the old path without a rumble. Returns the trip, and the arrows held in each frame.
-pub fn rehearse(night: Night, is_done: fn(Trip) -> Bool) -> (Trip, List<Vector>) {
-  var trip = night.begin(), guide = Guide { path: night.old_path }, frames = List<Vector>()
-  while not is_done(trip) {
-    aim = guide.next_order(trip).aim else panic("the guide always has an aim")
-    arrows = arrows_toward(aim - trip.leader().position)
-    frames.push(arrows)
-    for _ in 0..steps_in_a_frame {
-      trip.advance(
-        Order { aim: trip.leader().position + arrows * 200.0 },
-        0.25 / F64(steps_in_a_frame),
-      )
-    }
-  }
-
-  (trip, frames)
-}
-
-pub fn perform(tab: BrowserTab, frames: [Vector]) {
-  var held = List<Text>(), waited = 0
-  for index, arrows in frames {
-    if frames.get(index + 1) == arrows { continue }
-    keys = keys_for(arrows)
-    for key in held.filter(key => not keys.has(key)) { tab.key_up(key) }
-    for key in keys.filter(key => not held.has(key)) { tab.key_down(key) }
-    held = keys
-    wait(frame * (index + 1 - waited))
-    waited = index + 1
-  }
-
-  for key in held { tab.key_up(key) }
-}
 
 // The minimap shows the whole width of the land, inside a border of 3 pixels.
 pub fn minimap_at(tab: BrowserTab, land_width: F64, place: Vector) -> TestColor {

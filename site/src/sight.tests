@@ -1,10 +1,11 @@
 // What the player can see of the family, past the panels that lie over the stage.
-import test_tabs { BoundingBox, BrowserTab, TestColor, css, wait }
-import ./playing { perform, set_out_on, tight_turn, uncharted_seed }
+import test_tabs { BoundingBox, BrowserTab, TestColor, css }
+import ./playing { set_out_on, tight_turn, uncharted_seed }
+import ./rehearsal { Rehearsal, frame, perform }
 import ./rules/camera { Camera, framing }
 import ./rules/chapter { Chapter }
 import ./rules/elephant { Elephant }
-import ./rules/trip { Order, Trip }
+import ./rules/trip { Trip }
 import ./rules/vector { Vector, at }
 
 with test_tabs
@@ -17,33 +18,26 @@ const south = at(0.0, 1.0)
 
 // The page's trip, played through the rules too. Its camera only tells how far across the screen
 // each elephant is. How far down is read from the canvas.
-data Outing { tab: BrowserTab, trip: Trip, camera: Camera }
+data Outing { tab: BrowserTab, rehearsal: Rehearsal }
 
 fn Outing.new(chapter: Chapter, width: Int, height: Int) -> Outing {
-  trip = chapter.night(uncharted_seed).begin()
   Outing {
     tab: set_out_on(chapter.title, width: width, height: height),
-    camera: framing(trip, at(F64(width), F64(height))),
-    trip,
+    rehearsal: Rehearsal(chapter.night(uncharted_seed), at(F64(width), F64(height))),
   }
 }
 
-fn Outing.hold(edit self, arrows: Vector, time: Duration) {
-  frames = List.filled(time.ms() / 250, arrows)
-  perform(@tab, frames)
-  for _ in frames {
-    for _ in 0..8 {
-      if @trip.is_over() or (arrows == still and @trip.seconds == 0.0) { break }
-      aim = if arrows == still { none } else { some(@trip.leader().position + arrows * 200.0) }
-      @trip.advance(Order { aim }, 0.25 / 8.0)
-    }
+fn Outing.trip(self) -> read Trip { @rehearsal.trip }
+fn Outing.camera(self) -> Camera { @rehearsal.camera }
 
-    @camera.drift_to(framing(@trip, @camera.screen), 0.25)
-  }
+fn Outing.hold(edit self, arrows: Vector, time: Duration) {
+  frames = List.filled(time.ms() / frame.ms(), arrows)
+  perform(@tab, frames)
+  for _ in frames { @rehearsal.play_a_frame(arrows) }
 }
 
 fn Outing.walk_until(edit self, arrows: Vector, is_there: fn(Vector) -> Bool) {
-  while not is_there(@trip.leader().position) { @hold(arrows, 1s) }
+  while not is_there(@trip().leader().position) { @hold(arrows, 1s) }
 }
 
 fn is_adult_hide(color: TestColor) -> Bool {
@@ -56,12 +50,12 @@ fn is_hide_in_the_glow_of_bees(color: TestColor) -> Bool {
 
 // Where her middle is drawn.
 fn Outing.find_zuri(self) -> Vector {
-  zuri = @trip.leader().position
-  others = @trip.herd[1..].filter(other => not other.member.is_calf)
+  zuri = @trip().leader().position
+  others = @trip().herd[1..].filter(other => not other.member.is_calf)
   expect others.all(other => (other.position.x - zuri.x).abs() > 50.0)
-  (x, gap) = (@camera.to_screen(zuri).x, 7.0 * @camera.zoom)
-  column = List.filled_by((@camera.screen.y / gap).to_int_clamped(), row => F64(row) * gap)
-  has_bees = @trip.hives.any(hive => hive.swarming > 0.0)
+  (x, gap) = (@camera().to_screen(zuri).x, 7.0 * @camera().zoom)
+  column = List.filled_by((@camera().screen.y / gap).to_int_clamped(), row => F64(row) * gap)
+  has_bees = @trip().hives.any(hive => hive.swarming > 0.0)
   found = column.filter(y => {
     color = @tab.color_at(css("#stage"), x, y)
     is_adult_hide(color) or (has_bees and is_hide_in_the_glow_of_bees(color))
@@ -75,10 +69,10 @@ fn Outing.expect_in_plain_view(self, elephants: [Elephant]) {
   panels = @tab.bounding_boxes(css(".hud .panel, .hud button, .hud canvas"))
   zuri = @find_zuri()
   for elephant in elephants {
-    middle = zuri + (elephant.position - @trip.leader().position) * @camera.zoom
+    middle = zuri + (elephant.position - @trip().leader().position) * @camera().zoom
 
     // That's from her middle to the tip of her tail.
-    reach = 1.8 * elephant.member.radius * @camera.zoom
+    reach = 1.8 * elephant.member.radius * @camera().zoom
     body = BoundingBox {
       x: middle.x - reach,
       y: middle.y - reach,
@@ -86,7 +80,7 @@ fn Outing.expect_in_plain_view(self, elephants: [Elephant]) {
       height: 2.0 * reach,
     }
 
-    expect body.y >= 0.0 and body.y + body.height <= @camera.screen.y
+    expect body.y >= 0.0 and body.y + body.height <= @camera().screen.y
     expect panels.filter(panel => panel.overlaps(body)) == []
   }
 }
@@ -94,8 +88,8 @@ fn Outing.expect_in_plain_view(self, elephants: [Elephant]) {
 fn Outing.expect_to_read(self, words: Str) {
   expect @tab.has_text(css(".news .panel"), words)
   news = @tab.bounding_box(css(".news .panel"))
-  expect news.x >= 0.0 and news.x + news.width <= @camera.screen.x
-  expect news.y >= 0.0 and news.y + news.height <= @camera.screen.y
+  expect news.x >= 0.0 and news.x + news.width <= @camera().screen.x
+  expect news.y >= 0.0 and news.y + news.height <= @camera().screen.y
   others = @tab.bounding_boxes(css(".family, .tally, .hud button, .minimap"))
   expect not others.any(other => other.overlaps(news))
 }
@@ -104,13 +98,13 @@ test "on a phone, The Hairpins begins with the family in view, and Zuri is seen 
   set_time_limit(4m)
   (width, height) = each((390, 800), (340, 640), (740, 360))
   var outing = Outing(:hairpins, width, height)
-  outing.expect_in_plain_view(outing.trip.herd)
+  outing.expect_in_plain_view(outing.trip().herd)
   outing.expect_to_read("Start rumbling before the turn.")
   outing.hold(east, 9500ms)
   expect outing.tab.texts(css(".tally dd"))[0] == "11"
   outing.expect_to_read("The farmers are awake!")
   outing.expect_to_read("Zuri nudged a wire")
-  outing.expect_in_plain_view([outing.trip.leader()])
+  outing.expect_in_plain_view([outing.trip().leader()])
 }
 
 test "on a phone, the small map doesn't hide Zuri in the southwest of The Hairpins" {
@@ -119,7 +113,7 @@ test "on a phone, the small map doesn't hide Zuri in the southwest of The Hairpi
   var outing = Outing(:hairpins, width, height)
   outing.hold(south, 6s)
   outing.hold(west, 5s)
-  outing.expect_in_plain_view([outing.trip.leader()])
+  outing.expect_in_plain_view([outing.trip().leader()])
 }
 
 // Until the first move that's the whole family, and after it Zuri.
@@ -129,9 +123,9 @@ fn Outing.look_on_every_screen(edit self) {
     (320, 240),
   ] {
     @tab.resize(width, height)
-    @hold(still, 250ms)
-    @camera = framing(@trip, at(F64(width), F64(height)))
-    @expect_in_plain_view(if @trip.seconds == 0.0 { @trip.herd[..] } else { @trip.herd[..1] })
+    @hold(still, frame)
+    @rehearsal.camera = framing(@trip(), at(F64(width), F64(height)))
+    @expect_in_plain_view(if @trip().seconds == 0.0 { @trip().herd[..] } else { @trip().herd[..1] })
   }
 }
 
@@ -139,7 +133,7 @@ test "on every night and screen, no panel hides the family at the start, or Zuri
   set_time_limit(10m)
   var outing = Outing(Chapter.all[each(0..Chapter.all.size)], 320, 240)
   outing.look_on_every_screen()
-  southern_edge = outing.trip.land.size.y - 65.0
+  southern_edge = outing.trip().land.size.y - 65.0
   outing.walk_until(south, place => place.y > southern_edge)
   outing.walk_until(west, place => place.x < 65.0)
   outing.look_on_every_screen()

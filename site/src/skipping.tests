@@ -1,9 +1,10 @@
 // Skipping to the map, as a player does it.
 import test_tabs { BrowserTab, becomes_true, css, role, wait }
 import ./playing {
-  clock, hold, lead_zuri_in, open_game, perform, rehearse, save_the_map, set_out, set_out_on,
-  shows_the_map, uncharted_seed, walk_the_wide_lane, wide_turn,
+  clock, hold, lead_zuri_in, open_game, save_the_map, set_out, set_out_on, shows_the_map,
+  uncharted_seed, walk_the_wide_lane, wide_turn,
 }
+import ./rehearsal { Rehearsal, perform, rehearse }
 import ./rules/farms
 import ./rules/uncharted
 import ./rules/vector { at }
@@ -139,7 +140,7 @@ test "the family that walks beside the title can't be skipped" {
 
 test "the button goes when Zuri walks back out of the river, and comes back with her" {
   set_time_limit(4m)
-  (_, frames) = rehearse(farms.village(), now => now.count_at_water() > 0)
+  Rehearsal { frames, .. } = rehearse(farms.village(), now => now.count_at_water() > 0)
   tab = set_out_on("Through the Village", width: 320, height: 240)
   perform(tab, frames[..frames.size - 1])
   expect not tab.is_visible(button)
@@ -198,7 +199,7 @@ test "a thumb skips, and presses nothing on the map, whatever the other thumb is
 
 test "on any phone, the button is big enough for a thumb, and clear of both lines of news" {
   set_time_limit(4m)
-  (_, frames) =
+  Rehearsal { frames, .. } =
     rehearse(farms.village(), now => now.land.is_at_water(now.leader().position + at(120.0, 0.0)))
   tab = set_out_on("Through the Village", width: 320, height: 240)
   perform(tab, frames)
@@ -228,7 +229,7 @@ test "on any phone, the button is big enough for a thumb, and clear of both line
 test "uncharted farms can be skipped too, and still keep no record" {
   set_time_limit(4m)
   night = uncharted.night(uncharted_seed)
-  (_, frames) = rehearse(night, now => now.count_at_water() > 0)
+  Rehearsal { frames, .. } = rehearse(night, now => now.count_at_water() > 0)
   tab = set_out_on("Uncharted Farms", width: 320, height: 240)
   expect clock(tab) == words.clock(night.sunrise)
   perform(tab, frames)

@@ -1,7 +1,8 @@
 // Plays a long, clumsy trip on the page, and reads its whole map back. The same keys are played
 // through the rules alone, to know where each footprint and each disturbed hive should be.
 import test_tabs { BrowserTab, TestColor, becomes_true, css, wait }
-import ../playing { open_game, perform, rehearse, set_out_on }
+import ../playing { open_game, set_out_on }
+import ../rehearsal { Rehearsal, perform, rehearse }
 import ../rules/farms
 
 with test_tabs
@@ -33,7 +34,7 @@ fn read_back(tab: BrowserTab, trip: Trip, prints: [Footprint]) {
 
 test "the map of a long trip through the village has every footprint and every hive disturbed" {
   set_time_limit(8m)
-  (trip, frames) = rehearse(farms.village(), now => now.is_over())
+  Rehearsal { trip, frames, .. } = rehearse(farms.village(), now => now.is_over())
 
   // Faults that set in late, or far down the list of hives, have to show.
   expect trip.seconds > 80.0 and trip.hives[150..].any(hive => hive.is_disturbed())
@@ -76,7 +77,7 @@ fn has_an_eye_at(tab: BrowserTab, trip: Trip, place: Vector) -> Bool {
 
 test "the map of a rush through Two Ways Round has both farmers' walks, and each sighting" {
   set_time_limit(8m)
-  (trip, frames) = rehearse(farms.two_ways(), now => now.is_over())
+  Rehearsal { trip, frames, .. } = rehearse(farms.two_ways(), now => now.is_over())
   tab = set_out_on("Two Ways Round", width: 320, height: 240)
   perform(tab, frames)
   expect becomes_true(3s, () => tab.is_visible("Try again"))

@@ -1,6 +1,7 @@
 import test_tabs { BrowserTab, TestColor, css, wait }
-import ../playing { minimap_at, perform, rehearse, set_out, set_out_on }
-import ../rules/camera { Camera, framing }
+import ../playing { minimap_at, set_out, set_out_on }
+import ../rehearsal { perform, rehearse }
+import ../rules/camera { Camera }
 import ../rules/farms
 import ../rules/night { Night }
 import ../rules/trip { Trip }
@@ -8,18 +9,11 @@ import ../rules/vector { toward }
 
 with test_tabs
 
-const screen = at(1280.0, 720.0)
-
 // Hurries along the old path for a while, and returns what the page's trip and camera should be.
 fn hurry(tab: BrowserTab, night: Night, seconds: F64) -> (Trip, Camera) {
-  var camera = framing(night.begin(), screen)
-  (trip, frames) = rehearse(night, now => {
-    camera.drift_to(framing(now, screen), 0.25)
-    now.seconds >= seconds
-  })
-
-  perform(tab, frames)
-  (trip, camera)
+  rehearsal = rehearse(night, now => now.seconds >= seconds)
+  perform(tab, rehearsal.frames)
+  (rehearsal.trip, rehearsal.camera)
 }
 
 fn stage_at(tab: BrowserTab, camera: Camera, place: Vector) -> TestColor {
