@@ -1,8 +1,7 @@
-import test_tabs { BrowserTab, becomes_true, css, role, wait }
+import test_tabs { BrowserTab, becomes_true, css, wait }
 import ./commands
-import ./playing {
-  clock, hold, lead_zuri_in, open_game, set_out, shows_an_elephant_at, shows_the_map, wide_turn,
-}
+import ./playing { hold, lead_zuri_in, open_game, set_out, wide_turn }
+import ./reading { is_paused, shows_an_elephant_at, shows_the_map, tally }
 
 with test_tabs
 
@@ -32,12 +31,12 @@ test "a pause stops the family, and forgets a key that was let go meanwhile" {
   tab.key_down("right")
   wait(500ms)
   tab.press("escape")
-  expect tab.is_visible(role(:dialog, "Paused"))
+  expect is_paused(tab)
   tab.key_up("right")
   wait(3s)
   tab.click("Walk on")
   wait(3s)
-  expect not tab.is_visible(role(:dialog, "Paused")) and shows_an_elephant_at(tab, 440.0, 360.0)
+  expect not is_paused(tab) and shows_an_elephant_at(tab, 440.0, 360.0)
 
   // The keys still work once the dialog has gone.
   hold(tab, "d", 1500ms)
@@ -77,9 +76,9 @@ test "the keys that the pause lists work in it" {
   key = each("escape", "r")
   tab = set_out()
   tab.press("escape")
-  expect tab.is_visible(role(:dialog, "Paused"))
+  expect is_paused(tab)
   tab.press(key)
-  expect not tab.is_visible(role(:dialog, "Paused"))
+  expect not is_paused(tab)
 }
 
 test "a pause lasts, although Space was down for a rumble when it began" {
@@ -90,16 +89,16 @@ test "a pause lasts, although Space was down for a rumble when it began" {
   tab.click("Pause")
   tab.key_repeat("space")
   tab.key_up("space")
-  expect tab.is_visible(role(:dialog, "Paused"))
+  expect is_paused(tab)
 }
 
 test "holding a key does no more than pressing it, on the way or in a pause" {
   set_time_limit(4m)
   keys: List<Text> = commands.all.map(command => "{command.keys}") + ["enter"]
-  (key, is_paused) = (keys[each(0..keys.size)], each(false, true))
+  (key, starts_paused) = (keys[each(0..keys.size)], each(false, true))
   tab = set_out(width: 640, height: 360)
   tab.focus("Pause")
-  if is_paused { tab.press("enter") }
+  if starts_paused { tab.press("enter") }
   before = tab.screen()
   tab.key_down(key)
   pressed = tab.screen()
@@ -147,9 +146,9 @@ test "a key doesn't steer with Ctrl or Alt, nor does a right click, but a key do
   hold_with(tab, "alt", "d")
   tab.right_click(css("#stage"))
   wait(2s)
-  expect clock(tab) == "0:48"
+  expect tally(tab).clock == "0:48"
   hold_with(tab, "shift", "right")
-  expect clock(tab) == "0:46"
+  expect tally(tab).clock == "0:46"
 }
 
 test "while the family splashes, M and Pause do nothing, but the sound's button works" {
@@ -162,7 +161,7 @@ test "while the family splashes, M and Pause do nothing, but the sound's button 
   tab.click("Turn the sound off")
   expect tab.is_visible("Turn the sound on")
   tab.click("Pause")
-  expect not tab.is_visible(role(:dialog, "Paused"))
+  expect not is_paused(tab)
   wait(3s)
   expect shows_the_map(tab)
 }
@@ -172,8 +171,8 @@ test "M turns the sound off in a pause, and leaves the pause open" {
   tab = set_out(width: 640, height: 360)
   hold(tab, "right", 2s)
   for key in ["escape", "m"] { tab.press(key) }
-  expect tab.is_visible(role(:dialog, "Paused"))
+  expect is_paused(tab)
   tab.press("escape")
-  expect not tab.is_visible(role(:dialog, "Paused"))
-  expect tab.is_visible("Turn the sound on") and clock(tab) == "0:46"
+  expect not is_paused(tab)
+  expect tab.is_visible("Turn the sound on") and tally(tab).clock == "0:46"
 }

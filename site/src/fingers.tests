@@ -1,13 +1,12 @@
 // Playing with more than one finger on the screen.
 import test_tabs { BrowserTab, css, wait }
-import ./playing { clock, hold, minimap_at, set_out }
+import ./playing { hold, set_out }
+import ./reading { family, is_paused, minimap_at, tally }
 import ./rules/vector { at }
 
 with test_tabs
 
 const ground = css("#stage")
-
-fn hives(tab: BrowserTab) -> Text { tab.texts(css(".tally dd"))[0] }
 
 fn set_out_on_a_phone() -> BrowserTab {
   tab = set_out(width: 390, height: 800)
@@ -32,7 +31,7 @@ test "after a tap that just misses Rumble, Zuri follows the first finger, moving
   }
 
   // She's a white dot on the small map, far down the lane.
-  expect hives(tab) == "0"
+  expect tally(tab).hives == "0"
   expect minimap_at(tab, 2300.0, at(1065.0, 885.0)).r > 240
 }
 
@@ -46,11 +45,11 @@ test "an arrow lets go of the finger that was steering, wherever that's dragged 
   for _ in 0..2 {
     wait(4s)
     expect minimap_at(tab, 2300.0, at(520.0, 900.0)).r > 240
-    expect minimap_at(tab, 2300.0, at(590.0, 900.0)).r < 240 and hives(tab) == "0"
+    expect minimap_at(tab, 2300.0, at(590.0, 900.0)).r < 240 and tally(tab).hives == "0"
   }
 }
 
-fn is_rumbling(tab: BrowserTab) -> Bool { tab.texts(css(".family li"))[0] == "Zuri rumbling" }
+fn is_rumbling(tab: BrowserTab) -> Bool { family(tab)[0] == "Zuri rumbling" }
 
 test "a stray tap on Rumble doesn't end the rumble that another finger is holding" {
   set_time_limit(2m)
@@ -64,8 +63,6 @@ test "a stray tap on Rumble doesn't end the rumble that another finger is holdin
   wait(1s)
   expect not is_rumbling(tab)
 }
-
-fn is_paused(tab: BrowserTab) -> Bool { tab.is_visible(css("dialog")) }
 
 fn tap_with_another_finger(tab: BrowserTab, button: Str) {
   tab.finger_down(button, 20.0, 20.0, finger: 2)
@@ -81,10 +78,10 @@ test "a tap pauses while the other thumb steers, and that thumb stays let go" {
   tap_with_another_finger(tab, "Pause")
   if is_lifted { tab.finger_up() }
   wait(1s)
-  expect is_paused(tab) and clock(tab) == "0:47"
+  expect is_paused(tab) and tally(tab).clock == "0:47"
   tap_with_another_finger(tab, "Walk on")
   wait(4s)
-  expect not is_paused(tab) and clock(tab) == "0:43"
+  expect not is_paused(tab) and tally(tab).clock == "0:43"
   expect minimap_at(tab, 2300.0, at(490.0, 900.0)).r > 240
   expect minimap_at(tab, 2300.0, at(700.0, 900.0)).r < 240
 }

@@ -1,24 +1,24 @@
 import test_tabs { BrowserTab, becomes_true, css, role, wait }
-import ./playing { hold, minimap_at, open_game, set_out, set_out_on, shows_an_elephant_at }
+import ./playing { hold, open_game, set_out, set_out_on }
+import ./reading { Tally, family, minimap_at, shows_an_elephant_at, tally }
 import ./rehearsal { Rehearsal, perform, rehearse }
 import ./rules/farms
 import ./rules/vector { Vector, at }
 
 with test_tabs
 
-fn tally(tab: BrowserTab) -> List<Text> { tab.texts(css(".tally dd")) }
-fn family(tab: BrowserTab) -> List<Text> { tab.texts(css(".family li")) }
-
 test "the countdown waits for the first step, and stops during a pause" {
   set_time_limit(2m)
   tab = set_out()
   wait(2s)
-  expect tally(tab) == ["0", "0", "0:48"] and tab.has_text(role(:status), "Swing wide")
+  expect tally(tab) == Tally { hives: "0", melons: "0", clock: "0:48" }
+  expect tab.has_text(role(:status), "Swing wide")
   hold(tab, "right", 2500ms)
-  expect tally(tab) == ["0", "0", "0:46"] and not tab.has_text(role(:status), "Swing wide")
+  expect tally(tab) == Tally { hives: "0", melons: "0", clock: "0:46" }
+  expect not tab.has_text(role(:status), "Swing wide")
   tab.click("Pause")
   wait(2s)
-  expect tally(tab) == ["0", "0", "0:46"]
+  expect tally(tab) == Tally { hives: "0", melons: "0", clock: "0:46" }
 }
 
 test "Space rumbles while it's held, and halves the pace" {
@@ -68,7 +68,7 @@ test "walking into a fence counts the hives along it, and says who did it" {
   tab.pointer_up()
   expect becomes_true(8s, () => tab.has_text(role(:status), "Zuri nudged a wire"))
   wait(1s)
-  expect tally(tab)[0] == "7"
+  expect tally(tab).hives == "7"
   expect tab.is_visible("A dog barks. The farmers wake at 10 hives.")
   expect becomes_true(2s, () => family(tab).any(line => line.ends_with("sheltering")))
 
@@ -105,10 +105,12 @@ test "a melon that's taken is counted, and goes from the minimap" {
   tab.key_down("right")
   expect becomes_true(8s, () => family(tab)[1] == "Tumbo tempted")
   tab.key_up("right")
-  expect tally(tab)[..2] == ["0", "0"] and tab.is_visible("Tumbo smells a melon. Rumble!")
+  expect tally(tab).hives == "0" and tally(tab).melons == "0"
+  expect tab.is_visible("Tumbo smells a melon. Rumble!")
   expect becomes_true(5s, () => tab.is_visible("Tumbo made off with a melon."))
   wait(500ms)
-  expect tally(tab)[..2] == ["0", "1"] and minimap_at(tab, 2900.0, at(779.0, 510.0)).g < 150
+  expect tally(tab).hives == "0" and tally(tab).melons == "1"
+  expect minimap_at(tab, 2900.0, at(779.0, 510.0)).g < 150
 }
 
 // The village has the longest title and the largest family.

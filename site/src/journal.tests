@@ -1,22 +1,20 @@
-import test_tabs { BrowserTab, TestColor, becomes_true, css, role, wait }
+import test_tabs { BrowserTab, becomes_true, css, role, wait }
 import ./playing {
-  clock, hold, lead_zuri_in, save_the_map, set_out, shows_the_map, tight_turn, walk_the_wide_lane,
-  wide_turn,
+  hold, lead_zuri_in, save_the_map, set_out, tight_turn, walk_the_wide_lane, wide_turn,
 }
+import ./reading { MapReader, Tally, accounts, shows_the_map, stars, tally, tracks }
 import ./rules/farms
-import ./rules/vector { Vector, at }
+import ./rules/vector { at }
 
 with test_tabs
 
-fn ink_at(tab: BrowserTab, place: Vector) -> TestColor {
-  scale = tab.bounding_box(css("#chart")).width / 2300.0
-  tab.color_at(css("#chart"), place.x * scale, place.y * scale)
-}
+fn map_of_the_wide_lane(tab: BrowserTab) -> MapReader { MapReader(tab, farms.wide_lane().land) }
 
 fn red_hives(tab: BrowserTab) -> List<(F64, F64)> {
+  map = map_of_the_wide_lane(tab)
   places = farms.wide_lane().land.fence.wires.map(wire => wire.hive())
   places
-    .filter(place => ink_at(tab, place).g < 110)
+    .filter(place => map.color_at(place).g < 110)
     .map(place => (place.x.round(), place.y.round()))
 }
 
@@ -25,10 +23,10 @@ test "a clean trip earns four stars, and its map has every footprint and no red 
   tab = set_out()
   walk_the_wide_lane(tab, wide_turn)
   wait(5s)
-  expect tab.texts(role(:heading))[0] == "Not a bee stirred." and tab.count(css(".earned")) == 4
+  expect tab.texts(role(:heading))[0] == "Not a bee stirred." and stars(tab) == 4
 
   // Zuri walks about 2,000 units at 76 a second, her turns cost two more, and Pili is four behind.
-  expect tab.texts(css(".marks li")) == [
+  expect accounts(tab) == [
     "No hives disturbed",
     "No melons taken",
     "Arrived at 0:32, with sunrise at 0:48",
@@ -37,19 +35,19 @@ test "a clean trip earns four stars, and its map has every footprint and no red 
   expect red_hives(tab).is_empty()
 
   // Pili starts furthest back, so her first print has the paper to itself.
-  pili = at(255.0, 895.0)
-  expect ink_at(tab, pili).g < 110
+  (map, pili) = (map_of_the_wide_lane(tab), at(255.0, 895.0))
+  expect map.color_at(pili).g < 110
   tab.click(css("button", showing: "Zuri"))
-  expect ink_at(tab, pili).g > 190
+  expect map.color_at(pili).g > 190
 
   // Zuri sets out from (440, 900), and leaves a print to her left and her right every 22.5 units.
   for stride in 1..=26 {
     (x, side) = (441.0 + F64(stride) * 22.5, if stride % 2 == 1 { -9.0 } else { 9.0 })
-    expect ink_at(tab, at(x, 900.0 + side)).r < 120 and ink_at(tab, at(x, 900.0 - side)).r > 170
+    expect map.color_at(at(x, 900.0 + side)).r < 120 and map.color_at(at(x, 900.0 - side)).r > 170
   }
 
   tab.click(css("button", showing: "Zuri"))
-  expect ink_at(tab, pili).g < 110
+  expect map.color_at(pili).g < 110
 }
 
 test "a cut corner shows as a run of red hives round that corner, and nowhere else" {
@@ -58,14 +56,14 @@ test "a cut corner shows as a run of red hives round that corner, and nowhere el
   walk_the_wide_lane(tab, tight_turn)
   expect red_hives(tab).is_empty()
   wait(5s)
-  expect tab.texts(css(".marks li"))[0] == "9 hives disturbed" and tab.count(css(".earned")) == 3
+  expect accounts(tab)[0] == "9 hives disturbed" and stars(tab) == 3
 
   // Five are on the maize field's east side, and four are on its south.
   expect red_hives(tab) == [
     (1019.0, 374.0), (1017.0, 462.0), (1015.0, 550.0), (1013.0, 638.0), (1011.0, 726.0),
     (967.0, 771.0), (881.0, 773.0), (795.0, 775.0), (709.0, 777.0),
   ]
-  lines = tab.texts(css(".walkers small"))
+  lines = tracks(tab)
   expect not lines[0].contains("nudge") and lines[1].ends_with("footprints, 1 nudge, 1 fright")
 }
 
@@ -88,9 +86,10 @@ test "the map can be saved, and the next night starts afresh" {
 
   tab.click("Next: Melon Row")
   wait(2s)
-  expect tab.texts(css(".tally dd")) == ["0", "0", "1:00"] and tab.count(css(".family li")) == 5
+  expect tally(tab) == Tally { hives: "0", melons: "0", clock: "1:00" }
+  expect tab.count(css(".family li")) == 5
   hold(tab, "right", 1500ms)
-  expect tab.texts(css(".tally dd"))[2] == "0:59"
+  expect tally(tab).clock == "0:59"
 }
 
 test "on an upright phone, the whole key is in view, at the size of ordinary text" {
@@ -118,11 +117,11 @@ test "a quiet trip that ends after sunrise is late, and earns three stars" {
   tab = set_out(width: 640, height: 360)
   hold(tab, "right", 250ms)
   wait(50s)
-  expect clock(tab) == "Risen"
+  expect tally(tab).clock == "Risen"
   lead_zuri_in(tab)
   tab.press("k")
-  expect tab.texts(role(:heading))[0] == "Quiet, but late." and tab.count(css(".earned")) == 3
-  expect tab.texts(css(".marks li"))[2] == "Arrived at 1:22, with sunrise at 0:48"
+  expect tab.texts(role(:heading))[0] == "Quiet, but late." and stars(tab) == 3
+  expect accounts(tab)[2] == "Arrived at 1:22, with sunrise at 0:48"
 }
 
 test "the bees notice a cut corner, and the whole valley hears a trip that earns no star" {
@@ -131,7 +130,7 @@ test "the bees notice a cut corner, and the whole valley hears a trip that earns
   lead_zuri_in(tab, is_clean: false)
   tab.press("k")
   expect tab.texts(role(:heading))[0] == "The bees noticed."
-  expect tab.texts(css(".marks li"))[0] == "9 hives disturbed"
+  expect accounts(tab)[0] == "9 hives disturbed"
 
   wait(500ms)
   tab.click("Try again")
@@ -139,9 +138,8 @@ test "the bees notice a cut corner, and the whole valley hears a trip that earns
   hold(tab, "up", 20s)
   tab.key_down("right")
   expect becomes_true(30s, () => shows_the_map(tab))
-  expect tab.texts(role(:heading))[0] == "The whole valley heard."
-    and tab.count(css(".earned")) == 0
-  expect tab.texts(css(".marks li")) == [
+  expect tab.texts(role(:heading))[0] == "The whole valley heard." and stars(tab) == 0
+  expect accounts(tab) == [
     "23 hives disturbed",
     "1 melon taken",
     "Arrived at 1:02, with sunrise at 0:48",
@@ -158,7 +156,7 @@ test "a hive turns red as the route is drawn, or at once if the browser asks for
   tab.press("k")
   (hive, yellow, red) = (at(1011.0, 726.0), 0xb5, 0x43)
   wait(500ms)
-  expect ink_at(tab, hive).g == if is_reduced { red } else { yellow }
+  expect map_of_the_wide_lane(tab).color_at(hive).g == if is_reduced { red } else { yellow }
   wait(4s)
-  expect ink_at(tab, hive).g == red
+  expect map_of_the_wide_lane(tab).color_at(hive).g == red
 }

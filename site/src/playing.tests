@@ -1,6 +1,6 @@
+import test_tabs { BrowserTab, becomes_true, css, open_blank_tab, role, wait }
+
 // Helpers for tests that play the game.
-import test_tabs { BrowserTab, TestColor, becomes_true, css, open_blank_tab, role, wait }
-import ./rules/vector { Vector }
 
 // At this size a pixel is one unit of ground. A low frame rate makes a long walk quick to test.
 pub fn open_game(width: Int = 1280, height: Int = 720) -> BrowserTab {
@@ -25,12 +25,6 @@ pub fn hold(tab: BrowserTab, key: Str, time: Duration) {
   tab.key_up(key)
 }
 
-// An elephant's back is the only pale gray in the lane.
-pub fn shows_an_elephant_at(tab: BrowserTab, x: F64, y: F64) -> Bool {
-  color = tab.color_at(css("#stage"), x, y)
-  color.r > 150 and color.g > 160 and color.b > 190
-}
-
 // Walks the first night by the keys, turning north after `first_leg`, until the map is shown.
 pub fn walk_the_wide_lane(tab: BrowserTab, first_leg: Duration) {
   hold(tab, "right", first_leg)
@@ -48,9 +42,6 @@ pub fn lead_zuri_in(tab: BrowserTab, is_clean: Bool = true) {
   expect tab.has_text(role(:status), "Zuri is in the river") and tab.is_visible("Skip to the map")
 }
 
-pub fn clock(tab: BrowserTab) -> Text { tab.texts(css(".tally dd"))[2] }
-pub fn shows_the_map(tab: BrowserTab) -> Bool { tab.is_visible(css("#chart")) }
-
 // Chromium makes the picture in real time, and a `wait` only moves the page's clock. So this looks
 // for it many times, where `becomes_true` would look just twice at a page that has no timers.
 pub fn save_the_map(tab: BrowserTab) {
@@ -66,12 +57,6 @@ pub fn save_the_map(tab: BrowserTab) {
 // Turning this late keeps the calves off the corner, and turning this early doesn't.
 pub const wide_turn = 9750ms
 pub const tight_turn = 8s
-
-// The minimap shows the whole width of the land, inside a border of 3 pixels.
-pub fn minimap_at(tab: BrowserTab, land_width: F64, place: Vector) -> TestColor {
-  pixel = place * ((tab.bounding_box(css(".minimap")).width - 6.0) / land_width) + 3.0
-  tab.color_at(css(".minimap"), pixel.x, pixel.y)
-}
 
 // A test's random numbers are the same on every run, and this is the first that the page draws.
 pub const uncharted_seed = 208_600_600

@@ -1,6 +1,7 @@
 // Going from one screen to the next, with presses that come twice, early or late.
 import test_tabs { BrowserTab, becomes_true, css, wait }
-import ./playing { clock, hold, lead_zuri_in, open_game, set_out, shows_the_map }
+import ./playing { hold, lead_zuri_in, open_game, set_out }
+import ./reading { Tally, accounts, is_paused, shows_the_map, stars, tally }
 import ./rules/vector { Vector, at }
 
 with test_tabs
@@ -14,7 +15,7 @@ type Pointer = mouse | finger
 
 // This goes by the place in the window, and presses whatever is there by now.
 fn Pointer.press(self, tab: BrowserTab, place: Vector) {
-  top = css(if tab.is_visible(css("dialog")) { "dialog" } else { "main" })
+  top = css(if is_paused(tab) { "dialog" } else { "main" })
   box = tab.bounding_box(top)
   if self == :finger {
     return tab.finger_down(top, place.x - box.x, place.y - box.y)
@@ -41,8 +42,8 @@ fn click_twice(tab: BrowserTab, button: Str) {
 }
 
 fn expect_the_map_of_a_clean_trip(tab: BrowserTab) {
-  expect shows_the_map(tab) and tab.count(css(".earned")) == 4
-  expect tab.texts(css(".marks li"))[2] == "Arrived at 0:32, with sunrise at 0:48"
+  expect shows_the_map(tab) and stars(tab) == 4
+  expect accounts(tab)[2] == "Arrived at 0:32, with sunrise at 0:48"
 }
 
 test "a double tap on the button that skips keeps the map, and a later tap goes on" {
@@ -92,7 +93,7 @@ test "a double click on the button that walks on doesn't send Zuri anywhere" {
   tab.press("escape")
   click_twice(tab, "Walk on")
   wait(8s)
-  expect tab.texts(css(".tally dd")) == ["0", "0", "0:36"]
+  expect tally(tab) == Tally { hives: "0", melons: "0", clock: "0:36" }
 }
 
 test "a double click that sets out, or tries again, doesn't start the clock" {
@@ -100,13 +101,13 @@ test "a double click that sets out, or tries again, doesn't start the clock" {
   tab = open_game()
   click_twice(tab, "Set out")
   wait(5s)
-  expect clock(tab) == "0:48"
+  expect tally(tab).clock == "0:48"
   lead_zuri_in(tab)
   tab.press("k")
   wait(1s)
   click_twice(tab, "Try again")
   wait(5s)
-  expect clock(tab) == "0:48"
+  expect tally(tab).clock == "0:48"
 }
 
 fn has_begun(tab: BrowserTab) -> Bool { not tab.has_text(css(".news"), "Press the ground") }
@@ -157,8 +158,7 @@ test "a press on the ground or Rumble that's held works once the half second is 
 
 // The middle of each button that's in the window, and a spot that's ground, backdrop or map.
 fn places_to_press(tab: BrowserTab) -> List<Vector> {
-  boxes =
-    tab.bounding_boxes(css(if tab.is_visible(css("dialog")) { "dialog button" } else { "button" }))
+  boxes = tab.bounding_boxes(css(if is_paused(tab) { "dialog button" } else { "button" }))
   middles = boxes.map(box => at(box.x + box.width / 2.0, box.y + box.height / 2.0))
   middles.filter(middle => middle.y < 360.0) + [at(30.0, 150.0)]
 }
@@ -229,13 +229,13 @@ test "for half a second after any change of screen, no click or tap does anythin
 
 test "a press that's held while a key pauses or walks on presses nothing when it's lifted" {
   set_time_limit(5m)
-  (pointer, is_paused) = (each(Pointer.mouse, Pointer.finger), each(false, true))
+  (pointer, starts_paused) = (each(Pointer.mouse, Pointer.finger), each(false, true))
   tab = set_out(width: 640, height: 360)
   var places = places_to_press(tab)
   tab.press("escape")
   wait(1s)
   places += places_to_press(tab)
-  if not is_paused { tab.press("escape") }
+  if not starts_paused { tab.press("escape") }
 
   // Two presses of the key come back to a screen that looks the same, but isn't the one pressed.
   for keys in [1, 2] {

@@ -1,6 +1,7 @@
 // What the player can see of the family, past the panels that lie over the stage.
 import test_tabs { BoundingBox, BrowserTab, TestColor, css }
 import ./playing { set_out_on, tight_turn, uncharted_seed }
+import ./reading { tally }
 import ./rehearsal { Rehearsal, frame, perform }
 import ./rules/camera { Camera, framing }
 import ./rules/chapter { Chapter }
@@ -101,7 +102,7 @@ test "on a phone, The Hairpins begins with the family in view, and Zuri is seen 
   outing.expect_in_plain_view(outing.trip().herd)
   outing.expect_to_read("Start rumbling before the turn.")
   outing.hold(east, 9500ms)
-  expect outing.tab.texts(css(".tally dd"))[0] == "11"
+  expect tally(outing.tab).hives == "11"
   outing.expect_to_read("The farmers are awake!")
   outing.expect_to_read("Zuri nudged a wire")
   outing.expect_in_plain_view([outing.trip().leader()])

@@ -1,9 +1,10 @@
 // Skipping to the map, as a player does it.
 import test_tabs { BrowserTab, becomes_true, css, role, wait }
 import ./playing {
-  clock, hold, lead_zuri_in, open_game, save_the_map, set_out, set_out_on, shows_the_map,
-  uncharted_seed, walk_the_wide_lane, wide_turn,
+  hold, lead_zuri_in, open_game, save_the_map, set_out, set_out_on, uncharted_seed,
+  walk_the_wide_lane, wide_turn,
 }
+import ./reading { accounts, family, is_paused, shows_the_map, stars, tally, tracks }
 import ./rehearsal { Rehearsal, perform, rehearse }
 import ./rules/farms
 import ./rules/uncharted
@@ -13,10 +14,6 @@ import ./rules/words
 with test_tabs
 
 const button = "Skip to the map"
-
-fn stars(tab: BrowserTab) -> Int { tab.count(css(".earned")) }
-fn marks(tab: BrowserTab) -> List<Text> { tab.texts(css(".marks li")) }
-fn tracks(tab: BrowserTab) -> List<Text> { tab.texts(css(".walkers small")) }
 
 fn wait_for_the_splashing(tab: BrowserTab) {
   expect becomes_true(10s, () => tab.is_visible("Everyone is at the water."))
@@ -32,12 +29,12 @@ test "there's no skipping at the start, or on the way" {
   tab = set_out(width: 640, height: 360)
   tab.press("k")
   wait(2s)
-  expect clock(tab) == "0:48" and tab.has_text(role(:status), "Swing wide")
+  expect tally(tab).clock == "0:48" and tab.has_text(role(:status), "Swing wide")
   expect not tab.is_visible(button)
   hold(tab, "right", 5s)
   before = tab.screen()
   tab.press("k")
-  expect tab.screen() == before and clock(tab) == "0:43" and not tab.is_visible(button)
+  expect tab.screen() == before and tally(tab).clock == "0:43" and not tab.is_visible(button)
 }
 
 test "a skip before the others are in gives the map, the tallies and the record that waiting does" {
@@ -47,7 +44,7 @@ test "a skip before the others are in gives the map, the tallies and the record 
   lead_zuri_in(tab, is_clean: is_clean)
   tab.press("k")
   expect shows_the_map(tab) and tab.is_visible("All 4 are at the water")
-  skipped = (marks(tab), tracks(tab))
+  skipped = (accounts(tab), tracks(tab))
   wait(500ms)
   save_the_map(tab)
   expect tab.downloads().map(file => file.name) == ["The Wide Lane.png"]
@@ -57,7 +54,7 @@ test "a skip before the others are in gives the map, the tallies and the record 
   wait(500ms)
   lead_zuri_in(tab, is_clean: is_clean)
   expect becomes_true(10s, () => shows_the_map(tab))
-  expect (marks(tab), tracks(tab)) == skipped
+  expect (accounts(tab), tracks(tab)) == skipped
 }
 
 test "left alone, the family splashes before the map, and the button cuts only that short" {
@@ -67,8 +64,8 @@ test "left alone, the family splashes before the map, and the button cuts only t
   wait_for_the_splashing(tab)
   tab.click(button)
   expect shows_the_map(tab) and stars(tab) == 4
-  expect marks(tab)[2] == "Arrived at 0:32, with sunrise at 0:48"
-  skipped = (marks(tab), tracks(tab))
+  expect accounts(tab)[2] == "Arrived at 0:32, with sunrise at 0:48"
+  skipped = (accounts(tab), tracks(tab))
   expect_the_record(tab, 4)
 
   tab.click("Set out")
@@ -78,7 +75,7 @@ test "left alone, the family splashes before the map, and the button cuts only t
   wait(2s)
   expect tab.is_visible(button) and not shows_the_map(tab)
   wait(500ms)
-  expect (marks(tab), tracks(tab)) == skipped and not tab.is_visible(button)
+  expect (accounts(tab), tracks(tab)) == skipped and not tab.is_visible(button)
 }
 
 test "K cuts the splashing short, a worse trip takes no record, and the next try is left alone" {
@@ -92,8 +89,8 @@ test "K cuts the splashing short, a worse trip takes no record, and the next try
   wait_for_the_splashing(tab)
   tab.press("k")
   expect shows_the_map(tab) and stars(tab) == 3
-  expect marks(tab)[0] == "9 hives disturbed"
-    and marks(tab)[2] == "Arrived at 0:32, with sunrise at 0:48"
+  expect accounts(tab)[0] == "9 hives disturbed"
+    and accounts(tab)[2] == "Arrived at 0:32, with sunrise at 0:48"
 
   before = tab.screen()
   tab.press("k")
@@ -103,7 +100,7 @@ test "K cuts the splashing short, a worse trip takes no record, and the next try
   tab.click("Try again")
   expect not tab.is_visible(button)
   wait(5s)
-  expect clock(tab) == "0:48" and tab.has_text(role(:status), "Swing wide")
+  expect tally(tab).clock == "0:48" and tab.has_text(role(:status), "Swing wide")
   expect_the_record(tab, 4)
 }
 
@@ -114,10 +111,10 @@ test "a pause lists K, but it does nothing there" {
   tab.press("escape")
   expect tab.texts(css("dialog kbd")).has("K")
   expect tab.has_text(role(:dialog, "Paused"), "Skip to the map")
-  before = clock(tab)
+  before = tally(tab).clock
   tab.press("k")
   wait(2s)
-  expect tab.is_visible(role(:dialog, "Paused")) and clock(tab) == before
+  expect is_paused(tab) and tally(tab).clock == before
   tab.click("Walk on")
   expect tab.stored(:local, "records") is none and tab.is_visible(button)
   tab.press("k")
@@ -152,7 +149,7 @@ test "the button goes when Zuri walks back out of the river, and comes back with
   tab.key_up("left")
   before = tab.screen()
   tab.press("k")
-  expect tab.screen() == before and tab.texts(css(".family li"))[0] == "Zuri leading"
+  expect tab.screen() == before and family(tab)[0] == "Zuri leading"
 
   tab.key_down("right")
   expect becomes_true(10s, () => tab.is_visible(button))
@@ -231,7 +228,7 @@ test "uncharted farms can be skipped too, and still keep no record" {
   night = uncharted.night(uncharted_seed)
   Rehearsal { frames, .. } = rehearse(night, now => now.count_at_water() > 0)
   tab = set_out_on("Uncharted Farms", width: 320, height: 240)
-  expect clock(tab) == words.clock(night.sunrise)
+  expect tally(tab).clock == words.clock(night.sunrise)
   perform(tab, frames)
   tab.click(button)
   expect shows_the_map(tab) and tab.is_visible("All 6 are at the water")

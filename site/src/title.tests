@@ -1,6 +1,7 @@
 import json
 import test_tabs { BrowserTab, css, role, wait }
 import ./playing { open_game, set_out, tight_turn, walk_the_wide_lane, wide_turn }
+import ./reading { stars }
 import ./rules/records { Records }
 
 with test_tabs
@@ -28,7 +29,7 @@ test "the family that walks beside the title earns nothing" {
   set_time_limit(3m)
   tab = open_game(width: 320, height: 240)
   wait(45s)
-  expect tab.count(css(".earned")) == 0 and tab.stored(:local, "records") is none
+  expect stars(tab) == 0 and tab.stored(:local, "records") is none
   expect tab.is_visible("Set out")
 }
 
@@ -36,11 +37,11 @@ test "saved records are shown beside their own nights, and damaged ones are igno
   set_time_limit(2m)
   tab = open_game()
   tab.store(:local, "records", `{"bests":{"hairpins":{"stars":2,"seconds":75}}}`)
-  expect stars_on(tab, 3) == 2 and tab.count(css(".earned")) == 2
+  expect stars_on(tab, 3) == 2 and stars(tab) == 2
   expect tab.texts(css(".nights small")) == ["1:15", "new each time"]
   tab.store(:local, "records", `{"bests":{"hairpins":{"stars":9,"seconds":75}}}`)
   tab.reload()
-  expect tab.count(css(".earned")) == 0 and tab.is_visible("Set out")
+  expect stars(tab) == 0 and tab.is_visible("Set out")
 }
 
 test "old records gain the star that they earned, and a new one of three stays three" {

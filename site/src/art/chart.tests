@@ -1,13 +1,15 @@
 // Plays a long, clumsy trip on the page, and reads its whole map back. The same keys are played
 // through the rules alone, to know where each footprint and each disturbed hive should be.
-import test_tabs { BrowserTab, TestColor, becomes_true, css, wait }
+import test_tabs { becomes_true, css, wait }
 import ../playing { open_game, set_out_on }
+import ../reading { MapReader, accounts, stars, tracks }
 import ../rehearsal { Rehearsal, perform, rehearse }
 import ../rules/farms
 
 with test_tabs
 
-fn is_close_to(seen: TestColor, hex: Str) -> Bool {
+fn is_painted(map: MapReader, place: Vector, hex: Str) -> Bool {
+  seen = map.color_at(place)
   [(seen.r, hex[1..3]), (seen.g, hex[3..5]), (seen.b, hex[5..7])].all(((level, digits)) => {
     (level - (digits.parse_digits(16) else panic("not a color"))).abs() < 50
   })
@@ -19,16 +21,14 @@ fn is_trodden_on(print: Footprint, shown: [Footprint]) -> Bool {
 }
 
 // Expects to see these footprints, and every hive in its own color.
-fn read_back(tab: BrowserTab, trip: Trip, prints: [Footprint]) {
-  scale = tab.bounding_box(css("#chart")).width / trip.land.size.x
+fn expect_prints_and_hives(map: MapReader, trip: Trip, prints: [Footprint]) {
   for print in prints.filter(print => not is_trodden_on(print, prints)) {
-    seen = tab.color_at(css("#chart"), print.foot.x * scale, print.foot.y * scale)
-    expect is_close_to(seen, print.member.color)
+    expect is_painted(map, print.foot, print.member.color)
   }
 
   for index, wire in trip.land.fence.wires {
-    seen = tab.color_at(css("#chart"), wire.hive().x * scale, wire.hive().y * scale)
-    expect is_close_to(seen, if trip.hives[index].is_disturbed() { "#d8431f" } else { "#eab545" })
+    color = if trip.hives[index].is_disturbed() { "#d8431f" } else { "#eab545" }
+    expect is_painted(map, wire.hive(), color)
   }
 }
 
@@ -51,27 +51,23 @@ test "the map of a long trip through the village has every footprint and every h
   wait(5s)
   expect tab.name_of(css("#chart"))
     == "The route, with {trip.trail.footprints.size.with_commas()} footprints"
-  expect tab.texts(css(".marks li"))[0] == "{trip.hives_disturbed()} hives disturbed"
+  expect accounts(tab)[0] == "{trip.hives_disturbed()} hives disturbed"
 
   // The map first appears with everyone's tracks, which is also how it's saved.
-  read_back(tab, trip, trip.trail.footprints)
+  map = MapReader(tab, trip.land)
+  expect_prints_and_hives(map, trip, trip.trail.footprints)
   for place, elephant in trip.herd {
     tab.click(css("button", showing: elephant.member.called))
     prints = trip.trail.footprints.filter(print => print.member == elephant.member)
-    expect tab.texts(css(".walkers small"))[place].starts_with("{prints.size} footprints")
-    read_back(tab, trip, prints)
+    expect tracks(tab)[place].starts_with("{prints.size} footprints")
+    expect_prints_and_hives(map, trip, prints)
   }
 }
 
-fn is_painted(tab: BrowserTab, trip: Trip, place: Vector, color: Str) -> Bool {
-  pixel = place * (tab.bounding_box(css("#chart")).width / trip.land.size.x)
-  is_close_to(tab.color_at(css("#chart"), pixel.x, pixel.y), color)
-}
-
 // Footprints, hives and the other signs may cover part of it.
-fn has_an_eye_at(tab: BrowserTab, trip: Trip, place: Vector) -> Bool {
+fn has_an_eye_at(map: MapReader, place: Vector) -> Bool {
   [at(-24.0, 0.0), at(24.0, 0.0), at(0.0, -14.0), at(0.0, 14.0)].any(offset => {
-    is_painted(tab, trip, place + offset, lamplight)
+    is_painted(map, place + offset, lamplight)
   })
 }
 
@@ -84,24 +80,26 @@ test "the map of a rush through Two Ways Round has both farmers' walks, and each
   tab.set_frame_rate(1)
   tab.resize(1280, 720)
   sightings = trip.trail.incidents.filter(incident => incident.mishap == :was_seen)
-  expect sightings.size > 2 and not has_an_eye_at(tab, trip, sightings[0].place)
-  expect not is_painted(tab, trip, trip.watch.farmers[0].position, amber)
+  unfinished = MapReader(tab, trip.land)
+  expect sightings.size > 2 and not has_an_eye_at(unfinished, sightings[0].place)
+  expect not is_painted(unfinished, trip.watch.farmers[0].position, amber)
   wait(5s)
-  expect tab.count(css(".earned")) == 2
-  expect tab.texts(css(".marks li"))[3] == "{sightings.size} sightings by lantern light"
-  expect sightings.all(sighting => has_an_eye_at(tab, trip, sighting.place))
+  map = MapReader(tab, trip.land)
+  expect stars(tab) == 2
+  expect accounts(tab)[3] == "{sightings.size} sightings by lantern light"
+  expect sightings.all(sighting => has_an_eye_at(map, sighting.place))
   for farmer in trip.watch.farmers {
     expect farmer.patrolled.size > 100
-    expect farmer.patrolled.all(stretch => is_painted(tab, trip, stretch.line.to, amber))
+    expect farmer.patrolled.all(stretch => is_painted(map, stretch.line.to, amber))
   }
 
-  read_back(tab, trip, trip.trail.footprints)
-  for place, tally in tab.texts(css(".walkers small")) {
+  expect_prints_and_hives(map, trip, trip.trail.footprints)
+  for place, line in tracks(tab) {
     count = sightings.count(sighting => Int(sighting.member) == place)
     expect if count == 0 {
-      not tally.contains("sighting")
+      not line.contains("sighting")
     } else {
-      tally.contains(", {count} sighting")
+      line.contains(", {count} sighting")
     }
   }
 }

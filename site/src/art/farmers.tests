@@ -1,5 +1,6 @@
 import test_tabs { BrowserTab, TestColor, css, wait }
-import ../playing { minimap_at, set_out, set_out_on }
+import ../playing { set_out, set_out_on }
+import ../reading { minimap_at }
 import ../rehearsal { perform, rehearse }
 import ../rules/camera { Camera }
 import ../rules/farms
