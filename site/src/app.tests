@@ -1,7 +1,10 @@
 import test_tabs { BrowserTab, becomes_true, css, wait }
 import ./commands
-import ./playing { hold, lead_zuri_in, open_game, set_out, wide_turn }
+import ./playing {
+  choose_a_night, click_and_settle, hold, lead_zuri_in, open_game, set_out, wide_turn,
+}
 import ./reading { is_paused, shows_an_elephant_at, shows_the_map, tally }
+import ./rehearsal { frame }
 
 with test_tabs
 
@@ -29,7 +32,7 @@ test "a pause stops the family, and forgets a key that was let go meanwhile" {
   set_time_limit(2m)
   tab = set_out()
   tab.key_down("right")
-  wait(500ms)
+  wait(frame * 2)
   tab.press("escape")
   expect is_paused(tab)
   tab.key_up("right")
@@ -58,9 +61,8 @@ test "leaving the tab pauses the trip, from where another night can be chosen" {
   tab = set_out()
   tab.hide()
   tab.show()
-  tab.click("Choose a night")
-  wait(500ms)
-  tab.click(css("button", showing: "The Hairpins"))
+  click_and_settle(tab, "Choose a night")
+  choose_a_night(tab, "The Hairpins")
   expect tab.texts(css("[aria-pressed=true] .night-title")) == ["The Hairpins"]
 }
 
@@ -85,7 +87,7 @@ test "a pause lasts, although Space was down for a rumble when it began" {
   set_time_limit(2m)
   tab = set_out()
   tab.key_down("space")
-  wait(500ms)
+  wait(frame * 2)
   tab.click("Pause")
   tab.key_repeat("space")
   tab.key_up("space")

@@ -8,6 +8,7 @@ with test_tabs
 
 const ground = css("#stage")
 
+// The fingers come down a second after the trip appears.
 fn set_out_on_a_phone() -> BrowserTab {
   tab = set_out(width: 390, height: 800)
   wait(500ms)

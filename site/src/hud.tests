@@ -1,7 +1,7 @@
 import test_tabs { BrowserTab, becomes_true, css, role, wait }
-import ./playing { hold, open_game, set_out, set_out_on }
+import ./playing { hold, set_out, set_out_on }
 import ./reading { Tally, family, minimap_at, shows_an_elephant_at, tally }
-import ./rehearsal { Rehearsal, perform, rehearse }
+import ./rehearsal { Rehearsal, frame, perform, rehearse }
 import ./rules/farms
 import ./rules/vector { Vector, at }
 
@@ -94,10 +94,7 @@ test "the sound stays off after a reload, and M turns it back on" {
 
 test "a melon that's taken is counted, and goes from the minimap" {
   set_time_limit(2m)
-  tab = open_game()
-  tab.click(css("button", showing: "Melon Row"))
-  tab.click("Set out")
-  wait(500ms)
+  tab = set_out_on("Melon Row")
 
   // Zuri is a white dot at the start, and the first melon is a green one.
   expect minimap_at(tab, 2900.0, at(440.0, 650.0)).r > 240
@@ -108,7 +105,7 @@ test "a melon that's taken is counted, and goes from the minimap" {
   expect tally(tab).hives == "0" and tally(tab).melons == "0"
   expect tab.is_visible("Tumbo smells a melon. Rumble!")
   expect becomes_true(5s, () => tab.is_visible("Tumbo made off with a melon."))
-  wait(500ms)
+  wait(frame * 2)
   expect tally(tab).hives == "0" and tally(tab).melons == "1"
   expect minimap_at(tab, 2900.0, at(779.0, 510.0)).g < 150
 }
@@ -116,9 +113,7 @@ test "a melon that's taken is counted, and goes from the minimap" {
 // The village has the longest title and the largest family.
 test "on any screen, the panels are in view, clear of each other, and clear of the middle" {
   set_time_limit(4m)
-  tab = open_game(width: 640, height: 360)
-  tab.click(css("button", showing: "Through the Village"))
-  tab.click("Set out")
+  tab = set_out_on("Through the Village", width: 640, height: 360)
   check_the_panels(tab)
 }
 

@@ -1,6 +1,7 @@
 import test_tabs { BrowserTab, becomes_true, css, role, wait }
 import ./playing {
-  hold, lead_zuri_in, save_the_map, set_out, tight_turn, walk_the_wide_lane, wide_turn,
+  hold, lead_zuri_in, let_the_screen_settle, save_the_map, set_out, tight_turn, walk_the_wide_lane,
+  wide_turn,
 }
 import ./reading { MapReader, Tally, accounts, shows_the_map, stars, tally, tracks }
 import ./rules/farms
@@ -72,7 +73,7 @@ test "the map can be saved, and the next night starts afresh" {
   tab = set_out(width: 390, height: 800)
   walk_the_wide_lane(tab, tight_turn)
   expect not tab.overflows_horizontally(css(".notes"))
-  wait(500ms)
+  let_the_screen_settle()
   save_the_map(tab)
   [picture] = tab.downloads() else panic("there should be one download")
   expect picture.name == "The Wide Lane.png"
@@ -132,7 +133,7 @@ test "the bees notice a cut corner, and the whole valley hears a trip that earns
   expect tab.texts(role(:heading))[0] == "The bees noticed."
   expect accounts(tab)[0] == "9 hives disturbed"
 
-  wait(500ms)
+  let_the_screen_settle()
   tab.click("Try again")
   hold(tab, "right", 25s)
   hold(tab, "up", 20s)
@@ -155,6 +156,8 @@ test "a hive turns red as the route is drawn, or at once if the browser asks for
   lead_zuri_in(tab, is_clean: false)
   tab.press("k")
   (hive, yellow, red) = (at(1011.0, 726.0), 0xb5, 0x43)
+
+  // The route takes four seconds to draw.
   wait(500ms)
   expect map_of_the_wide_lane(tab).color_at(hive).g == if is_reduced { red } else { yellow }
   wait(4s)

@@ -1,4 +1,5 @@
 import test_tabs { BrowserTab, becomes_true, css, open_blank_tab, role, wait }
+import ./rehearsal { frame }
 
 // Helpers for tests that play the game.
 
@@ -8,14 +9,34 @@ pub fn open_game(width: Int = 1280, height: Int = 720) -> BrowserTab {
   tab.resize(width, height)
   tab.visit("/")
   tab.set_frame_rate(4)
-  wait(500ms)
+
+  // The stage is first drawn in its second frame.
+  wait(frame * 2)
   tab
 }
 
+// For this long, a new screen may ignore clicks and taps.
+pub fn let_the_screen_settle() { wait(500ms) }
+
+// For a button that changes the screen.
+pub fn click_and_settle(tab: BrowserTab, button: Str) {
+  tab.click(button)
+  let_the_screen_settle()
+}
+
+pub fn choose_a_night(tab: BrowserTab, title: Str) { tab.click(css("button", showing: title)) }
+
+// This is on The Wide Lane, which is chosen already.
 pub fn set_out(width: Int = 1280, height: Int = 720) -> BrowserTab {
   tab = open_game(width: width, height: height)
-  tab.click("Set out")
-  wait(500ms)
+  click_and_settle(tab, "Set out")
+  tab
+}
+
+pub fn set_out_on(title: Str, width: Int = 1280, height: Int = 720) -> BrowserTab {
+  tab = open_game(width: width, height: height)
+  choose_a_night(tab, title)
+  click_and_settle(tab, "Set out")
   tab
 }
 
@@ -60,11 +81,3 @@ pub const tight_turn = 8s
 
 // A test's random numbers are the same on every run, and this is the first that the page draws.
 pub const uncharted_seed = 208_600_600
-
-pub fn set_out_on(title: Str, width: Int = 1280, height: Int = 720) -> BrowserTab {
-  tab = open_game(width: width, height: height)
-  tab.click(css("button", showing: title))
-  tab.click("Set out")
-  wait(500ms)
-  tab
-}

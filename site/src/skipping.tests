@@ -1,11 +1,11 @@
 // Skipping to the map, as a player does it.
 import test_tabs { BrowserTab, becomes_true, css, role, wait }
 import ./playing {
-  hold, lead_zuri_in, open_game, save_the_map, set_out, set_out_on, uncharted_seed,
-  walk_the_wide_lane, wide_turn,
+  click_and_settle, hold, lead_zuri_in, let_the_screen_settle, open_game, save_the_map, set_out,
+  set_out_on, uncharted_seed, walk_the_wide_lane, wide_turn,
 }
 import ./reading { accounts, family, is_paused, shows_the_map, stars, tally, tracks }
-import ./rehearsal { Rehearsal, perform, rehearse }
+import ./rehearsal { Rehearsal, frame, perform, rehearse }
 import ./rules/farms
 import ./rules/uncharted
 import ./rules/vector { at }
@@ -45,13 +45,12 @@ test "a skip before the others are in gives the map, the tallies and the record 
   tab.press("k")
   expect shows_the_map(tab) and tab.is_visible("All 4 are at the water")
   skipped = (accounts(tab), tracks(tab))
-  wait(500ms)
+  let_the_screen_settle()
   save_the_map(tab)
   expect tab.downloads().map(file => file.name) == ["The Wide Lane.png"]
   expect_the_record(tab, if is_clean { 4 } else { 3 })
 
-  tab.click("Set out")
-  wait(500ms)
+  click_and_settle(tab, "Set out")
   lead_zuri_in(tab, is_clean: is_clean)
   expect becomes_true(10s, () => shows_the_map(tab))
   expect (accounts(tab), tracks(tab)) == skipped
@@ -68,10 +67,11 @@ test "left alone, the family splashes before the map, and the button cuts only t
   skipped = (accounts(tab), tracks(tab))
   expect_the_record(tab, 4)
 
-  tab.click("Set out")
-  wait(500ms)
+  click_and_settle(tab, "Set out")
   lead_zuri_in(tab)
   wait_for_the_splashing(tab)
+
+  // That lasts for two and a half seconds.
   wait(2s)
   expect tab.is_visible(button) and not shows_the_map(tab)
   wait(500ms)
@@ -82,9 +82,8 @@ test "K cuts the splashing short, a worse trip takes no record, and the next try
   set_time_limit(4m)
   tab = set_out(width: 640, height: 360)
   walk_the_wide_lane(tab, wide_turn)
-  wait(500ms)
-  tab.click("Try again")
-  wait(500ms)
+  let_the_screen_settle()
+  click_and_settle(tab, "Try again")
   lead_zuri_in(tab, is_clean: false)
   wait_for_the_splashing(tab)
   tab.press("k")
@@ -96,7 +95,7 @@ test "K cuts the splashing short, a worse trip takes no record, and the next try
   tab.press("k")
   expect tab.screen() == before
 
-  wait(500ms)
+  let_the_screen_settle()
   tab.click("Try again")
   expect not tab.is_visible(button)
   wait(5s)
@@ -169,7 +168,7 @@ test "a press that slides off the button neither skips nor steers" {
   tab.pointer_up()
   tab.finger_down(button, 20.0, 20.0)
   tab.finger_move(button, -500.0, 20.0)
-  wait(500ms)
+  wait(frame * 2)
   tab.finger_up()
   expect not shows_the_map(tab)
   expect becomes_true(10s, () => shows_the_map(tab))

@@ -1,6 +1,9 @@
 import json
 import test_tabs { BrowserTab, css, role, wait }
-import ./playing { open_game, set_out, tight_turn, walk_the_wide_lane, wide_turn }
+import ./playing {
+  choose_a_night, click_and_settle, let_the_screen_settle, open_game, set_out, set_out_on,
+  tight_turn, walk_the_wide_lane, wide_turn,
+}
 import ./reading { stars }
 import ./rules/records { Records }
 
@@ -12,11 +15,10 @@ test "the best trip is kept after a worse one, and after a reload" {
   set_time_limit(4m)
   tab = set_out(width: 640, height: 360)
   walk_the_wide_lane(tab, wide_turn)
-  wait(500ms)
-  tab.click("Try again")
-  wait(500ms)
+  let_the_screen_settle()
+  click_and_settle(tab, "Try again")
   walk_the_wide_lane(tab, tight_turn)
-  wait(500ms)
+  let_the_screen_settle()
   tab.click("All nights")
   expect tab.is_visible("Set out")
   expect stars_on(tab, 1) == 4
@@ -99,20 +101,14 @@ fn layout(tab: BrowserTab) -> List<Int> {
 
 test "the uncharted farms are new each time they're chosen, but not when the trip starts again" {
   set_time_limit(3m)
-  tab = open_game()
-  tab.click(css("button", showing: "Uncharted Farms"))
-  tab.click("Set out")
-  wait(1s)
+  tab = set_out_on("Uncharted Farms")
   first = layout(tab)
   tab.press("r")
   wait(1s)
   expect layout(tab) == first
-  tab.click("Pause")
-  wait(500ms)
-  tab.click("Choose a night")
-  wait(500ms)
-  tab.click(css("button", showing: "Uncharted Farms"))
-  tab.click("Set out")
-  wait(1s)
+  click_and_settle(tab, "Pause")
+  click_and_settle(tab, "Choose a night")
+  choose_a_night(tab, "Uncharted Farms")
+  click_and_settle(tab, "Set out")
   expect layout(tab) != first
 }

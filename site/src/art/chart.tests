@@ -1,7 +1,7 @@
 // Plays a long, clumsy trip on the page, and reads its whole map back. The same keys are played
 // through the rules alone, to know where each footprint and each disturbed hive should be.
 import test_tabs { becomes_true, css, wait }
-import ../playing { open_game, set_out_on }
+import ../playing { set_out_on }
 import ../reading { MapReader, accounts, stars, tracks }
 import ../rehearsal { Rehearsal, perform, rehearse }
 import ../rules/farms
@@ -40,10 +40,7 @@ test "the map of a long trip through the village has every footprint and every h
   expect trip.seconds > 80.0 and trip.hives[150..].any(hive => hive.is_disturbed())
   expect trip.trail.sightings() > 5
 
-  tab = open_game(width: 320, height: 240)
-  tab.click(css("button", showing: "Through the Village"))
-  tab.click("Set out")
-  wait(500ms)
+  tab = set_out_on("Through the Village", width: 320, height: 240)
   perform(tab, frames)
   expect becomes_true(3s, () => tab.is_visible("Try again"))
   tab.set_frame_rate(1)
