@@ -1,6 +1,8 @@
 import test_tabs { BrowserTab, becomes_true, css, role, wait }
 import ./playing { hold, set_out, set_out_on }
-import ./reading { Tally, family, minimap_at, shows_an_elephant_at, tally }
+import ./reading {
+  Tally, expect_the_panels_to_fit, family, minimap_at, shows_an_elephant_at, tally,
+}
 import ./rehearsal { Rehearsal, frame, perform, rehearse }
 import ./rules/farms
 import ./rules/vector { Vector, at }
@@ -134,16 +136,9 @@ fn check_the_panels(tab: BrowserTab) {
   for (width, height) in [
     (320, 568), (568, 320), (360, 640), (740, 360), (761, 360), (768, 1024), (1280, 720),
   ] {
-    tab.resize(width, height)
-    (right, bottom) = (F64(width), F64(height))
-    boxes = [".family", ".tally", ".buttons", ".minimap", ".news", ".rumble"].map(
-      panel => tab.bounding_box(css(panel))
-    )
-    for i, box in boxes {
-      expect 0.0 <= box.x and box.x + box.width <= right
-      expect 0.0 <= box.y and box.y + box.height <= bottom
-      expect not boxes[..i].any(other => other.overlaps(box))
-      expect box.y + box.height < bottom / 2.0 - 40.0 or box.y > bottom / 2.0 + 40.0
+    middle = F64(height) / 2.0
+    for box in expect_the_panels_to_fit(tab, width, height) {
+      expect box.y + box.height < middle - 40.0 or box.y > middle + 40.0
     }
   }
 }

@@ -1,5 +1,5 @@
 // Helpers for tests that read what the page shows.
-import test_tabs { BrowserTab, TestColor, css, role }
+import test_tabs { BoundingBox, BrowserTab, TestColor, css, role }
 import ./rules/land { Land }
 import ./rules/vector { Vector }
 
@@ -27,6 +27,26 @@ pub fn shows_an_elephant_at(tab: BrowserTab, x: F64, y: F64) -> Bool {
 pub fn minimap_at(tab: BrowserTab, land_width: F64, place: Vector) -> TestColor {
   pixel = place * ((tab.bounding_box(css(".minimap")).width - 6.0) / land_width) + 3.0
   tab.color_at(css(".minimap"), pixel.x, pixel.y)
+}
+
+// In a window of this size, the panels of a trip are in view and clear of each other. Returns where
+// they are.
+pub fn expect_the_panels_to_fit(
+  tab: BrowserTab,
+  width: Int,
+  height: Int,
+  others: List<Text> = [],
+) -> List<BoundingBox> {
+  tab.resize(width, height)
+  panels = others + [".family", ".tally", ".buttons", ".minimap", ".news", ".rumble"]
+  boxes = panels.map(panel => tab.bounding_box(css(panel)))
+  for i, box in boxes {
+    expect 0.0 <= box.x and box.x + box.width <= F64(width)
+    expect 0.0 <= box.y and box.y + box.height <= F64(height)
+    expect not boxes[..i].any(other => other.overlaps(box))
+  }
+
+  boxes
 }
 
 // How many are lit, beside the map or on the title.

@@ -4,7 +4,9 @@ import ./playing {
   click_and_settle, hold, lead_zuri_in, let_the_screen_settle, open_game, save_the_map, set_out,
   set_out_on, uncharted_seed, walk_the_wide_lane, wide_turn,
 }
-import ./reading { accounts, family, is_paused, shows_the_map, stars, tally, tracks }
+import ./reading {
+  accounts, expect_the_panels_to_fit, family, is_paused, shows_the_map, stars, tally, tracks,
+}
 import ./rehearsal { Rehearsal, frame, perform, rehearse }
 import ./rules/farms
 import ./rules/uncharted
@@ -209,16 +211,8 @@ test "on any phone, the button is big enough for a thumb, and clear of both line
   for (width, height) in [
     (340, 640), (390, 800), (740, 360), (320, 568), (568, 320), (761, 360), (1280, 720),
   ] {
-    tab.resize(width, height)
+    _ = expect_the_panels_to_fit(tab, width, height, others: [".skip"])
     expect tab.bounding_box(button).height >= 44.0 and tab.bounding_box(button).width >= 44.0
-    boxes = [".skip", ".family", ".tally", ".buttons", ".minimap", ".news", ".rumble"].map(
-      panel => tab.bounding_box(css(panel))
-    )
-    for i, box in boxes {
-      expect 0.0 <= box.x and box.x + box.width <= F64(width)
-      expect 0.0 <= box.y and box.y + box.height <= F64(height)
-      expect not boxes[..i].any(other => other.overlaps(box))
-    }
   }
 }
 
