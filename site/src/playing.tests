@@ -63,16 +63,23 @@ pub fn lead_zuri_in(tab: BrowserTab, is_clean: Bool = true) {
   expect tab.has_text(role(:status), "Zuri is in the river") and tab.is_visible("Skip to the map")
 }
 
-// Chromium makes the picture in real time, and a `wait` only moves the page's clock. So this looks
-// for it many times, where `becomes_true` would look just twice at a page that has no timers.
+// Whether the tab comes to have this many downloads. Chromium makes the picture in real time, and a
+// `wait` only moves the page's clock. So this looks many times, where `becomes_true` would look
+// just twice at a page that has no timers.
+pub fn gets_downloads(tab: BrowserTab, count: Int) -> Bool {
+  wait(1s)
+  for _ in 0..300 {
+    if tab.downloads().size >= count { return true }
+    wait(100ms)
+  }
+
+  tab.downloads().size >= count
+}
+
 pub fn save_the_map(tab: BrowserTab) {
   before = tab.downloads().size
   tab.click("Save map")
-  wait(1s)
-  for _ in 0..300 {
-    if tab.downloads().size > before { break }
-    wait(100ms)
-  }
+  expect gets_downloads(tab, before + 1)
 }
 
 // Turning this late keeps the calves off the corner, and turning this early doesn't.

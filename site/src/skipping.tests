@@ -1,8 +1,8 @@
 // Skipping to the map, as a player does it.
 import test_tabs { BrowserTab, becomes_true, css, role, wait }
 import ./playing {
-  click_and_settle, hold, lead_zuri_in, let_the_screen_settle, open_game, save_the_map, set_out,
-  set_out_on, uncharted_seed, walk_the_wide_lane, wide_turn,
+  click_and_settle, gets_downloads, hold, lead_zuri_in, let_the_screen_settle, open_game,
+  save_the_map, set_out, set_out_on, uncharted_seed, walk_the_wide_lane, wide_turn,
 }
 import ./reading {
   accounts, expect_the_panels_to_fit, family, is_paused, shows_the_map, stars, tally, tracks,
@@ -191,7 +191,8 @@ test "a thumb skips, and presses nothing on the map, whatever the other thumb is
   tab.finger_down(button, 20.0, 20.0)
   tab.finger_up()
   wait(1s)
-  expect shows_the_map(tab) and stars(tab) == 4 and tab.downloads().is_empty()
+  expect shows_the_map(tab) and stars(tab) == 4 and tab.is_focused(css("h1"))
+  expect not gets_downloads(tab, 1)
   expect tab.bounding_box("Next: Melon Row").overlaps(thumb)
 }
 
