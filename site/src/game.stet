@@ -1,18 +1,14 @@
 // The state of the game, and everything that changes it.
-import storage
+import ./record_book
 import ./rules/camera { Camera, framing }
 import ./rules/chapter { Chapter }
 import ./rules/controls { Controls, is_game_key }
-import ./rules/night { Guide }
 import ./rules/outcome { Outcome }
-import ./rules/records { Records, Score }
 import ./rules/sight { Area }
 import ./rules/skip
 import ./rules/trip { Order, longest_step }
 import ./rules/vector { Vector, at }
-
-// Beside the title, a family walks the chosen night by itself. It starts this many seconds in.
-const head_start = 7.0
+import ./title_walk
 
 // The family plays in the water for this long before the map is shown.
 const celebration = 2500ms
@@ -41,7 +37,6 @@ pub var night = @chapter.night(0)
 pub var trip = @night.begin()
 pub var controls = Controls()
 pub var camera = framing(@trip, at(1280.0, 800.0))
-var guide = Guide { path: [] }
 
 // This goes up whenever the land changes, so that the stage knows to paint it again.
 pub var land_version = 0
@@ -56,10 +51,6 @@ tested claim match @phase {
   :walking | :paused => not @trip.is_over()
   :celebrating(result) | :looking_back(result) => outcome.of(@trip, @night.sunrise) == result
 }
-
-live records = storage.slot("records", Records {})
-
-pub fn best_on(choice: Chapter) -> Score? { @records.value.bests.get(choice.name) }
 
 fn enter(next: Phase, cause: Cause) {
   is_change = screen_of(next) != screen_of(@phase)
@@ -98,9 +89,7 @@ pub fn go_on() {
 pub fn show_title(cause: Cause) {
   enter(:choosing, cause)
   @controls = Controls()
-  @trip = @night.begin()
-  @guide = Guide { path: @night.old_path }
-  while @trip.seconds < head_start { demonstrate(longest_step) }
+  @trip = title_walk.begin(@night)
   @camera = wanted_camera(@camera.screen)
 }
 
@@ -140,13 +129,11 @@ pub fn look_past(panels: [Area]) { @camera = sight.clear_view(@camera, @trip, pa
 
 fn step(seconds: F64) {
   match @phase {
-    :choosing => if @trip.is_over() { show_title(:game) } else { demonstrate(seconds) }
+    :choosing => if @trip.is_over() { show_title(:game) } else { title_walk.advance(edit @trip, seconds) }
     :walking => walk(@controls.next_order(@trip.leader().position, @camera), seconds)
     :paused | :celebrating(_) | :looking_back(_) => {}
   }
 }
-
-fn demonstrate(seconds: F64) { @trip.advance(@guide.next_order(@trip), seconds) }
 
 fn walk(order: Order, seconds: F64) {
   // The night's clock waits for the player's first move.
@@ -159,11 +146,7 @@ fn end_if_all_have_arrived() {
   result = outcome.of(@trip, @night.sunrise) else return
   enter(:celebrating(result), :game)
   @controls = Controls()
-
-  // No two uncharted nights are alike, so they have no record.
-  if @chapter == :uncharted { return }
-  (name, score) = (@chapter.name, result.score())
-  @records.change(it => it.enter(name, score))
+  record_book.enter(@chapter, result.score())
 }
 
 task celebrate {

@@ -1,6 +1,7 @@
 // The first screen, where the player chooses a night.
 import icons { Icon }
 import ./game
+import ./record_book
 import ./rules/chapter { Chapter }
 import ./rules/records { Score }
 import ./rules/words
@@ -25,7 +26,7 @@ pub view Title() {
             if chapter == :uncharted {
               <small>"new each time"</small>
             } else {
-              <Best score={game.best_on(chapter)}/>
+              <Best score={record_book.best_on(chapter)}/>
             }
           </button>
         </li>
