@@ -1,22 +1,22 @@
 // Quietly Past the Hives: lead an elephant family to water without waking the bees.
 import widgets/tooltips { Tooltips }
 import ./commands
-import ./game
 import ./hud { Hud }
 import ./journal { Journal }
 import ./pause { Pause }
-import ./presses
+import ./screens
 import ./stage { Stage }
+import ./steering
 import ./title { Title }
 
 view Page() {
-  <main class="dark" on.keydown={commands.press_key(event)} on.keyup={game.release_key(event)}>
-    if game.phase is :looking_back(outcome) {
+  <main class="dark" on.keydown={commands.press_key(event)} on.keyup={steering.release_key(event)}>
+    if screens.phase is :looking_back(outcome) {
       <Journal outcome={outcome}/>
     } else {
       <Stage/>
-      if game.phase == :choosing { <Title/> } else { <Hud/> }
-      if game.phase == :paused { <Pause/> }
+      if screens.phase == :choosing { <Title/> } else { <Hud/> }
+      if screens.phase == :paused { <Pause/> }
     }
     <Tooltips/>
   </main>

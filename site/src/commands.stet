@@ -1,8 +1,10 @@
-// The keys that are pressed once. Those that are held down are in rules/controls.stet.
+// The keys that are pressed once. Those that are held down are in steering.stet.
 import widgets/shortcuts { Command, Listener }
-import ./game { Phase }
+import ./game
 import ./rules/controls { is_game_key }
+import ./screens { Phase }
 import ./sound
+import ./steering
 
 pub type Action = pause | start_again | toggle_sound | skip_to_the_map
 
@@ -19,15 +21,15 @@ const browser_keys: List<Text> = ["Escape", "Enter", " "]
 var listener = Listener()
 
 pub fn press_key(event: KeyEvent) {
-  if game.phase is not (:walking | :paused | :celebrating(_)) { return }
+  if screens.phase is not (:walking | :paused | :celebrating(_)) { return }
 
   if event.repeat and browser_keys.has(event.key) { event.prevent_default() }
-  match action_for(event, game.phase, edit @listener) {
-    some(:pause) => if game.phase == :paused { game.resume(:key) } else { game.pause(:key) }
+  match action_for(event, screens.phase, edit @listener) {
+    some(:pause) => if screens.phase == :paused { game.resume(:key) } else { game.pause(:key) }
     some(:start_again) => game.set_out(:key)
     some(:toggle_sound) => sound.toggle()
     some(:skip_to_the_map) => game.skip_to_the_map()
-    none => game.press_key(event)
+    none => steering.press_key(event)
   }
 }
 

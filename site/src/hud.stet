@@ -7,6 +7,7 @@ import ./rules/sight { Area }
 import ./rules/skip
 import ./rules/words
 import ./sound
+import ./steering
 import ./thumbs { ThumbButton }
 
 const minimap_width = 440.0
@@ -121,10 +122,10 @@ view RumbleButton() {
   <button
     class="rumble plain"
     style.--hush="{game.trip.hush}"
-    on.pointerdown={game.press_rumble(event)}
+    on.pointerdown={steering.press_rumble(event)}
     on.pointermove={}
-    on.pointerup={game.release_pointer(event)}
-    on.pointercancel={game.release_pointer(event)}
+    on.pointerup={steering.release_pointer(event)}
+    on.pointercancel={steering.release_pointer(event)}
     on.contextmenu={event.prevent_default()}
   >
     <Icon name={icons.audio_lines}/>

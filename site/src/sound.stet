@@ -3,6 +3,7 @@ import browser
 import storage
 import ./game
 import ./instruments { Drone }
+import ./screens
 
 data Band { audio: AudioContext, rumble: Drone, bees: Drone }
 
@@ -25,7 +26,7 @@ pub fn wake() {
 }
 
 task accompany {
-  run while game.phase == :walking and not @is_muted
+  run while screens.phase == :walking and not @is_muted
 
   var incidents = game.trip.trail.incidents.size, strides = game.trip.trail.strides_by(:zuri)
   loop {
@@ -58,13 +59,13 @@ fn keep_up_drones(players: Band) {
 
 // If he first barks in a part of the trip that's skipped, he isn't heard over the map.
 task hear_the_dog {
-  run while game.trip.watch.alarm != :asleep and game.phase is not :looking_back(_)
+  run while game.trip.watch.alarm != :asleep and screens.phase is not :looking_back(_)
 
   if not @is_muted and @band is some(players) { instruments.bark(players.audio) }
 }
 
 task greet_the_river {
-  run while game.phase is :celebrating(_)
+  run while screens.phase is :celebrating(_)
 
   if not @is_muted and @band is some(players) { instruments.fanfare(players.audio) }
 }

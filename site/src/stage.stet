@@ -5,6 +5,7 @@ import ./art/scene { Frame }
 import ./game
 import ./hud
 import ./rules/vector { Vector, at }
+import ./steering
 
 // A longer gap between frames counts as this one, so that a stall doesn't walk anyone into a fence.
 const longest_frame = 0.25
@@ -29,10 +30,10 @@ pub view Stage() {
     role="img"
     aria-label="The elephant family among the farms"
     on.mount={await animate(element)}
-    on.pointerdown={game.press_pointer(event)}
-    on.pointermove={game.move_pointer(event)}
-    on.pointerup={game.release_pointer(event)}
-    on.pointercancel={game.release_pointer(event)}
+    on.pointerdown={steering.press_ground(event, game.camera)}
+    on.pointermove={steering.move_pointer(event, game.camera)}
+    on.pointerup={steering.release_pointer(event)}
+    on.pointercancel={steering.release_pointer(event)}
   ></canvas>
 }
 
@@ -50,7 +51,7 @@ fn animate(canvas: HTMLCanvasElement) {
     frame = Frame {
       trip: game.trip,
       camera: game.camera,
-      destination: game.controls.destination,
+      destination: steering.controls.destination,
       dawn: min(1.0, game.trip.seconds / F64(game.night.sunrise)),
       time: now / 1000.0,
     }

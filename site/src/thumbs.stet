@@ -1,5 +1,4 @@
 // A button for a trip or its pause, where the other thumb may be steering or rumbling.
-import ./game
 import ./presses
 
 // A tap brings no click while another finger is down, so this hears the finger itself.
@@ -9,7 +8,7 @@ pub view ThumbButton(on.press, children: view(), ...button) {
 
   fn lift(event: PointerEvent) {
     is_tap = (event.touch or event.pen) and event.button == 0 and is_inside(event)
-    if not is_tap or @pressed_on.get(event.id) != game.screens_shown { return }
+    if not is_tap or @pressed_on.get(event.id) != presses.screens_shown { return }
     presses.forgo_the_click()
     on.press()
   }
@@ -18,7 +17,7 @@ pub view ThumbButton(on.press, children: view(), ...button) {
     ...
     style.touch-action="none"
     on.click={on.press()}
-    on.pointerdown={@pressed_on[event.id] = game.screens_shown}
+    on.pointerdown={@pressed_on[event.id] = presses.screens_shown}
     on.pointerup={lift(event)}
     on.pointerleave={_ = @pressed_on.swap_remove(event.id)}
   >
