@@ -3,12 +3,12 @@ import browser
 import icons { Icon }
 import ./art/minimap
 import ./game
+import ./presses { ThumbButton }
 import ./rules/sight { Area }
 import ./rules/skip
 import ./rules/words
 import ./sound
 import ./steering
-import ./thumbs { ThumbButton }
 
 const minimap_width = 440.0
 
@@ -121,6 +121,7 @@ view SkipButton() {
 view RumbleButton() {
   <button
     class="rumble plain"
+    data-holdable=""
     style.--hush="{game.trip.hush}"
     on.pointerdown={steering.press_rumble(event)}
     on.pointermove={}

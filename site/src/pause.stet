@@ -2,7 +2,7 @@ import widgets/dialog { Dialog }
 import widgets/shortcuts
 import ./commands
 import ./game
-import ./thumbs { ThumbButton }
+import ./presses { ThumbButton }
 import ./title { HowToPlay }
 
 pub view Pause() {

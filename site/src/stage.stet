@@ -29,6 +29,7 @@ pub view Stage() {
     id="stage"
     role="img"
     aria-label="The elephant family among the farms"
+    data-holdable=""
     on.mount={await animate(element)}
     on.pointerdown={steering.press_ground(event, game.camera)}
     on.pointermove={steering.move_pointer(event, game.camera)}

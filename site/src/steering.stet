@@ -26,12 +26,12 @@ pub fn release_key(event: KeyEvent) {
 }
 
 pub fn press_rumble(event: PointerEvent) {
-  @controls.press_rumble(event.id, is_early: presses.is_screen_new)
+  @controls.press_rumble(event.id, is_early: presses.is_too_soon)
 }
 
 pub fn press_ground(event: PointerEvent, camera: Camera) {
   if screens.phase != :walking or event.button != 0 { return }
-  @controls.press_pointer(event.id, at(event.x, event.y), camera, is_early: presses.is_screen_new)
+  @controls.press_pointer(event.id, at(event.x, event.y), camera, is_early: presses.is_too_soon)
 }
 
 pub fn move_pointer(event: PointerEvent, camera: Camera) {

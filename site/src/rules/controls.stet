@@ -19,16 +19,17 @@ pub fn is_game_key(code: Str) -> Bool { code == rumble_key or direction_of(code)
 
 // A finger or a mouse button that's down, where on the screen it is, and the ground that's under
 // it.
-data Grip { pointer: Int, pixel: Vector, place: Vector, is_early: Bool }
+data Grip { pointer: Int, pixel: Vector, place: Vector }
 
 // The last of `grips` is the newest, and steers. `destination` is on the ground, and stays there
-// after the last pointer is lifted. An early press does nothing until it's heeded.
+// after the last pointer is lifted. A pointer that's `early`, on the ground or on Rumble, does
+// nothing until it's heeded.
 pub type Controls {
   pub readonly destination: Vector? = none,
   grips: List<Grip> = [],
   held_keys: Set<Text> = Set(),
   on_rumble: Set<Int> = Set(),
-  early_on_rumble: Set<Int> = Set(),
+  early: Set<Int> = Set(),
 }
 
 pub fn Controls.new() -> Controls { Controls {} }
@@ -37,13 +38,14 @@ pub fn Controls.press_key(edit self, code: Str) {
   @held_keys.add(code)
   if direction_of(code) is none { return }
   @destination = none
-  @grips.retain(grip => grip.is_early)
+  @grips.retain(grip => @early.has(grip.pointer))
 }
 
 pub fn Controls.release_key(edit self, code: Str) { @held_keys.swap_remove(code) }
 
 pub fn Controls.press_rumble(edit self, pointer: Int, is_early: Bool = false) {
-  if is_early { @early_on_rumble.add(pointer) } else { @on_rumble.add(pointer) }
+  @on_rumble.add(pointer)
+  if is_early { @early.add(pointer) }
 }
 
 pub fn Controls.press_pointer(
@@ -54,7 +56,8 @@ pub fn Controls.press_pointer(
   is_early: Bool = false,
 ) {
   @release_pointer(pointer)
-  @grips.push(Grip { pointer, pixel, place: camera.to_ground(pixel), is_early })
+  @grips.push(Grip { pointer, pixel, place: camera.to_ground(pixel) })
+  if is_early { @early.add(pointer) }
   @follow_the_newest()
 }
 
@@ -70,20 +73,19 @@ pub fn Controls.move_pointer(edit self, pointer: Int, pixel: Vector, camera: Cam
 
 pub fn Controls.release_pointer(edit self, pointer: Int) {
   @on_rumble.swap_remove(pointer)
-  @early_on_rumble.swap_remove(pointer)
+  @early.swap_remove(pointer)
   @grips.retain(grip => grip.pointer != pointer)
   @follow_the_newest()
 }
 
 pub fn Controls.heed_early_presses(edit self) {
-  for pointer in @early_on_rumble { @on_rumble.add(pointer) }
-  @early_on_rumble.clear()
-  for edit grip in @grips { grip.is_early = false }
+  @early.clear()
   @follow_the_newest()
 }
 
 fn Controls.follow_the_newest(edit self) {
-  if @grips.last_where(grip => not grip.is_early) is some(newest) { @destination = newest.place }
+  newest = @grips.last_where(grip => not @early.has(grip.pointer)) else return
+  @destination = newest.place
 }
 
 pub fn Controls.next_order(edit self, leader: Vector, camera: Camera) -> Order {
@@ -98,5 +100,6 @@ pub fn Controls.next_order(edit self, leader: Vector, camera: Camera) -> Order {
   var direction = Vector {}
   for code in @held_keys { direction += direction_of(code) else Vector {} }
   aim = if direction == Vector {} { @destination } else { leader + direction * 200.0 }
-  Order { aim, is_rumbling: not @on_rumble.is_empty() or @held_keys.has(rumble_key) }
+  is_rumble_pressed = @on_rumble.any(pointer => not @early.has(pointer))
+  Order { aim, is_rumbling: is_rumble_pressed or @held_keys.has(rumble_key) }
 }
