@@ -50,7 +50,7 @@ view Family() {
 
 view Tally() {
   live hives = game.trip.hives_disturbed()
-  live melons = game.trip.crops_eaten()
+  live melons = game.trip.melons_taken()
 
   <dl class="tally panel">
     <div class.spoiled={@hives > 0}><dt>"Hives disturbed"</dt><dd>"{@hives}"</dd></div>

@@ -36,11 +36,11 @@ li { margin: 0 }
 .key li { display: flex; align-items: center; gap: 0.3rem; white-space: nowrap }
 .key canvas { flex: none; width: 1.875rem; height: auto }
 
-.marks { display: grid; gap: 0.3rem }
-.marks li { display: flex; align-items: center; gap: 0.6rem }
-.marks span { display: flex; color: #9c8a70; font-size: 1.3rem }
-.marks .earned span { color: #9a6a06 }
-.marks .earned :global(svg) { fill: var(--honey) }
+.stars { display: grid; gap: 0.3rem }
+.stars li { display: flex; align-items: center; gap: 0.6rem }
+.stars span { display: flex; color: #9c8a70; font-size: 1.3rem }
+.stars .earned span { color: #9a6a06 }
+.stars .earned :global(svg) { fill: var(--honey) }
 
 .actions { display: grid; grid-template-columns: repeat(3, 1fr); gap: 0.4rem }
 .actions button { padding-inline: 0 }

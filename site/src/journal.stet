@@ -5,7 +5,7 @@ import extra/zoomable { Zoomable }
 import ./art/chart { Chart, Symbol }
 import ./game
 import ./rules/family { Member }
-import ./rules/outcome { Mark, Outcome }
+import ./rules/outcome { Star, Outcome }
 import ./rules/vector { at }
 import ./rules/words
 
@@ -23,7 +23,7 @@ pub view Journal(outcome: Outcome) {
         <p>"All {game.trip.herd.size} are at the water"</p>
         <h1 tabindex="-1" autofocus>{words.verdict(outcome)}</h1>
       </hgroup>
-      <Marks outcome={outcome}/>
+      <Stars outcome={outcome}/>
       <Actions/>
       <Walkers chosen={edit @chosen}/>
     </div>
@@ -97,15 +97,15 @@ fn draw_sample(canvas: HTMLCanvasElement, symbol: Symbol) {
   chart.draw_symbol(pen, symbol, at(F64(canvas.width), F64(canvas.height)) / 2.0)
 }
 
-view Marks(outcome: Outcome) {
-  <ul class="marks" aria-label="Stars">
-    for mark in Mark.all {
-      is_earned = outcome.has(mark)
+view Stars(outcome: Outcome) {
+  <ul class="stars" aria-label="Stars">
+    for star in Star.all {
+      is_earned = outcome.has(star)
       <li class.earned={is_earned}>
         <span role="img" aria-label={if is_earned { "Star earned" } else { "Star missed" }}>
           <Icon name={icons.star}/>
         </span>
-        {words.account_of(mark, outcome)}
+        {words.account_of(star, outcome)}
       </li>
     }
   </ul>

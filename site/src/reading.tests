@@ -53,7 +53,7 @@ pub fn expect_the_panels_to_fit(
 pub fn stars(tab: BrowserTab) -> Int { tab.count(css(".earned")) }
 
 // Beside the map, there's a line for each star, and one for each elephant's tracks.
-pub fn accounts(tab: BrowserTab) -> List<Text> { tab.texts(css(".marks li")) }
+pub fn accounts(tab: BrowserTab) -> List<Text> { tab.texts(css(".stars li")) }
 pub fn tracks(tab: BrowserTab) -> List<Text> { tab.texts(css(".walkers small")) }
 
 // A test reads thousands of the map's pixels, so this measures the map just once. Make a new one

@@ -41,7 +41,7 @@ task accompany {
       match game.trip.trail.incidents[index].mishap {
         :nudged_a_wire => instruments.twang(players.audio)
         :took_fright => instruments.squeal(players.audio)
-        :took_a_crop => instruments.crunch(players.audio)
+        :took_a_melon => instruments.crunch(players.audio)
         :was_seen => {}
       }
     }

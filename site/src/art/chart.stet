@@ -95,11 +95,11 @@ pub fn draw(pen: Pen, chart: Chart) {
     draw_patrol(pen, so_far.map(stretch => stretch.line))
   }
 
-  for crop in trip.crops {
-    if crop.is_eaten {
-      ring(pen, crop.place, 13.0, 3.0, "#35894a")
+  for melon in trip.melons {
+    if melon.is_taken {
+      ring(pen, melon.place, 13.0, 3.0, "#35894a")
     } else {
-      draw_melon(pen, crop.place, 0.4, 16.0)
+      draw_melon(pen, melon.place, 0.4, 16.0)
     }
   }
 
@@ -239,7 +239,7 @@ fn draw_incident(pen: Pen, incident: Incident) {
   match incident.mishap {
     :nudged_a_wire => draw_cross(pen, place, color)
     :took_fright => draw_fright(pen, place, color)
-    :took_a_crop => draw_theft(pen, place, color)
+    :took_a_melon => draw_theft(pen, place, color)
     :was_seen => {}
   }
 }

@@ -48,15 +48,15 @@ fn pose_of(trip: Trip, place: Size, time: F64) -> Pose {
   alarm = if mood == :startled { 1.0 } else if place == 0 { trip.hush } else { 0.0 }
   flare = 0.35 + 0.2 * (time * 1.9).sin() + alarm * (0.55 + 0.1 * (time * 22.0).sin())
   trunk_tip = match mood {
-    :tempted(crop) | :tugging(crop) => reaching_for(elephant, trip.crops[crop].place)
+    :tempted(melon) | :tugging(melon) => reaching_for(elephant, trip.melons[melon].place)
     else => at(2.15, 0.3 * (time * 1.3).sin() + gait * 0.12)
   }
 
   Pose { gait, flare, trunk_tip, tail_swing: (time * 3.1).sin() }
 }
 
-fn reaching_for(elephant: Elephant, crop: Vector) -> Vector {
-  offset = (crop - elephant.position) / elephant.member.radius
+fn reaching_for(elephant: Elephant, melon: Vector) -> Vector {
+  offset = (melon - elephant.position) / elephant.member.radius
   turn = vector.turn_between(elephant.heading, offset.angle()).clamp(-0.9, 0.9)
   toward(turn) * offset.length().clamp(2.0, 3.5)
 }

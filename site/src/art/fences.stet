@@ -1,4 +1,4 @@
-// The wires, the hives and their bees, and the ripe crops behind them.
+// The wires, the hives and their bees, and the ripe melons behind them.
 import browser
 import ./pen { Pen, curve, disc, fill, glow, line, outline, oval, placed, ring, scatter, stroke }
 import ../rules/camera { Camera }
@@ -78,13 +78,13 @@ pub fn draw_bees(pen: Pen, trip: Trip, camera: Camera, time: F64) {
   }
 }
 
-pub fn draw_crops(pen: Pen, trip: Trip, time: F64) {
-  for index, crop in trip.crops {
-    if crop.is_eaten {
-      draw_rinds(pen, crop.place)
+pub fn draw_melons(pen: Pen, trip: Trip, time: F64) {
+  for index, melon in trip.melons {
+    if melon.is_taken {
+      draw_rinds(pen, melon.place)
     } else {
-      glow(pen, crop.place, 52.0, "190 255 140", 0.36 + 0.1 * (time * 2.5 + F64(index)).sin())
-      draw_melon(pen, crop.place, F64(index) + 0.5, 14.0)
+      glow(pen, melon.place, 52.0, "190 255 140", 0.36 + 0.1 * (time * 2.5 + F64(index)).sin())
+      draw_melon(pen, melon.place, F64(index) + 0.5, 14.0)
     }
   }
 }

@@ -27,8 +27,8 @@ pub fn draw(pen: Pen, trip: Trip, camera: Camera) {
 
   draw_wires(pen, trip, false, 12.0, "#c9a250")
   draw_wires(pen, trip, true, 30.0, "#ff5c33")
-  for crop in trip.crops {
-    if not crop.is_eaten { disc(pen, crop.place, 24.0, "#9fe06a") }
+  for melon in trip.melons {
+    if not melon.is_taken { disc(pen, melon.place, 24.0, "#9fe06a") }
   }
 
   for elephant in trip.herd {

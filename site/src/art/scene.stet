@@ -29,7 +29,7 @@ pub fn draw(pen: Pen, scenery: HTMLCanvasElement, frame: Frame) {
   draw_rumble(pen, trip, time)
   light.draw_dawn(pen, frame.dawn)
   farmers.draw_pools(pen, trip.watch)
-  fences.draw_crops(pen, trip, time)
+  fences.draw_melons(pen, trip, time)
   fences.draw(pen, trip, camera, time)
   farmers.draw(pen, trip.watch, trip.seconds)
   elephants.draw_herd(pen, trip, time)

@@ -39,9 +39,9 @@ test "after the first night, never rumbling wakes the bees" {
   expect trip.is_over() and trip.hives_disturbed() > 0
 }
 
-test "every ripe crop is in a field, and every fence is well back from the river" {
+test "every ripe melon is in a field, and every fence is well back from the river" {
   land = night_of(each(0..5)).land
-  for crop in land.crops { expect land.fields.any(field => field.contains(crop)) }
+  for melon in land.melons { expect land.fields.any(field => field.contains(melon)) }
   for post in land.fence.posts { expect post.x < land.bank_at(post.y) - 190.0 }
 }
 

@@ -12,8 +12,8 @@ pub const river_width = 270.0
 const shallowest_wade = 20.0
 const deepest_wade = 130.0
 
-// A ripe crop grows this far behind its wire, where a trunk can just get to it.
-const crop_setback = 24.0
+// A ripe melon grows this far behind its wire, where a trunk can just get to it.
+const melon_setback = 24.0
 
 pub type Planting = maize | melons | beans | sunflowers | homestead
 
@@ -44,12 +44,12 @@ pub type Land {
   pub readonly size: Vector,
   pub readonly fields: List<Field>,
   pub readonly fence: Fence,
-  pub readonly crops: List<Vector>,
+  pub readonly melons: List<Vector>,
   turning_points: List<Vector>,
 }
 
 // `rows` are fences that enclose nothing. Each of `temptations` is a spot in a lane, and gets a
-// ripe crop behind the nearest wire.
+// ripe melon behind the nearest wire.
 pub fn Land.new(
   size: Vector,
   take fields: List<Field> = [],
@@ -57,8 +57,8 @@ pub fn Land.new(
   temptations: List<Vector> = [],
 ) -> Land {
   fence = Fence(fields.map(field => field.corners + [field.corners[0]]) + rows)
-  crops = temptations.filter_map(spot => behind_nearest_wire(fence, spot))
-  var land = Land { size, fields, fence, crops, turning_points: [] }
+  melons = temptations.filter_map(spot => behind_nearest_wire(fence, spot))
+  var land = Land { size, fields, fence, melons, turning_points: [] }
   land.turning_points = route.turning_points(fence).filter(point => land.confine(point) == point)
   land
 }
@@ -66,7 +66,7 @@ pub fn Land.new(
 fn behind_nearest_wire(fence: Fence, spot: Vector) -> Vector? {
   wire = try fence.wires.min_by(wire => wire.line.distance_to(spot).ordered_bits())
   foot = wire.line.nearest_to(spot)
-  foot + (foot - spot).with_length(crop_setback)
+  foot + (foot - spot).with_length(melon_setback)
 }
 
 pub fn Land.homesteads(self) -> List<Field> {

@@ -11,13 +11,13 @@ test "there's water to wade in all along the river" {
   expect land.confine(at(-5.0, 2000.0)) == at(64.0, 936.0)
 }
 
-test "a field is closed, and its ripe crop is just inside the wire" {
+test "a field is closed, and its ripe melon is just inside the wire" {
   corners: List<Vector> = [at(300.0, 300.0), at(620.0, 300.0), at(620.0, 620.0), at(300.0, 620.0)]
   field = Field { planting: :melons, corners }
   land = Land(size, fields: [field], temptations: [at(200.0, 420.0)])
-  expect land.crops == [at(324.0, 420.0)]
-  expect field.contains(land.crops[0]) and not field.contains(at(200.0, 420.0))
-  expect land.route(at(200.0, 420.0), land.crops[0]) is none
+  expect land.melons == [at(324.0, 420.0)]
+  expect field.contains(land.melons[0]) and not field.contains(at(200.0, 420.0))
+  expect land.route(at(200.0, 420.0), land.melons[0]) is none
 }
 
 test "no route goes round a fence through the scrub" {

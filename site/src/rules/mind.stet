@@ -2,7 +2,7 @@
 import ./elephant { Elephant, Intent }
 import ./land { Land }
 import ./refuge
-import ./temptation { Crop, commanding_hush }
+import ./temptation { Melon, commanding_hush }
 import ./vector { Vector }
 import ./watch { is_lit_by }
 
@@ -16,12 +16,12 @@ const sheltering_seconds = 1.6
 // or the same lantern.
 const wary_seconds = 4.0
 
-// A follower gives up on a crop that it can't get to, and ignores the others while it catches up.
+// A follower gives up on a melon that it can't get to, and ignores the others while it catches up.
 const longest_reach = 3.5
 const catching_up_seconds = 1.5
 const tugging_seconds = 0.6
 
-// A crop is named by its index.
+// A melon is named by its index.
 pub type Mood = following | tempted(Int) | tugging(Int) | startled | sheltering | wary
 
 // `seconds` is how long it has been in this mood.
@@ -33,7 +33,7 @@ pub data Scene {
   herd: [Elephant],
   swarms: [Vector],
   lanterns: [Vector],
-  crops: [Crop],
+  melons: [Melon],
   hush: F64,
 }
 
@@ -81,15 +81,15 @@ fn Mind.next_mood(self, scene: Scene, place: Size) -> Mood {
     :following | :tempted(_) | :tugging(_) if takes_fright(elephant, scene) => :startled
     :following | :tempted(_) | :tugging(_) if scene.hush > commanding_hush => :following
     :following if @seconds > catching_up_seconds => {
-      if temptation.noticed(elephant, scene.crops) is some(crop) {
-        :tempted(crop)
+      if temptation.noticed(elephant, scene.melons) is some(melon) {
+        :tempted(melon)
       } else {
         :following
       }
     }
-    :tempted(crop) | :tugging(crop) if scene.crops[crop].is_eaten => :following
-    :tempted(crop) if temptation.is_within_reach(elephant, scene.crops[crop].place) =>
-      :tugging(crop)
+    :tempted(melon) | :tugging(melon) if scene.melons[melon].is_taken => :following
+    :tempted(melon) if temptation.is_within_reach(elephant, scene.melons[melon].place) =>
+      :tugging(melon)
     :tempted(_) if @seconds > longest_reach => :following
     :startled if is_beside_an_adult(elephant, scene) => :sheltering
     :sheltering if @seconds > sheltering_seconds => :wary
@@ -98,9 +98,9 @@ fn Mind.next_mood(self, scene: Scene, place: Size) -> Mood {
   }
 }
 
-// The crop that it has tugged at for long enough to pull up.
+// The melon that it has tugged at for long enough to pull up.
 pub fn Mind.prize(self) -> Int? {
-  if @mood is :tugging(crop) and @seconds > tugging_seconds { crop } else { none }
+  if @mood is :tugging(melon) and @seconds > tugging_seconds { melon } else { none }
 }
 
 fn takes_fright(elephant: Elephant, scene: Scene) -> Bool {

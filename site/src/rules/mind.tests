@@ -6,7 +6,7 @@ import ./walks { heading_for, trip_among, walk_for, walk_until }
 fn mood_after(mind: Mind, rows: List<List<Vector>>, swarms: [Vector], place: Size) -> Mood {
   land = Land(at(2000.0, 1000.0), rows: rows)
   herd = [Elephant(:zuri, at(545.0, 500.0)), Elephant(:tumbo, at(500.0, 500.0))]
-  mind.after(0.1, Scene { land, herd, swarms, lanterns: [], crops: [], hush: 0.0 }, place).mood
+  mind.after(0.1, Scene { land, herd, swarms, lanterns: [], melons: [], hush: 0.0 }, place).mood
 }
 
 test "bees startle a calf that's near them, but not an adult" {

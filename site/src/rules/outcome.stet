@@ -2,8 +2,8 @@
 import ./records { Score }
 import ./trip { Trip }
 
-// Each is worth a star: no hive disturbed, no melon taken, arriving by sunrise, and nobody seen.
-pub type Mark = quiet | honest | early | unseen
+// These are for no hive disturbed, no melon taken, arriving by sunrise, and nobody seen.
+pub type Star = quiet | honest | early | unseen
 
 // Only `of` can make one, so whatever is given an Outcome knows that the trip is over. A part of a
 // second counts as a whole one.
@@ -11,7 +11,7 @@ pub type Outcome {
   pub readonly seconds: Size,
   pub readonly sunrise: Int,
   pub readonly hives_disturbed: Size,
-  pub readonly crops_eaten: Size,
+  pub readonly melons_taken: Size,
   pub readonly sightings: Size,
 }
 
@@ -21,7 +21,7 @@ pub fn of(trip: Trip, sunrise: Int) -> Outcome? {
     == every elephant in trip.herd { trip.land.is_at_water(elephant.position) }
   claim if result is some(outcome) {
     outcome.has(:quiet) == (every hive in trip.hives { not hive.is_disturbed() })
-      and outcome.has(:honest) == (every crop in trip.crops { not crop.is_eaten })
+      and outcome.has(:honest) == (every melon in trip.melons { not melon.is_taken })
       and outcome.has(:unseen) == (trip.trail.sightings() == 0)
   }
 
@@ -39,7 +39,7 @@ pub fn of(trip: Trip, sunrise: Int) -> Outcome? {
     seconds: rounded_up(trip.seconds),
     sunrise,
     hives_disturbed: trip.hives_disturbed(),
-    crops_eaten: trip.crops_eaten(),
+    melons_taken: trip.melons_taken(),
     sightings: trip.trail.sightings(),
   }
 }
@@ -50,21 +50,21 @@ fn rounded_up(seconds: F64) -> Size {
   seconds.ceil().to_int_clamped(0, 1_000_000_000)
 }
 
-pub fn Outcome.has(self, mark: Mark) -> Bool {
-  match mark {
+pub fn Outcome.has(self, star: Star) -> Bool {
+  match star {
     :quiet => @hives_disturbed == 0
-    :honest => @crops_eaten == 0
+    :honest => @melons_taken == 0
     :early => @seconds <= @sunrise
     :unseen => @sightings == 0
   }
 }
 
-pub fn Outcome.marks(self) -> List<Mark> { Mark.all.filter(mark => @has(mark)) }
+pub fn Outcome.stars(self) -> List<Star> { Star.all.filter(star => @has(star)) }
 
 pub fn Outcome.score(self) -> Score {
   claim result.stars
     == Int(@has(:quiet)) + Int(@has(:honest)) + Int(@has(:early)) + Int(@has(:unseen))
   claim result.seconds == @seconds
 
-  Score { stars: @marks().size, seconds: @seconds }
+  Score { stars: @stars().size, seconds: @seconds }
 }

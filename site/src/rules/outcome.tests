@@ -13,19 +13,19 @@ test "a trip that ends on the stroke of sunrise is in time" {
   var trip = trip_among([], 4)
   follow(edit trip, [])
   seconds = trip.seconds.ceil().to_int_clamped()
-  expect of(trip, seconds).map(outcome => outcome.marks()) == [:quiet, :honest, :early, :unseen]
-  expect of(trip, seconds - 1).map(outcome => outcome.marks()) == [:quiet, :honest, :unseen]
+  expect of(trip, seconds).map(outcome => outcome.stars()) == [:quiet, :honest, :early, :unseen]
+  expect of(trip, seconds - 1).map(outcome => outcome.stars()) == [:quiet, :honest, :unseen]
 }
 
-test "a melon and a hive each cost their own mark" {
+test "a melon and a hive each cost their own star" {
   row: List<List<Vector>> = [[at(700.0, 590.0), at(1300.0, 590.0)]]
   var greedy = trip_among(row, 4, temptations: [at(1000.0, 500.0)])
   follow(edit greedy, [])
-  expect of(greedy, 99).map(outcome => outcome.marks()) == [:quiet, :early, :unseen]
+  expect of(greedy, 99).map(outcome => outcome.stars()) == [:quiet, :early, :unseen]
 
   var clumsy = trip_among([[at(700.0, 520.0), at(790.0, 520.0)]], 4)
   follow(edit clumsy, [])
-  expect of(clumsy, 99).map(outcome => outcome.marks()) == [:honest, :early, :unseen]
+  expect of(clumsy, 99).map(outcome => outcome.stars()) == [:honest, :early, :unseen]
 }
 
 test "a quiet trip through The Wide Lane sets no dog barking, and earns four stars" {
@@ -39,7 +39,7 @@ test "a family that barges through Two Ways Round is seen, and all six arrive wi
   night = farms.two_ways()
   trip = guided(night, hurrying(night).path, steps_a_second: each(30, 60, 144))
   expect trip.count_at_water() == 6
-  expect of(trip, night.sunrise).map(outcome => outcome.marks()) == [:honest, :early]
+  expect of(trip, night.sunrise).map(outcome => outcome.stars()) == [:honest, :early]
 }
 
 test "waking a farmer costs no star if his light falls on nobody" {
@@ -51,5 +51,5 @@ test "waking a farmer costs no star if his light falls on nobody" {
   var trip = Trip(land, at(500.0, 500.0), 1)
   follow(edit trip, [])
   expect trip.watch.lanterns().size == 1
-  expect of(trip, 99).map(outcome => outcome.marks()) == [:honest, :early, :unseen]
+  expect of(trip, 99).map(outcome => outcome.stars()) == [:honest, :early, :unseen]
 }

@@ -52,13 +52,13 @@ spec fn is_zuri_at_the_water(trip: Trip) -> Bool {
 
 spec fn forgets_nothing(before: Trip, after: Trip) -> Bool {
   after.hives.size == before.hives.size
-    and after.crops.size == before.crops.size
+    and after.melons.size == before.melons.size
     and after.trail.footprints.size >= before.trail.footprints.size
     and (every i, hive in before.hives {
       if hive.is_disturbed() { after.hives[i].is_disturbed() }
     })
-    and (every i, crop in before.crops {
-      if crop.is_eaten { after.crops[i].is_eaten }
+    and (every i, melon in before.melons {
+      if melon.is_taken { after.melons[i].is_taken }
     })
     and every i, print in before.trail.footprints { identical(after.trail.footprints[i], print) }
 }

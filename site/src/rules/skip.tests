@@ -45,8 +45,8 @@ test "a skip saves no star: a straggler still takes his melon, and the sun still
   var trip = trip_among(row, 7, temptations: [at(1790.0, 500.0)])
   walk_until(edit trip, heading_for(2400.0, 500.0, is_rumbling: true), now => is_allowed(now))
   sunrise = trip.seconds.ceil().to_int_clamped()
-  expect trip.crops_eaten() == 0
-  expect outcome.of(skipped(trip), sunrise).map(it => it.marks()) == [:quiet, :unseen]
+  expect trip.melons_taken() == 0
+  expect outcome.of(skipped(trip), sunrise).map(it => it.stars()) == [:quiet, :unseen]
 }
 
 test "a skip of a trip that's over changes nothing" {

@@ -1,4 +1,4 @@
-// The ripe crops that grow within a trunk's length of the lanes.
+// The ripe melons that grow within a trunk's length of the lanes.
 import ./elephant { Elephant, Intent }
 import ./vector { Vector }
 
@@ -7,9 +7,9 @@ pub const commanding_hush = 0.5
 
 const sidling_speed = 58.0
 
-pub data Crop { place: Vector, is_eaten: Bool = false }
+pub data Melon { place: Vector, is_taken: Bool = false }
 
-// A calf smells a crop from further off than an adult does.
+// A calf smells a melon from further off than an adult does.
 fn lure_range(elephant: Elephant) -> F64 {
   if elephant.member.is_calf { 140.0 } else { 112.0 }
 }
@@ -22,12 +22,12 @@ pub fn is_within_reach(elephant: Elephant, place: Vector) -> Bool {
   out_of_reach_by(elephant, place) < 0.0
 }
 
-// The nearest crop that's close enough to tempt it.
-pub fn noticed(elephant: Elephant, crops: [Crop]) -> Int? {
+// The nearest melon that's close enough to tempt it.
+pub fn noticed(elephant: Elephant, melons: [Melon]) -> Int? {
   var found: Int? = none, nearest = lure_range(elephant)
-  for index, crop in crops {
-    distance = elephant.position.distance_to(crop.place)
-    if not crop.is_eaten and distance < nearest {
+  for index, melon in melons {
+    distance = elephant.position.distance_to(melon.place)
+    if not melon.is_taken and distance < nearest {
       found = index
       nearest = distance
     }
@@ -37,7 +37,7 @@ pub fn noticed(elephant: Elephant, crops: [Crop]) -> Int? {
 }
 
 // It slows as it gets close, so that a careful thief needn't touch the wire.
-pub fn sidle(elephant: Elephant, crop: Crop) -> Intent {
-  speed = (out_of_reach_by(elephant, crop.place) * 3.0 + 12.0).clamp(0.0, sidling_speed)
-  Intent { aim: crop.place, speed }
+pub fn sidle(elephant: Elephant, melon: Melon) -> Intent {
+  speed = (out_of_reach_by(elephant, melon.place) * 3.0 + 12.0).clamp(0.0, sidling_speed)
+  Intent { aim: melon.place, speed }
 }

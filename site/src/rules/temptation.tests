@@ -2,46 +2,46 @@ import ./trip { Trip }
 import ./vector { at }
 import ./walks { heading_for, trip_among, walk_for, walk_to, walk_until }
 
-// The family walks east along y = 500, and a crop grows at (1000, `fence_y` + 24).
-fn past_a_crop(fence_y: F64) -> Trip {
+// The family walks east along y = 500, and a melon grows at (1000, `fence_y` + 24).
+fn past_a_melon(fence_y: F64) -> Trip {
   trip_among([[at(700.0, fence_y), at(1300.0, fence_y)]], 4, temptations: [at(1000.0, 500.0)])
 }
 
-test "the first calf to pass takes the crop, and the family walks on" {
-  var trip = past_a_crop(590.0)
+test "the first calf to pass takes the melon, and the family walks on" {
+  var trip = past_a_melon(590.0)
   walk_to(edit trip, 1900.0, 500.0)
-  expect trip.crops_eaten() == 1 and trip.trail.count(:took_a_crop, :tumbo) == 1
+  expect trip.melons_taken() == 1 and trip.trail.count(:took_a_melon, :tumbo) == 1
   expect trip.hives_disturbed() == 0
   expect trip.minds.all(mind => mind.mood == :following)
 }
 
-test "a crop tempts nobody who's given it a wide berth" {
-  var trip = past_a_crop(630.0)
+test "a melon tempts nobody who's given it a wide berth" {
+  var trip = past_a_melon(630.0)
   walk_to(edit trip, 1900.0, 500.0)
-  expect trip.crops_eaten() == 0
+  expect trip.melons_taken() == 0
 }
 
-test "a rumble gets the family past a crop" {
-  var trip = past_a_crop(590.0)
+test "a rumble gets the family past a melon" {
+  var trip = past_a_melon(590.0)
   walk_to(edit trip, 1900.0, 500.0, is_rumbling: true)
-  expect trip.crops_eaten() == 0
+  expect trip.melons_taken() == 0
 }
 
 test "a rumble calls off a calf that's already reaching" {
-  var trip = past_a_crop(590.0)
+  var trip = past_a_melon(590.0)
   walk_until(edit trip, heading_for(1900.0, 500.0), now => now.minds[1].mood == :tempted(0))
   walk_for(edit trip, 1, heading_for(1900.0, 500.0))
   expect trip.minds[1].mood == :tempted(0)
   walk_to(edit trip, 1900.0, 500.0, is_rumbling: true)
-  expect trip.crops_eaten() == 0
+  expect trip.melons_taken() == 0
 }
 
-test "the nearest crop that's still there is the one that tempts" {
-  crops = [
-    Crop { place: at(0.0, 120.0) },
-    Crop { place: at(0.0, 50.0), is_eaten: true },
-    Crop { place: at(0.0, -115.0) },
+test "the nearest melon that's still there is the one that tempts" {
+  melons = [
+    Melon { place: at(0.0, 120.0) },
+    Melon { place: at(0.0, 50.0), is_taken: true },
+    Melon { place: at(0.0, -115.0) },
   ]
-  expect noticed(Elephant(:pili, Vector {}), crops) == 2
-  expect noticed(Elephant(:neema, Vector {}), crops) is none
+  expect noticed(Elephant(:pili, Vector {}), melons) == 2
+  expect noticed(Elephant(:neema, Vector {}), melons) is none
 }

@@ -6,7 +6,7 @@ import ./vector { Vector, toward }
 pub table Mishap | noun: Str {
   nudged_a_wire  | "nudge"
   took_fright    | "fright"
-  took_a_crop    | "melon"
+  took_a_melon   | "melon"
   was_seen       | "sighting"
 }
 

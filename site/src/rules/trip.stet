@@ -7,7 +7,7 @@ import ./land { Land }
 import ./mind { Mind, Scene }
 import ./nudge { Strength, spread }
 import ./refuge
-import ./temptation { Crop }
+import ./temptation { Melon }
 import ./trail { Incident, Mishap, Trail }
 import ./vector { Vector, approach, at }
 import ./watch { Noise, Watch, answered, is_lit_by, kept_to_their_yards }
@@ -32,7 +32,7 @@ pub type Trip {
   pub readonly herd: List<Elephant>,
   pub readonly minds: List<Mind>,
   pub readonly hives: List<Hive>,
-  pub readonly crops: List<Crop>,
+  pub readonly melons: List<Melon>,
   pub readonly watch: Watch,
   pub readonly trail: Trail = Trail(),
   pub readonly hush: F64 = 0.0,
@@ -62,7 +62,7 @@ pub fn Trip.new(take land: Land, start: Vector, size: HerdSize) -> Trip {
     herd,
     minds: List.filled(size, Mind {}),
     hives: List.filled(land.fence.wires.size, Hive()),
-    crops: land.crops.map(place => Crop { place }),
+    melons: land.melons.map(place => Melon { place }),
     watch: Watch(land),
     next_nudges: List.filled(size, 0.0),
     land,
@@ -77,7 +77,7 @@ pub fn Trip.count_at_water(self) -> Size {
 
 pub fn Trip.hives_disturbed(self) -> Size { @hives.count(hive => hive.is_disturbed()) }
 
-pub fn Trip.crops_eaten(self) -> Size { @crops.count(crop => crop.is_eaten) }
+pub fn Trip.melons_taken(self) -> Size { @melons.count(melon => melon.is_taken) }
 
 fn Trip.noise(self) -> Noise {
   Noise {
@@ -100,7 +100,7 @@ pub fn Trip.advance(edit self, order: Order, seconds: F64) {
 
   // The stars are judged by these: the clock counts every step, and a melon stays taken.
   claim if not old @is_over() { identical(@seconds, old @seconds + seconds) }
-  claim stay_eaten(old @crops, @crops)
+  claim stay_taken(old @melons, @melons)
 
   // Footprints are only ever added, and only where the family walks.
   claim @trail.goes_on_from(old @trail, @herd, @seconds)
@@ -185,18 +185,18 @@ fn walk_all(land: Land, edit herd: List<Elephant>, intents: [Intent], seconds: F
 fn Trip.change_minds(edit self, seconds: F64) {
   claim @trail.sightings() == old @trail.sightings()
   claim took_fright_or_comfort(old self, @minds)
-  claim stay_eaten(old @crops, @crops)
+  claim stay_taken(old @melons, @melons)
 
   swarms = hives.swarms(@hives, @land.fence)
   lanterns = @watch.lanterns()
   for place in 1..@herd.size {
     before = @minds[place].mood
-    scene = Scene { land: @land, herd: @herd, swarms, lanterns, crops: @crops, hush: @hush }
+    scene = Scene { land: @land, herd: @herd, swarms, lanterns, melons: @melons, hush: @hush }
     @minds[place] = @minds[place].after(seconds, scene, place)
     if before != :startled and @minds[place].mood == :startled { @note(:took_fright, place) }
-    if @minds[place].prize() is some(crop) {
-      @crops[crop].is_eaten = true
-      @note(:took_a_crop, place)
+    if @minds[place].prize() is some(melon) {
+      @melons[melon].is_taken = true
+      @note(:took_a_melon, place)
     }
   }
 }
@@ -214,7 +214,7 @@ fn Trip.intent_of(self, place: Size, order: Order) -> Intent {
   match @minds[place].mood {
     :startled => mind.bolt(@land, @herd, elephant)
     :sheltering => mind.shelter(@land, @herd, elephant)
-    :tempted(crop) | :tugging(crop) => temptation.sidle(elephant, @crops[crop])
+    :tempted(melon) | :tugging(melon) => temptation.sidle(elephant, @melons[melon])
     :following | :wary => {
       following.drink(@land, @herd, place)
         else following.track(@land, elephant, @herd[place - 1], @hush)
@@ -343,9 +343,9 @@ spec fn Trip.has_missed_nobody(self) -> Bool {
   if @is_anyone_lit() { @trail.sightings() > 0 }
 }
 
-spec fn stay_eaten(before: [Crop], after: [Crop]) -> Bool {
-  after.size == before.size and every i, crop in before {
-    if crop.is_eaten { after[i].is_eaten }
+spec fn stay_taken(before: [Melon], after: [Melon]) -> Bool {
+  after.size == before.size and every i, melon in before {
+    if melon.is_taken { after[i].is_taken }
   }
 }
 

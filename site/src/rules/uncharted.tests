@@ -26,7 +26,7 @@ fn earns_four_stars(chance: Night, care: F64) -> Bool {
     trip.advance(Order { ..guide.next_order(trip), is_rumbling }, longest_step)
   }
 
-  outcome.of(trip, chance.sunrise).map(result => result.marks().size) == 4
+  outcome.of(trip, chance.sunrise).map(result => result.stars().size) == 4
 }
 
 test "rumbling only where it's needed earns four stars" {

@@ -1,6 +1,6 @@
 // How the page puts a trip into words.
 import ./family { Member }
-import ./outcome { Mark, Outcome }
+import ./outcome { Star, Outcome }
 import ./temptation
 import ./trail { Incident, Mishap, Trail }
 import ./trip { Trip }
@@ -51,7 +51,7 @@ pub fn news(trip: Trip) -> Text? {
     name = incident.member.called
     match incident.mishap {
       :nudged_a_wire => return "{name} nudged a wire, and the bees are out."
-      :took_a_crop => return "{name} made off with a melon."
+      :took_a_melon => return "{name} made off with a melon."
       :took_fright | :was_seen => {}
     }
   }
@@ -111,10 +111,10 @@ pub fn verdict(outcome: Outcome) -> Str {
   "Not a bee stirred."
 }
 
-pub fn account_of(mark: Mark, outcome: Outcome) -> Text {
-  match mark {
+pub fn account_of(star: Star, outcome: Outcome) -> Text {
+  match star {
     :quiet => "{counted(outcome.hives_disturbed, "hive", "hives")} disturbed"
-    :honest => "{counted(outcome.crops_eaten, "melon", "melons")} taken"
+    :honest => "{counted(outcome.melons_taken, "melon", "melons")} taken"
     :early => "Arrived at {clock(outcome.seconds)}, with sunrise at {clock(outcome.sunrise)}"
     :unseen if outcome.sightings == 0 => "Nobody was seen"
     :unseen => "{outcome.sightings.with_noun("sighting", "sightings")} by lantern light"

@@ -16,7 +16,7 @@ test "the news follows a melon from the first sniff, and then goes quiet" {
   order = heading_for(1900.0, 500.0)
   walk_until(edit trip, order, now => news(now) is not none)
   expect news(trip) == "Tumbo smells a melon. Rumble!" and doing(trip, 1) == :tempted
-  walk_until(edit trip, order, now => now.crops_eaten() == 1)
+  walk_until(edit trip, order, now => now.melons_taken() == 1)
   expect news(trip) == "Tumbo made off with a melon."
   walk_for(edit trip, 5, order)
   expect news(trip) is none
