@@ -38,8 +38,8 @@ view Family() {
   <section class="family panel">
     <h1>{game.chapter.title}</h1>
     <ul aria-label="The family">
-      for place, elephant in game.trip.herd key place {
-        doing = words.doing(game.trip, place)
+      for rank, elephant in game.trip.herd key rank {
+        doing = words.doing(game.trip, rank)
         <li class="is-{doing.name}" class.calf={elephant.member.is_calf}>
           <b>{elephant.member.called}</b> " " <span>{doing.label}</span>
         </li>

@@ -5,7 +5,7 @@ import extra/zoomable { Zoomable }
 import ./art/chart { Chart, Symbol }
 import ./game
 import ./rules/family { Member }
-import ./rules/outcome { Star, Outcome }
+import ./rules/outcome { Outcome, Star }
 import ./rules/vector { at }
 import ./rules/words
 

@@ -176,9 +176,9 @@ fn draw_tracks(pen: Pen, chart: Chart) {
     walker.member == print.member and any other in walkers { identical(other, walker) }
   }
 
-  for place, elephant in walkers {
+  for index, elephant in walkers {
     invariant every print in chart.trip.trail.footprints {
-      if chart.is_finished() and any done in 0..place { walkers[done].member == print.member } {
+      if chart.is_finished() and any done in 0..index { walkers[done].member == print.member } {
         draw_footprint(print: print) called
       }
     }

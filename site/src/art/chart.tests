@@ -53,10 +53,10 @@ test "the map of a long trip through the village has every footprint and every h
   // The map first appears with everyone's tracks, which is also how it's saved.
   map = MapReader(tab, trip.land)
   expect_prints_and_hives(map, trip, trip.trail.footprints)
-  for place, elephant in trip.herd {
+  for rank, elephant in trip.herd {
     tab.click(css("button", showing: elephant.member.called))
     prints = trip.trail.footprints.filter(print => print.member == elephant.member)
-    expect tracks(tab)[place].starts_with("{prints.size} footprints")
+    expect tracks(tab)[rank].starts_with("{prints.size} footprints")
     expect_prints_and_hives(map, trip, prints)
   }
 }
@@ -91,8 +91,8 @@ test "the map of a rush through Two Ways Round has both farmers' walks, and each
   }
 
   expect_prints_and_hives(map, trip, trip.trail.footprints)
-  for place, line in tracks(tab) {
-    count = sightings.count(sighting => Int(sighting.member) == place)
+  for rank, line in tracks(tab) {
+    count = sightings.count(sighting => Int(sighting.member) == rank)
     expect if count == 0 {
       not line.contains("sighting")
     } else {

@@ -26,9 +26,9 @@ pub fn draw_herd(pen: Pen, trip: Trip, time: F64) {
 
   // The calves are drawn last, so that one who's pressed against an adult isn't hidden.
   for is_calf in [false, true] {
-    for place, elephant in trip.herd {
+    for rank, elephant in trip.herd {
       if elephant.member.is_calf != is_calf { continue }
-      draw_elephant(pen, elephant, pose_of(trip, place, time + F64(place) * 1.7))
+      draw_elephant(pen, elephant, pose_of(trip, rank, time + F64(rank) * 1.7))
     }
   }
 }
@@ -42,10 +42,10 @@ fn draw_elephant(pen: Pen, elephant: Elephant, pose: Pose) {
   })
 }
 
-fn pose_of(trip: Trip, place: Size, time: F64) -> Pose {
-  (elephant, mood) = (trip.herd[place], trip.minds[place].mood)
+fn pose_of(trip: Trip, rank: Size, time: F64) -> Pose {
+  (elephant, mood) = (trip.herd[rank], trip.minds[rank].mood)
   gait = (elephant.distance_walked / stride_of(elephant.member) * pi * 0.7).sin()
-  alarm = if mood == :startled { 1.0 } else if place == 0 { trip.hush } else { 0.0 }
+  alarm = if mood == :startled { 1.0 } else if rank == 0 { trip.hush } else { 0.0 }
   flare = 0.35 + 0.2 * (time * 1.9).sin() + alarm * (0.55 + 0.1 * (time * 22.0).sin())
   trunk_tip = match mood {
     :tempted(melon) | :tugging(melon) => reaching_for(elephant, trip.melons[melon].place)

@@ -8,8 +8,8 @@ import ../rules/trip { Trip }
 import ../rules/vector { Vector, at }
 
 pub fn draw(pen: Pen, trip: Trip) {
-  for place, elephant in trip.herd {
-    match trip.minds[place].mood {
+  for rank, elephant in trip.herd {
+    match trip.minds[rank].mood {
       :startled => draw_fright(pen, trip, elephant)
       :tempted(_) | :tugging(_) => draw_melon(pen, draw_thought(pen, elephant), 0.4, 9.0)
       else => if trip.seconds == 0.0 { draw_name(pen, elephant) }

@@ -50,7 +50,7 @@ fn shake(edit felt: List<Int>, wires: [Wire], wire: Int, strength: Int) {
   }
 }
 
-fn Account.nudge(edit self, wires: [Wire], wire: Int, place: Int, elephant: Elephant) {
+fn Account.nudge(edit self, wires: [Wire], wire: Int, rank: Int, elephant: Elephant) {
   var felt = List.filled(wires.size, 0)
   strength = 20.0 + elephant.member.radius * 1.5 + elephant.speed * 0.4
   shake(edit felt, wires, wire, strength.to_int_clamped(0, 100))
@@ -59,34 +59,34 @@ fn Account.nudge(edit self, wires: [Wire], wire: Int, place: Int, elephant: Elep
     if share >= 30 { @are_roused[index] = true }
   }
 
-  @walkers[place].nudges += 1
-  @walkers[place].may_nudge_at = @seconds + 1.5
+  @walkers[rank].nudges += 1
+  @walkers[rank].may_nudge_at = @seconds + 1.5
 }
 
-fn Account.watch_for_rubbing(edit self, wires: [Wire], place: Int, elephant: Elephant) {
-  if elephant.speed <= 2.0 or @seconds < @walkers[place].may_nudge_at { return }
+fn Account.watch_for_rubbing(edit self, wires: [Wire], rank: Int, elephant: Elephant) {
+  if elephant.speed <= 2.0 or @seconds < @walkers[rank].may_nudge_at { return }
   var touched: Int? = none, nearest = elephant.member.radius
   for index, wire in wires {
     gap = wire.line.distance_to(elephant.position)
     if gap < nearest { (touched, nearest) = (index, gap) }
   }
 
-  if touched is some(wire) { @nudge(wires, wire, place, elephant) }
+  if touched is some(wire) { @nudge(wires, wire, rank, elephant) }
 }
 
-fn Account.watch_for_bumps(edit self, wires: [Wire], place: Int, elephant: Elephant) {
+fn Account.watch_for_bumps(edit self, wires: [Wire], rank: Int, elephant: Elephant) {
   for index, wire in wires {
     if wire.line.distance_to(elephant.position) >= elephant.member.radius { continue }
-    was_clear = wire.line.distance_to(@walkers[place].position) >= elephant.member.radius
-    if was_clear and not @are_roused[index] { @nudge(wires, index, place, elephant) }
+    was_clear = wire.line.distance_to(@walkers[rank].position) >= elephant.member.radius
+    if was_clear and not @are_roused[index] { @nudge(wires, index, rank, elephant) }
 
     // Whatever the rules for nudging are, a wire that has been touched has a disturbed hive.
     expect @shakes[index] >= 30
   }
 }
 
-fn Account.watch_the_ground(edit self, place: Int, elephant: Elephant, new_prints: [Footprint]) {
-  edit walker = @walkers[place]
+fn Account.watch_the_ground(edit self, rank: Int, elephant: Elephant, new_prints: [Footprint]) {
+  edit walker = @walkers[rank]
   walker.distance += walker.position.distance_to(elephant.position)
   walker.position = elephant.position
   for print in new_prints.filter(print => print.member == elephant.member) {
@@ -108,8 +108,8 @@ fn Account.watch_the_farmers(edit self, trip: Trip, seconds: F64) {
     expect lanterns.size == trip.land.fields.count(field => field.planting == :homestead)
   }
 
-  for place, elephant in trip.herd {
-    edit walker = @walkers[place]
+  for rank, elephant in trip.herd {
+    edit walker = @walkers[rank]
     is_lit = lanterns.any(lantern => lantern.distance_to(elephant.position) < 150.0)
     if is_lit and not walker.is_lit { walker.sightings += 1 }
     walker.is_lit = is_lit
@@ -124,14 +124,14 @@ fn Account.step(edit self, edit trip: Trip, order: Order, seconds: F64) {
   trip.advance(order, seconds)
   @seconds += seconds
   @watch_the_farmers(trip, seconds)
-  for place, elephant in trip.herd { @watch_for_rubbing(trip.land.fence.wires, place, elephant) }
-  for place, elephant in trip.herd {
-    @watch_for_bumps(trip.land.fence.wires, place, elephant)
-    @watch_the_ground(place, elephant, trip.trail.footprints[@prints_seen..])
+  for rank, elephant in trip.herd { @watch_for_rubbing(trip.land.fence.wires, rank, elephant) }
+  for rank, elephant in trip.herd {
+    @watch_for_bumps(trip.land.fence.wires, rank, elephant)
+    @watch_the_ground(rank, elephant, trip.trail.footprints[@prints_seen..])
 
     // No calf is left running for long.
-    edit walker = @walkers[place]
-    is_startled = trip.minds[place].mood == :startled
+    edit walker = @walkers[rank]
+    is_startled = trip.minds[rank].mood == :startled
     walker.startled_for = if is_startled { walker.startled_for + seconds } else { 0.0 }
     expect walker.startled_for < 8.0
   }
@@ -182,8 +182,8 @@ test "the hives, the footprints and the calves of a clumsy trip agree with an on
     expect trip.trail.sightings() > 0
   }
 
-  for place, walker in account.walkers {
-    member = trip.herd[place].member
+  for rank, walker in account.walkers {
+    member = trip.herd[rank].member
     expect trip.trail.strides_by(member) == walker.prints
     expect trip.trail.count(:nudged_a_wire, member) == walker.nudges
     expect trip.trail.count(:was_seen, member) == walker.sightings

@@ -1,4 +1,5 @@
 // The family, in the order that they walk. A small herd is the first few of them.
+// An elephant's `rank` is where it comes in the line, from 0. A `place` is a spot on the ground.
 
 // Each touches whatever is within its radius. A calf's `cheek` is how far ahead of the one in front
 // it aims, which is how badly it cuts a corner.

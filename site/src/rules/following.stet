@@ -1,4 +1,4 @@
-// How each elephant keeps its place in the line. `hush` is how strongly the leader is rumbling,
+// How each elephant keeps in line. `hush` is how strongly the leader is rumbling,
 // from 0 to 1.
 import ./elephant { Elephant, Intent }
 import ./land { Land }
@@ -46,26 +46,26 @@ fn go_round(land: Land, follower: Elephant, goal: Vector, speed: F64) -> Intent 
 }
 
 // Once the leader is in the river, the others fan out on either side of her as they come down.
-pub fn drink(land: Land, herd: [Elephant], place: Size) -> Intent? {
-  (leader, follower) = (herd[0].position, herd[place].position)
+pub fn drink(land: Land, herd: [Elephant], rank: Size) -> Intent? {
+  (leader, follower) = (herd[0].position, herd[rank].position)
   if not land.is_at_water(leader) or not land.is_at_water(follower + at(shore_width, 0.0)) {
     return none
   }
 
-  side = if place % 2 == 0 { 1.0 } else { -1.0 }
-  y = land.confine(leader + at(0.0, side * F64((place + 1) / 2) * drinking_space)).y
+  side = if rank % 2 == 0 { 1.0 } else { -1.0 }
+  y = land.confine(leader + at(0.0, side * F64((rank + 1) / 2) * drinking_space)).y
   spot = at(land.bank_at(y) + 60.0, y)
-  if follower.distance_to(spot) < 14.0 { return herd[place].stand_still() }
+  if follower.distance_to(spot) < 14.0 { return herd[rank].stand_still() }
   Intent { aim: spot, speed: walking_speed }
 }
 
 // How the others push an elephant aside when they stand too close. Nobody pushes the leader.
-pub fn jostle(herd: [Elephant], place: Size) -> Vector {
+pub fn jostle(herd: [Elephant], rank: Size) -> Vector {
   var shove = Vector {}
-  if place == 0 { return shove }
+  if rank == 0 { return shove }
   for other in herd {
-    away = herd[place].position - other.position
-    overlap = (herd[place].member.radius + other.member.radius) * 1.1 - away.length()
+    away = herd[rank].position - other.position
+    overlap = (herd[rank].member.radius + other.member.radius) * 1.1 - away.length()
     if overlap > 0.0 { shove += away.with_length(min(overlap * 5.0, 70.0)) }
   }
 

@@ -37,17 +37,17 @@ pub data Scene {
   hush: F64,
 }
 
-pub fn Mind.after(self, seconds: F64, scene: Scene, place: Size) -> Mind {
+pub fn Mind.after(self, seconds: F64, scene: Scene, rank: Size) -> Mind {
   claim (result.mood == :startled) == is_afraid(
     @mood,
-    scene.herd[place],
+    scene.herd[rank],
     scene.herd,
     scene.land,
     scene.swarms,
-    is_lit_by(scene.lanterns, scene.herd[place].position),
+    is_lit_by(scene.lanterns, scene.herd[rank].position),
   )
 
-  mood = @next_mood(scene, place)
+  mood = @next_mood(scene, rank)
   if mood == @mood { Mind { mood, seconds: @seconds + seconds } } else { Mind { mood } }
 }
 
@@ -75,8 +75,8 @@ pub spec fn is_afraid(
   }
 }
 
-fn Mind.next_mood(self, scene: Scene, place: Size) -> Mood {
-  elephant = scene.herd[place]
+fn Mind.next_mood(self, scene: Scene, rank: Size) -> Mood {
+  elephant = scene.herd[rank]
   match @mood {
     :following | :tempted(_) | :tugging(_) if takes_fright(elephant, scene) => :startled
     :following | :tempted(_) | :tugging(_) if scene.hush > commanding_hush => :following

@@ -3,10 +3,10 @@ import ./trip { Order }
 import ./vector { at }
 import ./walks { heading_for, trip_among, walk_for, walk_until }
 
-fn mood_after(mind: Mind, rows: List<List<Vector>>, swarms: [Vector], place: Size) -> Mood {
+fn mood_after(mind: Mind, rows: List<List<Vector>>, swarms: [Vector], rank: Size) -> Mood {
   land = Land(at(2000.0, 1000.0), rows: rows)
   herd = [Elephant(:zuri, at(545.0, 500.0)), Elephant(:tumbo, at(500.0, 500.0))]
-  mind.after(0.1, Scene { land, herd, swarms, lanterns: [], melons: [], hush: 0.0 }, place).mood
+  mind.after(0.1, Scene { land, herd, swarms, lanterns: [], melons: [], hush: 0.0 }, rank).mood
 }
 
 test "bees startle a calf that's near them, but not an adult" {
@@ -21,7 +21,7 @@ test "an adult is a comfort only on the same side of the wire" {
   expect mood_after(startled, [[at(520.0, 400.0), at(520.0, 600.0)]], [], 1) == :startled
 }
 
-test "a startled calf runs to the nearer adult, and then goes back to its place in line" {
+test "a startled calf runs to the nearer adult, and then goes back into line" {
   var trip = trip_among([[at(900.0, 300.0), at(900.0, 700.0)]], 3)
   walk_until(edit trip, heading_for(1000.0, 500.0), now => now.minds[1].mood == :startled)
 

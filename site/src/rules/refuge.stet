@@ -4,7 +4,7 @@ import ./land { Land }
 import ./route { Route, is_open }
 import ./vector { Vector }
 
-// `adult` is a place in the herd.
+// `adult` is her rank in the line.
 pub data Refuge { adult: Size, route: Route }
 
 // The adult with the shortest walk from `from`. One who's close by, but behind a fence, is as far

@@ -40,7 +40,7 @@ pub type Trip {
   next_nudges: List<F64>,
 }
   claim 1 <= @herd.size <= Member.all.size
-  claim every place, elephant in @herd { elephant.member == Member.all[place] }
+  claim every rank, elephant in @herd { elephant.member == Member.all[rank] }
   claim @minds.size == @herd.size and @next_nudges.size == @herd.size
   claim @hives.size == @land.fence.wires.size
   // However long the trip, every stride that anyone has taken has left a footprint.
@@ -109,9 +109,9 @@ pub fn Trip.advance(edit self, order: Order, seconds: F64) {
   claim if not old @is_over() { took_fright_or_comfort(old self, @minds) }
 
   // Whatever the player does, a startled calf's step is toward the nearest adult that it can reach.
-  claim every place in 1..@herd.size {
-    if not old @is_over() and @minds[place].mood == :startled {
-      ran_for_refuge(@land, old @herd, @herd, place, seconds)
+  claim every rank in 1..@herd.size {
+    if not old @is_over() and @minds[rank].mood == :startled {
+      ran_for_refuge(@land, old @herd, @herd, rank, seconds)
     }
   }
 
@@ -120,15 +120,15 @@ pub fn Trip.advance(edit self, order: Order, seconds: F64) {
   claim shaken_only_by(@herd, @land, old @hives, @hives)
 
   // Whoever moves against a wire does nudge it, unless it has only just nudged one.
-  claim every place, elephant in @herd {
-    if not old @is_over() and elephant.is_moving() and @seconds >= (old @next_nudges)[place] {
+  claim every rank, elephant in @herd {
+    if not old @is_over() and elephant.is_moving() and @seconds >= (old @next_nudges)[rank] {
       has_nudged(elephant, @land, @hives)
     }
   }
 
   // Nobody gets away with coming up against a wire, however they got there.
-  claim every place, elephant in @herd {
-    roused_what_it_met((old @herd)[place], elephant, @land, old @hives, @hives)
+  claim every rank, elephant in @herd {
+    roused_what_it_met((old @herd)[rank], elephant, @land, old @hives, @hives)
   }
 
   // The farmers hear every step, and none leaves his homestead or crosses a wire.
@@ -150,14 +150,14 @@ pub fn Trip.advance(edit self, order: Order, seconds: F64) {
   }
 
   @change_minds(seconds)
-  intents = List.filled_by(@herd.size, place => @intent_of(place, order))
+  intents = List.filled_by(@herd.size, rank => @intent_of(rank, order))
   before = copy @herd
   lanterns_before = @watch.lanterns()
   walk_all(@land, edit @herd, intents, seconds)
 
   // This is quicker to prove here than after the rest of the step.
-  prove every place in 1..@herd.size {
-    if @minds[place].mood == :startled { ran_for_refuge(@land, before, @herd, place, seconds) }
+  prove every rank in 1..@herd.size {
+    if @minds[rank].mood == :startled { ran_for_refuge(@land, before, @herd, rank, seconds) }
   }
 
   @trail.track_all(@herd, @seconds)
@@ -171,14 +171,14 @@ pub fn Trip.advance(edit self, order: Order, seconds: F64) {
 fn walk_all(land: Land, edit herd: List<Elephant>, intents: [Intent], seconds: F64) {
   proved require herd.size == intents.size <= Member.all.size
   claim stayed_together(land, old herd, herd)
-  claim every place in 1..herd.size {
-    took_a_step(land, old herd, herd, place, intents[place], seconds)
+  claim every rank in 1..herd.size {
+    took_a_step(land, old herd, herd, rank, intents[rank], seconds)
   }
 
-  for place in 0..herd.size {
-    shove = following.jostle(herd, place)
-    agility = if place == 0 { ponderous } else { nimble }
-    herd[place].walk(land, intents[place], agility, shove, seconds)
+  for rank in 0..herd.size {
+    shove = following.jostle(herd, rank)
+    agility = if rank == 0 { ponderous } else { nimble }
+    herd[rank].walk(land, intents[rank], agility, shove, seconds)
   }
 }
 
@@ -189,35 +189,35 @@ fn Trip.change_minds(edit self, seconds: F64) {
 
   swarms = hives.swarms(@hives, @land.fence)
   lanterns = @watch.lanterns()
-  for place in 1..@herd.size {
-    before = @minds[place].mood
+  for rank in 1..@herd.size {
+    before = @minds[rank].mood
     scene = Scene { land: @land, herd: @herd, swarms, lanterns, melons: @melons, hush: @hush }
-    @minds[place] = @minds[place].after(seconds, scene, place)
-    if before != :startled and @minds[place].mood == :startled { @note(:took_fright, place) }
-    if @minds[place].prize() is some(melon) {
+    @minds[rank] = @minds[rank].after(seconds, scene, rank)
+    if before != :startled and @minds[rank].mood == :startled { @note(:took_fright, rank) }
+    if @minds[rank].prize() is some(melon) {
       @melons[melon].is_taken = true
-      @note(:took_a_melon, place)
+      @note(:took_a_melon, rank)
     }
   }
 }
 
-fn Trip.intent_of(self, place: Size, order: Order) -> Intent {
+fn Trip.intent_of(self, rank: Size, order: Order) -> Intent {
   // Whatever the player does, a startled calf makes for the nearest adult that it can reach.
-  claim if place > 0 and @minds[place].mood == :startled {
-    if refuge.nearest(@land, @herd, @herd[place].position) is some(safety) {
+  claim if rank > 0 and @minds[rank].mood == :startled {
+    if refuge.nearest(@land, @herd, @herd[rank].position) is some(safety) {
       identical(result.aim, safety.route.stops[1]) and result.speed == mind.bolting_speed > 0.0
     }
   }
 
-  elephant = @herd[place]
-  if place == 0 { return following.lead(elephant, order.aim, @hush) }
-  match @minds[place].mood {
+  elephant = @herd[rank]
+  if rank == 0 { return following.lead(elephant, order.aim, @hush) }
+  match @minds[rank].mood {
     :startled => mind.bolt(@land, @herd, elephant)
     :sheltering => mind.shelter(@land, @herd, elephant)
     :tempted(melon) | :tugging(melon) => temptation.sidle(elephant, @melons[melon])
     :following | :wary => {
-      following.drink(@land, @herd, place)
-        else following.track(@land, elephant, @herd[place - 1], @hush)
+      following.drink(@land, @herd, rank)
+        else following.track(@land, elephant, @herd[rank - 1], @hush)
     }
   }
 }
@@ -225,61 +225,61 @@ fn Trip.intent_of(self, place: Size, order: Order) -> Intent {
 fn Trip.brush_all_wires(edit self) {
   claim @trail.sightings() == old @trail.sightings()
   claim shaken_only_by(@herd, @land, old @hives, @hives) and were_only_sent_to(old @hives, @hives)
-  claim every place, elephant in @herd {
-    if elephant.is_moving() and @seconds >= (old @next_nudges)[place] {
+  claim every rank, elephant in @herd {
+    if elephant.is_moving() and @seconds >= (old @next_nudges)[rank] {
       has_nudged(elephant, @land, @hives)
     }
   }
 
-  for place in 0..@herd.size {
-    invariant every later in place..@herd.size {
+  for rank in 0..@herd.size {
+    invariant every later in rank..@herd.size {
       identical(@next_nudges[later], (old @next_nudges)[later])
     }
 
     // A later elephant's nudge takes nothing away from an earlier one's.
-    invariant every done in 0..place {
+    invariant every done in 0..rank {
       if @herd[done].is_moving() and @seconds >= (old @next_nudges)[done] {
         has_nudged(@herd[done], @land, @hives)
       }
     }
 
-    @brush_wires(place)
+    @brush_wires(rank)
   }
 }
 
 // An elephant that walks along a fence nudges the nearest wire every so often.
-fn Trip.brush_wires(edit self, place: Size) {
+fn Trip.brush_wires(edit self, rank: Size) {
   claim shaken_only_by(@herd, @land, old @hives, @hives) and were_only_sent_to(old @hives, @hives)
 
-  if @seconds < @next_nudges[place] or not @herd[place].is_moving() { return }
-  if @herd[place].touched_wire(@land) is some(wire) { @nudge(place, wire) }
+  if @seconds < @next_nudges[rank] or not @herd[rank].is_moving() { return }
+  if @herd[rank].touched_wire(@land) is some(wire) { @nudge(rank, wire) }
 }
 
 fn Trip.bump_all_wires(edit self, before: [Elephant]) {
   proved require before.size == @herd.size
   claim @trail.sightings() == old @trail.sightings()
   claim shaken_only_by(@herd, @land, old @hives, @hives) and were_only_sent_to(old @hives, @hives)
-  claim every place, elephant in @herd {
-    roused_what_it_met(before[place], elephant, @land, old @hives, @hives)
+  claim every rank, elephant in @herd {
+    roused_what_it_met(before[rank], elephant, @land, old @hives, @hives)
   }
 
-  for place in 0..@herd.size {
-    invariant every done in 0..place {
+  for rank in 0..@herd.size {
+    invariant every done in 0..rank {
       roused_what_it_met(before[done], @herd[done], @land, old @hives, @hives)
     }
 
-    @bump_wires(place, before[place])
+    @bump_wires(rank, before[rank])
   }
 }
 
 // Coming up against a wire whose bees are in is always a nudge, even for one who was shoved there,
 // or who has only just nudged another.
-fn Trip.bump_wires(edit self, place: Size, was: Elephant) {
+fn Trip.bump_wires(edit self, rank: Size, was: Elephant) {
   claim @trail.sightings() == old @trail.sightings()
   claim shaken_only_by(@herd, @land, old @hives, @hives) and were_only_sent_to(old @hives, @hives)
-  claim roused_what_it_met(was, @herd[place], @land, old @hives, @hives)
+  claim roused_what_it_met(was, @herd[rank], @land, old @hives, @hives)
 
-  touched = @herd[place].touched_wires(@land)
+  touched = @herd[rank].touched_wires(@land)
   for done, wire in touched {
     invariant were_only_sent_to(old @hives, @hives)
     invariant every met in touched[..done] {
@@ -287,35 +287,35 @@ fn Trip.bump_wires(edit self, place: Size, was: Elephant) {
     }
 
     if not @hives[wire].is_roused() and not was.touched_wires(@land).has(wire) {
-      @nudge(place, wire)
+      @nudge(rank, wire)
     }
   }
 }
 
-fn Trip.nudge(edit self, place: Size, wire: Size) {
-  hives.send_nudge(edit @hives, @land.fence, wire, @herd[place].nudge_strength())
-  @next_nudges[place] = @seconds + nudge_interval
-  @note(:nudged_a_wire, place)
+fn Trip.nudge(edit self, rank: Size, wire: Size) {
+  hives.send_nudge(edit @hives, @land.fence, wire, @herd[rank].nudge_strength())
+  @next_nudges[rank] = @seconds + nudge_interval
+  @note(:nudged_a_wire, rank)
 }
 
 // It's one sighting, however long an elephant stays in the light.
 fn Trip.note_sightings(edit self, before: [Elephant], lanterns_before: [Vector]) {
   proved require before.size == @herd.size
   claim (@trail.sightings() > 0)
-    == (old @trail.sightings() > 0 or any place in 0..@herd.size {
-      @watch.shines_on(@herd[place].position)
-        and not is_lit_by(lanterns_before, before[place].position)
+    == (old @trail.sightings() > 0 or any rank in 0..@herd.size {
+      @watch.shines_on(@herd[rank].position)
+        and not is_lit_by(lanterns_before, before[rank].position)
     })
 
   lanterns = @watch.lanterns()
-  for place in 0..@herd.size {
-    was_lit = is_lit_by(lanterns_before, before[place].position)
-    if is_lit_by(lanterns, @herd[place].position) and not was_lit { @note(:was_seen, place) }
+  for rank in 0..@herd.size {
+    was_lit = is_lit_by(lanterns_before, before[rank].position)
+    if is_lit_by(lanterns, @herd[rank].position) and not was_lit { @note(:was_seen, rank) }
   }
 }
 
-fn Trip.note(edit self, mishap: Mishap, place: Size) {
-  elephant = @herd[place]
+fn Trip.note(edit self, mishap: Mishap, rank: Size) {
+  elephant = @herd[rank]
   @trail.note(Incident {
     mishap,
     member: elephant.member,
@@ -351,14 +351,14 @@ spec fn stay_taken(before: [Melon], after: [Melon]) -> Bool {
 
 spec fn took_fright_or_comfort(before: Trip, minds: [Mind]) -> Bool {
   swarms = hives.swarms(before.hives, before.land.fence)
-  every place in 1..before.herd.size {
-    (minds[place].mood == :startled) == mind.is_afraid(
-      before.minds[place].mood,
-      before.herd[place],
+  every rank in 1..before.herd.size {
+    (minds[rank].mood == :startled) == mind.is_afraid(
+      before.minds[rank].mood,
+      before.herd[rank],
       before.herd,
       before.land,
       swarms,
-      before.watch.shines_on(before.herd[place].position),
+      before.watch.shines_on(before.herd[rank].position),
     )
   }
 }
@@ -367,12 +367,12 @@ spec fn ran_for_refuge(
   land: Land,
   before: [Elephant],
   after: [Elephant],
-  place: Size,
+  rank: Size,
   seconds: F64,
 ) -> Bool {
-  if refuge.nearest(land, before, before[place].position) is some(safety) {
+  if refuge.nearest(land, before, before[rank].position) is some(safety) {
     intent = Intent { aim: safety.route.stops[1], speed: mind.bolting_speed }
-    took_a_step(land, before, after, place, intent, seconds)
+    took_a_step(land, before, after, rank, intent, seconds)
   }
 }
 
@@ -381,12 +381,12 @@ spec fn took_a_step(
   land: Land,
   before: [Elephant],
   after: [Elephant],
-  place: Size,
+  rank: Size,
   intent: Intent,
   seconds: F64,
 ) -> Bool {
-  shove = following.jostle(after[..place] + before[place..], place)
-  identical(after[place], before[place].walked(land, intent, nimble, shove, seconds))
+  shove = following.jostle(after[..rank] + before[rank..], rank)
+  identical(after[rank], before[rank].walked(land, intent, nimble, shove, seconds))
 }
 
 spec fn shaken_only_by(herd: [Elephant], land: Land, before: [Hive], after: [Hive]) -> Bool {

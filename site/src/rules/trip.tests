@@ -151,16 +151,16 @@ test "a nudge leaves alone a fence that stands close behind, but isn't joined" {
 // nearer than `near` is.
 fn startled_among_adults(calf: Member, near: Member, hidden: Member) -> Trip {
   var trip = trip_among([[at(300.0, 770.0), at(1700.0, 770.0)]], 7)
-  for place, member in Member.all {
+  for rank, member in Member.all {
     position = match member {
       _ if member == calf => at(1000.0, 800.0)
       _ if member == near => at(1000.0, 1000.0)
       _ if member == hidden => at(1000.0, 740.0)
-      _ if member.is_calf => at(890.0 - F64(place) * 10.0, 810.0)
+      _ if member.is_calf => at(890.0 - F64(rank) * 10.0, 810.0)
       else => at(1500.0, 800.0)
     }
 
-    trip.herd[place] = Elephant(member, position)
+    trip.herd[rank] = Elephant(member, position)
   }
 
   trip.minds[Int(calf)] = Mind { mood: :startled }

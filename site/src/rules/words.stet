@@ -1,6 +1,6 @@
 // How the page puts a trip into words.
 import ./family { Member }
-import ./outcome { Star, Outcome }
+import ./outcome { Outcome, Star }
 import ./temptation
 import ./trail { Incident, Mishap, Trail }
 import ./trip { Trip }
@@ -25,13 +25,13 @@ pub table Doing | label: Str {
   drinking      | "at the water"
 }
 
-pub fn doing(trip: Trip, place: Size) -> Doing {
-  if trip.land.is_at_water(trip.herd[place].position) { return :drinking }
-  if place == 0 {
+pub fn doing(trip: Trip, rank: Size) -> Doing {
+  if trip.land.is_at_water(trip.herd[rank].position) { return :drinking }
+  if rank == 0 {
     return if trip.hush > temptation.commanding_hush { :rumbling } else { :leading }
   }
 
-  match trip.minds[place].mood {
+  match trip.minds[rank].mood {
     :following | :wary => :following
     :tempted(_) | :tugging(_) => :tempted
     :startled => :startled
@@ -56,10 +56,10 @@ pub fn news(trip: Trip) -> Text? {
     }
   }
 
-  for place, elephant in trip.herd {
+  for rank, elephant in trip.herd {
     name = elephant.member.called
-    if doing(trip, place) == :startled { return "{name} is running for the nearest adult." }
-    if doing(trip, place) == :tempted { return "{name} smells a melon. Rumble!" }
+    if doing(trip, rank) == :startled { return "{name} is running for the nearest adult." }
+    if doing(trip, rank) == :tempted { return "{name} smells a melon. Rumble!" }
   }
 
   none
