@@ -101,7 +101,7 @@ fn step(seconds: F64) {
 
 fn walk(order: Order, seconds: F64) {
   // The night's clock waits for the player's first move.
-  if @trip.seconds == 0.0 and order == Order {} { return }
+  if @trip.is_before_first_move() and order == Order {} { return }
   @trip.advance(order, seconds)
   end_if_all_have_arrived()
 }

@@ -88,12 +88,11 @@ view Buttons() {
 }
 
 view News() {
-  live is_waiting = game.trip.seconds == 0.0
   live news = words.news(game.trip)
   live of_farmers = words.news_of_farmers(game.trip)
 
   <div class="news" role="status" aria-atomic="false">
-    if @is_waiting {
+    if game.trip.is_before_first_move() {
       <p class="panel">
         <b>"Press the ground to lead Zuri east, to the river."</b> " {game.chapter.advice}"
       </p>
@@ -143,11 +142,11 @@ view Minimap() {
     height={(minimap_width * @size.y / @size.x).to_int_clamped()}
     role="img"
     aria-label="The farms from above, with the river in the east"
-    on.mount={await keep_drawn(element)}
+    on.mount={await draw_every_frame(element)}
   ></canvas>
 }
 
-fn keep_drawn(canvas: HTMLCanvasElement) {
+fn draw_every_frame(canvas: HTMLCanvasElement) {
   pen = canvas.get_context("2d") else return
   loop {
     minimap.draw(pen, game.trip, game.camera)

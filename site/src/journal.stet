@@ -47,7 +47,7 @@ view RouteMap(chosen: Member?) {
 
     await next_draw()
     canvas = document.element("canvas#chart")
-    await keep_drawn(canvas, () => draw_on(canvas, @share_drawn, chosen))
+    await draw_now_and_after_resets(canvas, () => draw_on(canvas, @share_drawn, chosen))
   }
 
   <Zoomable label="Map of the trip" fills wheel_zooms most={5.0}>
@@ -62,7 +62,7 @@ view RouteMap(chosen: Member?) {
 }
 
 // A browser that resets its graphics gives each canvas back empty.
-fn keep_drawn(canvas: HTMLCanvasElement, draw: fn()) {
+fn draw_now_and_after_resets(canvas: HTMLCanvasElement, draw: fn()) {
   loop {
     draw()
     _ = await canvas.next_contextrestored()
@@ -84,7 +84,7 @@ view Key() {
           width="80"
           height="48"
           aria-hidden="true"
-          on.mount={await keep_drawn(element, () => draw_sample(element, symbol))}
+          on.mount={await draw_now_and_after_resets(element, () => draw_sample(element, symbol))}
         ></canvas>
         {symbol.label}
       </li>

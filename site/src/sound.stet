@@ -52,7 +52,7 @@ task accompany {
 
 fn keep_up_drones(players: Band) {
   now = players.audio.current_time
-  swarms = game.trip.hives.count(hive => hive.swarming > 0.0)
+  swarms = game.trip.hives.count(hive => hive.are_bees_out())
   players.rumble.keep_up(game.trip.hush * 0.2, now)
   players.bees.keep_up(F64(min(swarms, 9)).sqrt() * 0.012, now)
 }

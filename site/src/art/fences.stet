@@ -66,7 +66,7 @@ fn draw_hive(pen: Pen, hive: Hive, place: Vector, angle: F64) {
 pub fn draw_bees(pen: Pen, trip: Trip, camera: Camera, time: F64) {
   for index, hive in trip.hives {
     home = trip.land.fence.wires[index].hive()
-    if hive.swarming == 0.0 or not camera.shows(home, fright_range) { continue }
+    if not hive.are_bees_out() or not camera.shows(home, fright_range) { continue }
     spread = min(1.0, min(hive.swarming, (swarm_seconds - hive.swarming) * 3.0 + 0.1))
     glow(pen, home, fright_range, "255 140 50", 0.26 * spread)
     for bee in index * 16..index * 16 + 16 {

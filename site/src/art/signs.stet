@@ -12,7 +12,7 @@ pub fn draw(pen: Pen, trip: Trip) {
     match trip.minds[rank].mood {
       :startled => draw_fright(pen, trip, elephant)
       :tempted(_) | :tugging(_) => draw_melon(pen, draw_thought(pen, elephant), 0.4, 9.0)
-      else => if trip.seconds == 0.0 { draw_name(pen, elephant) }
+      else => if trip.is_before_first_move() { draw_name(pen, elephant) }
     }
   }
 }

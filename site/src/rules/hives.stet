@@ -28,8 +28,10 @@ pub fn Hive.new() -> Hive { Hive {} }
 
 pub fn Hive.is_disturbed(self) -> Bool { @hardest_shake >= waking_strength }
 
+pub fn Hive.are_bees_out(self) -> Bool { @swarming > 0.0 }
+
 // Its bees are out, or a nudge is on its way that will bring them out.
-pub fn Hive.is_roused(self) -> Bool { @swarming > 0.0 or @incoming >= waking_strength }
+pub fn Hive.is_roused(self) -> Bool { @are_bees_out() or @incoming >= waking_strength }
 
 // The hardest nudge that it has been sent, whether or not that has arrived yet.
 pub spec fn Hive.hardest_sent(self) -> Strength { max(@hardest_shake, @incoming) }
@@ -121,7 +123,7 @@ pub fn swarms(hives: [Hive], fence: Fence) -> List<Vector> {
 
   var places = List<Vector>()
   for index, hive in hives {
-    if hive.swarming > 0.0 { places.push(fence.wires[index].hive()) }
+    if hive.are_bees_out() { places.push(fence.wires[index].hive()) }
   }
 
   places

@@ -19,7 +19,7 @@ pub fn clear_view(camera: Camera, trip: Trip, panels: [Area]) -> Camera {
   (zuri, reach) = (camera.to_screen(trip.leader().position), room * camera.zoom)
 
   // The family sets out in a line to her west.
-  last = if trip.seconds == 0.0 { trip.herd[trip.herd.size - 1] } else { trip.leader() }
+  last = if trip.is_before_first_move() { trip.herd[trip.herd.size - 1] } else { trip.leader() }
   column = Area {
     left: camera.to_screen(last.position).x - reach,
     top: 0.0,

@@ -71,6 +71,9 @@ pub fn Trip.new(take land: Land, start: Vector, size: HerdSize) -> Trip {
 
 pub fn Trip.leader(self) -> Elephant { @herd[0] }
 
+// The clock waits for the player's first move.
+pub fn Trip.is_before_first_move(self) -> Bool { @seconds == 0.0 }
+
 pub fn Trip.count_at_water(self) -> Size {
   @herd.count(elephant => @land.is_at_water(elephant.position))
 }
@@ -82,7 +85,7 @@ pub fn Trip.melons_taken(self) -> Size { @melons.count(melon => melon.is_taken) 
 fn Trip.noise(self) -> Noise {
   Noise {
     hives_disturbed: @hives_disturbed(),
-    are_bees_out: @hives.any(hive => hive.swarming > 0.0),
+    are_bees_out: @hives.any(hive => hive.are_bees_out()),
   }
 }
 
