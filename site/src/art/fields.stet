@@ -5,7 +5,6 @@ import random { Rng }
 import ./ground { paint_bush }
 import ./pen { Pen, curve, disc, fill, glow, line, outline, oval, ring }
 import ../rules/land { Field, Planting }
-import ../rules/segment { Segment }
 import ../rules/vector { Vector, at, toward }
 
 // The spacings are between rows, and between the plants of a row.
@@ -61,13 +60,7 @@ fn rows_of(
 }
 
 fn is_well_inside(field: Field, place: Vector, margin: F64) -> Bool {
-  if not field.contains(place) { return false }
-  for index, from in field.corners {
-    side = Segment { from, to: field.corners[(index + 1) % field.corners.size] }
-    if side.distance_to(place) < margin { return false }
-  }
-
-  true
+  field.contains(place) and not field.sides.any(side => side.distance_to(place) < margin)
 }
 
 fn paint_plant(pen: Pen, planting: Planting, place: Vector, edit rng: Rng) {

@@ -6,7 +6,7 @@ import ./vector { at }
 // Its round runs from 30 to 370 each way.
 fn square_yard() -> Land {
   corners: List<Vector> = [at(0.0, 0.0), at(400.0, 0.0), at(400.0, 400.0), at(0.0, 400.0)]
-  Land(at(2000.0, 1000.0), fields: [Field { planting: :homestead, corners }])
+  Land(at(2000.0, 1000.0), fields: [Field(:homestead, corners)])
 }
 
 // He's never held up, and never so much as brushes a wire.

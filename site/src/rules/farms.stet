@@ -9,9 +9,7 @@ fn points(numbers: [F64]) -> List<Vector> {
   List.filled_by(numbers.size / 2, i => at(numbers[2 * i], numbers[2 * i + 1]))
 }
 
-fn field(planting: Planting, corners: [F64]) -> Field {
-  Field { planting, corners: points(corners) }
-}
+fn field(planting: Planting, corners: [F64]) -> Field { Field(planting, points(corners)) }
 
 fn walk(numbers: [F64]) -> List<Leg> { points(numbers).map(to => Leg { to, is_rumbling: false }) }
 fn rumble(numbers: [F64]) -> List<Leg> { points(numbers).map(to => Leg { to, is_rumbling: true }) }

@@ -2,6 +2,7 @@
 // river down the east.
 import ./fence { Fence }
 import ./route { Route }
+import ./segment { Segment, sides_of }
 import ./vector { Vector, at }
 
 pub const scrub_depth = 64.0
@@ -18,7 +19,15 @@ const melon_setback = 24.0
 pub type Planting = maize | melons | beans | sunflowers | homestead
 
 // A field is fenced all the way round.
-pub data Field { planting: Planting, corners: List<Vector> }
+pub type Field {
+  pub planting: Planting,
+  pub readonly corners: List<Vector>,
+  pub readonly sides: List<Segment>,
+}
+
+pub fn Field.new(planting: Planting, take corners: List<Vector>) -> Field {
+  Field { planting, sides: sides_of(corners), corners }
+}
 
 pub fn Field.middle(self) -> Vector {
   var sum = Vector {}
@@ -29,8 +38,8 @@ pub fn Field.middle(self) -> Vector {
 // A point is inside if a line due east from it crosses the boundary an odd number of times.
 pub fn Field.contains(self, point: Vector) -> Bool {
   var is_inside = false
-  for index, from in @corners {
-    to = @corners[(index + 1) % @corners.size]
+  for side in @sides {
+    (from, to) = (side.from, side.to)
     if (from.y > point.y) == (to.y > point.y) { continue }
     if point.x < from.blend(to, (point.y - from.y) / (to.y - from.y)).x {
       is_inside = not is_inside

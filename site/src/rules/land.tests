@@ -13,7 +13,7 @@ test "there's water to wade in all along the river" {
 
 test "a field is closed, and its ripe melon is just inside the wire" {
   corners: List<Vector> = [at(300.0, 300.0), at(620.0, 300.0), at(620.0, 620.0), at(300.0, 620.0)]
-  field = Field { planting: :melons, corners }
+  field = Field(:melons, corners)
   land = Land(size, fields: [field], temptations: [at(200.0, 420.0)])
   expect land.melons == [at(324.0, 420.0)]
   expect field.contains(land.melons[0]) and not field.contains(at(200.0, 420.0))

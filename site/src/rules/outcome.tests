@@ -47,7 +47,7 @@ test "waking a farmer costs no star if his light falls on nobody" {
     at(200.0, 1100.0), at(600.0, 1100.0), at(600.0, 1500.0), at(200.0, 1500.0),
   ]
   row: List<Vector> = [at(700.0, 520.0), at(1800.0, 520.0)]
-  land = Land(at(2400.0, 1600.0), fields: [Field { planting: :homestead, corners }], rows: [row])
+  land = Land(at(2400.0, 1600.0), fields: [Field(:homestead, corners)], rows: [row])
   var trip = Trip(land, at(500.0, 500.0), 1)
   follow(edit trip, [])
   expect trip.watch.lanterns().size == 1

@@ -41,7 +41,7 @@ test "the way round a post is measured wide of it, so an adult in plain sight ca
 
 test "a calf that's fenced off from every adult has nowhere to run" {
   corners: List<Vector> = [at(450.0, 450.0), at(530.0, 450.0), at(530.0, 550.0), at(450.0, 550.0)]
-  expect chosen_on(Land(size, fields: [Field { planting: :beans, corners }])) is none
+  expect chosen_on(Land(size, fields: [Field(:beans, corners)])) is none
 }
 
 test "a tie goes to the adult who walks first" {

@@ -2,7 +2,7 @@
 import ./fence { Fence }
 import ./land { Field }
 import ./route
-import ./segment { Segment }
+import ./segment { sides_of }
 import ./vector { Vector }
 
 // The round is this far inside the fence. On his way to it or from it, he may come a little closer.
@@ -17,13 +17,6 @@ pub fn Round.new(homestead: Field) -> Round {
   outline = clockwise(homestead.corners)
   limits = set_back(outline, closest_pass)
   Round { corners: set_back(outline, setback), bounds: Fence([limits + [limits[0]]]) }
-}
-
-fn sides_of(corners: [Vector]) -> List<Segment> {
-  List.filled_by(corners.size, i => Segment {
-    from: corners[i],
-    to: corners[(i + 1) % corners.size],
-  })
 }
 
 fn clockwise(corners: [Vector]) -> List<Vector> {

@@ -4,10 +4,7 @@ import ./vector { at }
 
 fn square_yard(is_listed_clockwise: Bool = true) -> Round {
   corners: List<Vector> = [at(0.0, 0.0), at(400.0, 0.0), at(400.0, 400.0), at(0.0, 400.0)]
-  Round(Field {
-    planting: :homestead,
-    corners: if is_listed_clockwise { corners } else { corners.reversed() },
-  })
+  Round(Field(:homestead, if is_listed_clockwise { corners } else { corners.reversed() }))
 }
 
 test "a lap begins at the nearest point, and goes clockwise however the corners were listed" {

@@ -3,6 +3,14 @@ import ./vector { Vector }
 // A straight line between two points, such as a wire or a step.
 pub data Segment { from: Vector, to: Vector }
 
+// The sides of a closed outline, of which the last goes back to the first corner.
+pub fn sides_of(corners: [Vector]) -> List<Segment> {
+  List.filled_by(corners.size, i => Segment {
+    from: corners[i],
+    to: corners[(i + 1) % corners.size],
+  })
+}
+
 pub fn Segment.middle(self) -> Vector { @from.blend(@to, 0.5) }
 
 // Touching counts as crossing, so that nothing slips through the post where two wires meet.

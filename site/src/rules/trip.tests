@@ -186,7 +186,7 @@ test "each calf runs to whichever adult is nearest on its own side, and is comfo
 fn beside_a_homestead(size: HerdSize) -> Trip {
   corners: List<Vector> = [at(900.0, 400.0), at(1100.0, 400.0), at(1100.0, 600.0), at(900.0, 600.0)]
   row: List<Vector> = [at(100.0, 1500.0), at(1900.0, 1500.0)]
-  land = Land(at(2400.0, 1600.0), fields: [Field { planting: :homestead, corners }], rows: [row])
+  land = Land(at(2400.0, 1600.0), fields: [Field(:homestead, corners)], rows: [row])
   Trip(land, at(500.0, 500.0), size)
 }
 

@@ -27,10 +27,8 @@ pub fn night(seed: Int) -> Night {
   var fields = List<Field>(), barriers = List<List<Vector>>(), temptations = List<Vector>()
   for column in 0..columns {
     for row in 0..rows {
-      fields.push(Field {
-        planting: Planting.all[rng.below(Planting.all.size)],
-        corners: grid.field_at(column, row),
-      })
+      planting = Planting.all[rng.below(Planting.all.size)]
+      fields.push(Field(planting, grid.field_at(column, row)))
     }
 
     for row in 1..rows {
