@@ -43,7 +43,8 @@ fn draw_elephant(pen: Pen, elephant: Elephant, pose: Pose) {
 }
 
 fn pose_of(trip: Trip, rank: Size, time: F64) -> Pose {
-  (elephant, mood) = (trip.herd[rank], trip.minds[rank].mood)
+  elephant = trip.herd[rank]
+  mood = elephant.mind.mood
   gait = (elephant.distance_walked / stride_of(elephant.member) * pi * 0.7).sin()
   alarm = if mood == :startled { 1.0 } else if rank == 0 { trip.hush } else { 0.0 }
   flare = 0.35 + 0.2 * (time * 1.9).sin() + alarm * (0.55 + 0.1 * (time * 22.0).sin())

@@ -8,8 +8,8 @@ import ../rules/trip { Trip }
 import ../rules/vector { Vector, at }
 
 pub fn draw(pen: Pen, trip: Trip) {
-  for rank, elephant in trip.herd {
-    match trip.minds[rank].mood {
+  for elephant in trip.herd {
+    match elephant.mind.mood {
       :startled => draw_fright(pen, trip, elephant)
       :tempted(_) | :tugging(_) => draw_melon(pen, draw_thought(pen, elephant), 0.4, 9.0)
       else => if trip.is_before_first_move() { draw_name(pen, elephant) }

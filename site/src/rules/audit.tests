@@ -131,7 +131,7 @@ fn Account.step(edit self, edit trip: Trip, order: Order, seconds: F64) {
 
     // No calf is left running for long.
     edit walker = @walkers[rank]
-    is_startled = trip.minds[rank].mood == :startled
+    is_startled = elephant.mind.mood == :startled
     walker.startled_for = if is_startled { walker.startled_for + seconds } else { 0.0 }
     expect walker.startled_for < 8.0
   }

@@ -1,9 +1,10 @@
-// One elephant's body, and how it moves. Speeds are in units a second, and a grown elephant is
+// One elephant, and how it moves. Speeds are in units a second, and a grown elephant is
 // about 75 units long.
 import ./family { Member }
 import ./fence { Wire }
 import ./hives
 import ./land { Land }
+import ./mind { Mind }
 import ./nudge { Strength }
 import ./vector { Vector, approach, toward, turn_between }
 
@@ -19,19 +20,29 @@ pub const nimble = Agility { turning: 3.4, quickening: 190.0 }
 // Where an elephant wants to go, and how fast.
 pub data Intent { aim: Vector, speed: F64 }
 
-// Only `walk` can move an elephant.
+// Only `walk` can move an elephant. `next_nudge` is the time, by the trip's clock, from which
+// rubbing along a wire is a nudge again.
 pub type Elephant {
   pub readonly member: Member,
   pub readonly position: Vector,
   pub readonly heading: F64 = 0.0,
   pub readonly speed: F64 = 0.0,
   pub readonly distance_walked: F64 = 0.0,
+  pub mind: Mind = Mind {},
+  pub next_nudge: F64 = 0.0,
 }
 
 pub fn Elephant.new(member: Member, position: Vector) -> Elephant { Elephant { member, position } }
 
 pub fn Elephant.stand_still(self) -> Intent {
   Intent { aim: @position + toward(@heading), speed: 0.0 }
+}
+
+// They're the same, apart from what's on their minds and when they may next nudge a wire.
+pub spec fn have_the_same_bodies(these: [Elephant], those: [Elephant]) -> Bool {
+  these.size == those.size and every rank, this in these {
+    identical(this, Elephant { ..those[rank], mind: this.mind, next_nudge: this.next_nudge })
+  }
 }
 
 pub spec fn crossed_no_wire(land: Land, from: Vector, to: Vector) -> Bool {

@@ -23,15 +23,15 @@ test "an adult is a comfort only on the same side of the wire" {
 
 test "a startled calf runs to the nearer adult, and then goes back into line" {
   var trip = trip_among([[at(900.0, 300.0), at(900.0, 700.0)]], 3)
-  walk_until(edit trip, heading_for(1000.0, 500.0), now => now.minds[1].mood == :startled)
+  walk_until(edit trip, heading_for(1000.0, 500.0), now => now.herd[1].mind.mood == :startled)
 
   // Neema, who's behind Tumbo, is a little nearer than Zuri is.
   gaps = trip.herd.map(other => other.position.distance_to(trip.herd[1].position))
   expect gaps[2] < gaps[0]
-  walk_until(edit trip, Order {}, now => now.minds[1].mood == :sheltering)
+  walk_until(edit trip, Order {}, now => now.herd[1].mind.mood == :sheltering)
   expect trip.herd[1].position.distance_to(trip.herd[2].position) < 49.0
   walk_for(edit trip, 8, heading_for(300.0, 1000.0))
-  expect trip.minds[1].mood == :following and trip.trail.count(:took_fright, :tumbo) == 1
+  expect trip.herd[1].mind.mood == :following and trip.trail.count(:took_fright, :tumbo) == 1
   expect trip.herd[1].position.distance_to(trip.herd[0].position) > 90.0
 }
 

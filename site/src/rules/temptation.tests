@@ -12,7 +12,7 @@ test "the first calf to pass takes the melon, and the family walks on" {
   walk_to(edit trip, 1900.0, 500.0)
   expect trip.melons_taken() == 1 and trip.trail.count(:took_a_melon, :tumbo) == 1
   expect trip.hives_disturbed() == 0
-  expect trip.minds.all(mind => mind.mood == :following)
+  expect trip.herd.all(elephant => elephant.mind.mood == :following)
 }
 
 test "a melon tempts nobody who's given it a wide berth" {
@@ -29,9 +29,9 @@ test "a rumble gets the family past a melon" {
 
 test "a rumble calls off a calf that's already reaching" {
   var trip = past_a_melon(590.0)
-  walk_until(edit trip, heading_for(1900.0, 500.0), now => now.minds[1].mood == :tempted(0))
+  walk_until(edit trip, heading_for(1900.0, 500.0), now => now.herd[1].mind.mood == :tempted(0))
   walk_for(edit trip, 1, heading_for(1900.0, 500.0))
-  expect trip.minds[1].mood == :tempted(0)
+  expect trip.herd[1].mind.mood == :tempted(0)
   walk_to(edit trip, 1900.0, 500.0, is_rumbling: true)
   expect trip.melons_taken() == 0
 }

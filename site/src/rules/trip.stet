@@ -1,10 +1,12 @@
 // One walk to the river, from its first step to its last.
-import ./elephant { Elephant, Intent, counted_the_step, crossed_no_wire, nimble, ponderous }
+import ./elephant {
+  Elephant, Intent, counted_the_step, crossed_no_wire, have_the_same_bodies, nimble, ponderous,
+}
 import ./family { Member }
 import ./following
 import ./hives { Hive, were_only_sent_to }
 import ./land { Land }
-import ./mind { Mind, Scene }
+import ./mind { Scene }
 import ./nudge { Strength, spread }
 import ./refuge
 import ./temptation { Melon }
@@ -30,18 +32,15 @@ pub data Order { aim: Vector? = none, is_rumbling: Bool = false }
 pub type Trip {
   pub readonly land: Land,
   pub readonly herd: List<Elephant>,
-  pub readonly minds: List<Mind>,
   pub readonly hives: List<Hive>,
   pub readonly melons: List<Melon>,
   pub readonly watch: Watch,
   pub readonly trail: Trail = Trail(),
   pub readonly hush: F64 = 0.0,
   pub readonly seconds: F64 = 0.0,
-  next_nudges: List<F64>,
 }
   claim 1 <= @herd.size <= Member.all.size
   claim every rank, elephant in @herd { elephant.member == Member.all[rank] }
-  claim @minds.size == @herd.size and @next_nudges.size == @herd.size
   claim @hives.size == @land.fence.wires.size
   // However long the trip, every stride that anyone has taken has left a footprint.
   claim every elephant in @herd { @trail.is_up_to_date_with(elephant) }
@@ -60,11 +59,9 @@ pub fn Trip.new(take land: Land, start: Vector, size: HerdSize) -> Trip {
   herd = List.filled_by(size, i => Elephant(Member.all[i], start - at(F64(i) * 66.0, 0.0)))
   Trip {
     herd,
-    minds: List.filled(size, Mind {}),
     hives: List.filled(land.fence.wires.size, Hive()),
     melons: land.melons.map(place => Melon { place }),
     watch: Watch(land),
-    next_nudges: List.filled(size, 0.0),
     land,
   }
 }
@@ -109,14 +106,10 @@ pub fn Trip.advance(edit self, order: Order, seconds: F64) {
   claim @trail.goes_on_from(old @trail, @herd, @seconds)
 
   // Bees and lanterns startle every calf that's near them, and only reaching an adult calms it.
-  claim if not old @is_over() { took_fright_or_comfort(old self, @minds) }
+  claim if not old @is_over() { took_fright_or_comfort(old self, @herd) }
 
   // Whatever the player does, a startled calf's step is toward the nearest adult that it can reach.
-  claim every rank in 1..@herd.size {
-    if not old @is_over() and @minds[rank].mood == :startled {
-      ran_for_refuge(@land, old @herd, @herd, rank, seconds)
-    }
-  }
+  claim if not old @is_over() { the_startled_ran(@land, old @herd, @herd, seconds) }
 
   // A hive is shaken only by a nudge that has spread to it from a wire that an elephant is
   // touching.
@@ -124,7 +117,7 @@ pub fn Trip.advance(edit self, order: Order, seconds: F64) {
 
   // Whoever moves against a wire does nudge it, unless it has only just nudged one.
   claim every rank, elephant in @herd {
-    if not old @is_over() and elephant.is_moving() and @seconds >= (old @next_nudges)[rank] {
+    if not old @is_over() and elephant.is_moving() and @seconds >= (old @herd)[rank].next_nudge {
       has_nudged(elephant, @land, @hives)
     }
   }
@@ -159,8 +152,9 @@ pub fn Trip.advance(edit self, order: Order, seconds: F64) {
   walk_all(@land, edit @herd, intents, seconds)
 
   // This is quicker to prove here than after the rest of the step.
+  spec walked = @herd
   prove every rank in 1..@herd.size {
-    if @minds[rank].mood == :startled { ran_for_refuge(@land, before, @herd, rank, seconds) }
+    if @herd[rank].mind.mood == :startled { ran_for_refuge(@land, before, walked, rank, seconds) }
   }
 
   @trail.track_all(@herd, @seconds)
@@ -169,6 +163,7 @@ pub fn Trip.advance(edit self, order: Order, seconds: F64) {
   hives.advance_all(edit @hives, seconds)
   @watch.advance(@land.fence, @noise(), @leader().position, seconds, @seconds)
   @note_sightings(before, lanterns_before)
+  prove have_the_same_bodies(before, old @herd) and have_the_same_bodies(walked, @herd)
 }
 
 fn walk_all(land: Land, edit herd: List<Elephant>, intents: [Intent], seconds: F64) {
@@ -187,17 +182,17 @@ fn walk_all(land: Land, edit herd: List<Elephant>, intents: [Intent], seconds: F
 
 fn Trip.change_minds(edit self, seconds: F64) {
   claim @trail.sightings() == old @trail.sightings()
-  claim took_fright_or_comfort(old self, @minds)
+  claim took_fright_or_comfort(old self, @herd)
   claim stay_taken(old @melons, @melons)
 
   swarms = hives.swarms(@hives, @land.fence)
   lanterns = @watch.lanterns()
   for rank in 1..@herd.size {
-    before = @minds[rank].mood
+    before = @herd[rank].mind.mood
     scene = Scene { land: @land, herd: @herd, swarms, lanterns, melons: @melons, hush: @hush }
-    @minds[rank] = @minds[rank].after(seconds, scene, rank)
-    if before != :startled and @minds[rank].mood == :startled { @note(:took_fright, rank) }
-    if @minds[rank].prize() is some(melon) {
+    @herd[rank].mind = @herd[rank].mind.after(seconds, scene, rank)
+    if before != :startled and @herd[rank].mind.mood == :startled { @note(:took_fright, rank) }
+    if @herd[rank].mind.prize() is some(melon) {
       @melons[melon].is_taken = true
       @note(:took_a_melon, rank)
     }
@@ -206,7 +201,7 @@ fn Trip.change_minds(edit self, seconds: F64) {
 
 fn Trip.intent_of(self, rank: Size, order: Order) -> Intent {
   // Whatever the player does, a startled calf makes for the nearest adult that it can reach.
-  claim if rank > 0 and @minds[rank].mood == :startled {
+  claim if rank > 0 and @herd[rank].mind.mood == :startled {
     if refuge.nearest(@land, @herd, @herd[rank].position) is some(safety) {
       identical(result.aim, safety.route.stops[1]) and result.speed == mind.bolting_speed > 0.0
     }
@@ -214,7 +209,7 @@ fn Trip.intent_of(self, rank: Size, order: Order) -> Intent {
 
   elephant = @herd[rank]
   if rank == 0 { return following.lead(elephant, order.aim, @hush) }
-  match @minds[rank].mood {
+  match @herd[rank].mind.mood {
     :startled => mind.bolt(@land, @herd, elephant)
     :sheltering => mind.shelter(@land, @herd, elephant)
     :tempted(melon) | :tugging(melon) => temptation.sidle(elephant, @melons[melon])
@@ -229,19 +224,19 @@ fn Trip.brush_all_wires(edit self) {
   claim @trail.sightings() == old @trail.sightings()
   claim shaken_only_by(@herd, @land, old @hives, @hives) and were_only_sent_to(old @hives, @hives)
   claim every rank, elephant in @herd {
-    if elephant.is_moving() and @seconds >= (old @next_nudges)[rank] {
+    if elephant.is_moving() and @seconds >= (old @herd)[rank].next_nudge {
       has_nudged(elephant, @land, @hives)
     }
   }
 
   for rank in 0..@herd.size {
     invariant every later in rank..@herd.size {
-      identical(@next_nudges[later], (old @next_nudges)[later])
+      identical(@herd[later].next_nudge, (old @herd)[later].next_nudge)
     }
 
     // A later elephant's nudge takes nothing away from an earlier one's.
     invariant every done in 0..rank {
-      if @herd[done].is_moving() and @seconds >= (old @next_nudges)[done] {
+      if @herd[done].is_moving() and @seconds >= (old @herd)[done].next_nudge {
         has_nudged(@herd[done], @land, @hives)
       }
     }
@@ -254,7 +249,7 @@ fn Trip.brush_all_wires(edit self) {
 fn Trip.brush_wires(edit self, rank: Size) {
   claim shaken_only_by(@herd, @land, old @hives, @hives) and were_only_sent_to(old @hives, @hives)
 
-  if @seconds < @next_nudges[rank] or not @herd[rank].is_moving() { return }
+  if @seconds < @herd[rank].next_nudge or not @herd[rank].is_moving() { return }
   if @herd[rank].touched_wire(@land) is some(wire) { @nudge(rank, wire) }
 }
 
@@ -297,7 +292,7 @@ fn Trip.bump_wires(edit self, rank: Size, was: Elephant) {
 
 fn Trip.nudge(edit self, rank: Size, wire: Size) {
   hives.send_nudge(edit @hives, @land.fence, wire, @herd[rank].nudge_strength())
-  @next_nudges[rank] = @seconds + nudge_interval
+  @herd[rank].next_nudge = @seconds + nudge_interval
   @note(:nudged_a_wire, rank)
 }
 
@@ -352,17 +347,33 @@ spec fn stay_taken(before: [Melon], after: [Melon]) -> Bool {
   }
 }
 
-spec fn took_fright_or_comfort(before: Trip, minds: [Mind]) -> Bool {
+spec fn took_fright_or_comfort(before: Trip, after: [Elephant]) -> Bool {
   swarms = hives.swarms(before.hives, before.land.fence)
   every rank in 1..before.herd.size {
-    (minds[rank].mood == :startled) == mind.is_afraid(
-      before.minds[rank].mood,
+    (after[rank].mind.mood == :startled) == mind.is_afraid(
+      before.herd[rank].mind.mood,
       before.herd[rank],
       before.herd,
       before.land,
       swarms,
       before.watch.shines_on(before.herd[rank].position),
     )
+  }
+}
+
+// The walk is the middle of a step. Minds change before it and wires are nudged after it, but
+// neither of those moves anyone.
+spec fn the_startled_ran(land: Land, before: [Elephant], after: [Elephant], seconds: F64) -> Bool {
+  any standing: List<Elephant> {
+    any walked: List<Elephant> {
+      have_the_same_bodies(standing, before)
+        and have_the_same_bodies(walked, after)
+        and every rank in 1..after.size {
+          if after[rank].mind.mood == :startled {
+            ran_for_refuge(land, standing, walked, rank, seconds)
+          }
+        }
+    }
   }
 }
 

@@ -1,5 +1,5 @@
 import ./land { Field }
-import ./mind { Mood }
+import ./mind { Mind, Mood }
 import ./walks { heading_for, trip_among, walk_for, walk_to, walk_until }
 
 fn line_length(trip: Trip) -> F64 {
@@ -111,10 +111,18 @@ test "an elephant who stands against a wire doesn't go on nudging it" {
   expect trip.trail.count(:nudged_a_wire, :zuri) == 1
 }
 
+// It stands there facing east, with whatever it had on its mind.
+fn put_down(edit trip: Trip, member: Member, place: Vector) {
+  var moved = Elephant(member, place)
+  moved.mind = trip.herd[Int(member)].mind
+  moved.next_nudge = trip.herd[Int(member)].next_nudge
+  trip.herd[Int(member)] = moved
+}
+
 // Tumbo stands between Zuri and a fence, and she walks on until he's pressed against it.
 fn shove_tumbo(edit trip: Trip) {
-  trip.herd[0] = Elephant(:zuri, at(500.0, 500.0))
-  trip.herd[1] = Elephant(:tumbo, at(570.0, 500.0))
+  put_down(edit trip, :zuri, at(500.0, 500.0))
+  put_down(edit trip, :tumbo, at(570.0, 500.0))
   walk_until(edit trip, heading_for(625.0, 500.0), now => now.herd[1].position.x > 625.0)
   expect not trip.herd[1].is_moving() and trip.leader().touched_wire(trip.land) is none
 }
@@ -124,7 +132,7 @@ test "a calf who's shoved into a wire brings the bees out, and does again once t
   for shoves in 1..=2 {
     shove_tumbo(edit trip)
     expect trip.hives[0].swarming > 4.9 and trip.trail.count(:nudged_a_wire, :tumbo) == shoves
-    trip.herd[1] = Elephant(:tumbo, at(500.0, 500.0))
+    put_down(edit trip, :tumbo, at(500.0, 500.0))
     walk_for(edit trip, 8, Order {})
     expect trip.hives[0].swarming == 0.0
   }
@@ -160,10 +168,10 @@ fn startled_among_adults(calf: Member, near: Member, hidden: Member) -> Trip {
       else => at(1500.0, 800.0)
     }
 
-    trip.herd[rank] = Elephant(member, position)
+    put_down(edit trip, member, position)
   }
 
-  trip.minds[Int(calf)] = Mind { mood: :startled }
+  trip.herd[Int(calf)].mind = Mind { mood: :startled }
   trip
 }
 
@@ -177,8 +185,8 @@ test "each calf runs to whichever adult is nearest on its own side, and is comfo
   bearing = (adult.position - runner.position).angle()
   expect vector.turn_between(runner.heading, bearing).abs() < 0.1 and runner.speed > 120.0
 
-  walk_until(edit trip, order, now => now.minds[Int(calf)].mood != :startled)
-  expect trip.minds[Int(calf)].mood == :sheltering and trip.seconds < 4.0
+  walk_until(edit trip, order, now => now.herd[Int(calf)].mind.mood != :startled)
+  expect trip.herd[Int(calf)].mind.mood == :sheltering and trip.seconds < 4.0
   expect trip.herd[Int(calf)].position.distance_to(trip.herd[Int(near)].position) < 60.0
 }
 
@@ -199,8 +207,8 @@ fn shake_the_far_row(edit trip: Trip) {
 // One of the family stands this far west of the lantern as it's lit, with his fence between them.
 fn lit_up(member: Member, distance: F64, mood: Mood = :following) -> Trip {
   var trip = beside_a_homestead(3)
-  trip.herd[Int(member)] = Elephant(member, at(1000.0 - distance, 500.0))
-  trip.minds[Int(member)] = Mind { mood }
+  put_down(edit trip, member, at(1000.0 - distance, 500.0))
+  trip.herd[Int(member)].mind = Mind { mood }
   shake_the_far_row(edit trip)
   for _ in 0..2 { trip.advance(Order {}, 0.001) }
   trip
@@ -209,8 +217,8 @@ fn lit_up(member: Member, distance: F64, mood: Mood = :following) -> Trip {
 test "a calf is seen and startled at 149 from a lantern, through a wire, and at 151 it's neither" {
   (near, far) = (lit_up(:tumbo, 149.0), lit_up(:tumbo, 151.0))
   expect not near.land.fence.is_clear(near.herd[1].position, near.watch.lanterns()[0])
-  expect near.trail.count(:was_seen, :tumbo) == 1 and near.minds[1].mood == :startled
-  expect far.watch.is_lit() and far.trail.sightings() == 0 and far.minds[1].mood == :following
+  expect near.trail.count(:was_seen, :tumbo) == 1 and near.herd[1].mind.mood == :startled
+  expect far.watch.is_lit() and far.trail.sightings() == 0 and far.herd[1].mind.mood == :following
 }
 
 test "an adult at 149 is seen and walks on, and so does a calf that has just been comforted" {
@@ -218,20 +226,20 @@ test "an adult at 149 is seen and walks on, and so does a calf that has just bee
   var trip = lit_up(member, 149.0, mood: mood)
   walk_for(edit trip, 1, Order {})
   expect trip.trail.count(:was_seen, member) == 1 and trip.trail.count(:took_fright, member) == 0
-  expect trip.minds[Int(member)].mood == mood and trip.herd[Int(member)].is_moving()
+  expect trip.herd[Int(member)].mind.mood == mood and trip.herd[Int(member)].is_moving()
 }
 
 test "a calf that's startled by the light runs to the nearest adult, though she's in it too" {
   var trip = lit_up(:tumbo, 149.0)
-  trip.herd[2] = Elephant(:neema, at(870.0, 560.0))
-  walk_until(edit trip, Order {}, now => now.minds[1].mood == :sheltering)
+  put_down(edit trip, :neema, at(870.0, 560.0))
+  walk_until(edit trip, Order {}, now => now.herd[1].mind.mood == :sheltering)
   expect trip.herd[1].position.distance_to(trip.herd[2].position) < 49.0
   expect is_lit_by(trip.watch.lanterns(), trip.herd[2].position)
 }
 
 test "three seconds in the light is one sighting, and the farmer's next lap brings another" {
   var trip = beside_a_homestead(1)
-  trip.herd[0] = Elephant(:zuri, at(851.0, 500.0))
+  put_down(edit trip, :zuri, at(851.0, 500.0))
   shake_the_far_row(edit trip)
   walk_for(edit trip, 3, Order {})
   expect trip.trail.sightings() == 1 and is_lit_by(trip.watch.lanterns(), trip.leader().position)
@@ -249,13 +257,13 @@ test "nobody is seen once the lanterns are out, until bees from a counted hive l
   expect trip.seconds.is_near(60.0, 0.07)
 
   walk_for(edit trip, 1, Order {})
-  trip.herd[0] = Elephant(:zuri, at(1000.0, 630.0))
+  put_down(edit trip, :zuri, at(1000.0, 630.0))
   expect trip.watch.farmers[0].position.distance_to(trip.leader().position) < 150.0
   walk_for(edit trip, 4, Order {})
   expect trip.trail.sightings() == 0 and not trip.watch.is_lit()
 
   // Tumbo is put down against the far row, and nudges it as he sets off.
-  trip.herd[1] = Elephant(:tumbo, at(500.0, 1510.0))
+  put_down(edit trip, :tumbo, at(500.0, 1510.0))
   walk_until(edit trip, Order {}, now => now.noise().are_bees_out or now.watch.is_lit())
   expect trip.seconds.is_near(65.0, 0.4) and trip.hives_disturbed() == 10
   expect trip.noise().are_bees_out and trip.watch.is_lit()

@@ -22,7 +22,7 @@ fn earns_four_stars(chance: Night, care: F64) -> Bool {
   hazards = chance.old_path[..chance.old_path.size - 1].map(leg => leg.to)
   while not trip.is_over() and trip.seconds < F64(chance.sunrise) {
     is_rumbling = hazards.any(place => place.distance_to(trip.leader().position) < care)
-      or trip.minds.any(mind => mind.mood is :tempted(_))
+      or trip.herd.any(elephant => elephant.mind.mood is :tempted(_))
     trip.advance(Order { ..guide.next_order(trip), is_rumbling }, longest_step)
   }
 

@@ -31,7 +31,7 @@ pub fn doing(trip: Trip, rank: Size) -> Doing {
     return if trip.hush > temptation.commanding_hush { :rumbling } else { :leading }
   }
 
-  match trip.minds[rank].mood {
+  match trip.herd[rank].mind.mood {
     :following | :wary => :following
     :tempted(_) | :tugging(_) => :tempted
     :startled => :startled
