@@ -126,8 +126,7 @@ pub fn Elephant.touched_wire(self, land: Land) -> Int? {
     every wire in land.fence.wires { not @touches(wire) }
   }
 
-  touched = @touched_wires(land)
-  touched.min_by(index => land.fence.wires[index].line.distance_to(@position).ordered_bits())
+  land.fence.nearest_wire_within(@member.radius, @position)
 }
 
 pub fn Elephant.is_moving(self) -> Bool { @speed > 2.0 }

@@ -103,3 +103,8 @@ pub fn Fence.wires_within(self, radius: F64, center: Vector) -> List<Int> {
 
   found
 }
+
+pub fn Fence.nearest_wire_within(self, radius: F64, center: Vector) -> Int? {
+  touched = @wires_within(radius, center)
+  touched.min_by(index => @wires[index].line.distance_to(center).ordered_bits())
+}

@@ -48,6 +48,11 @@ pub spec fn Trail.goes_on_from(self, before: Trail, herd: [Elephant], seconds: F
     }
 }
 
+// Only the incidents may differ.
+pub spec fn Trail.has_the_tracks_of(self, other: Trail) -> Bool {
+  identical(@footprints, other.footprints) and identical(@strides, other.strides)
+}
+
 spec fn is_left_by(print: Footprint, elephant: Elephant, seconds: F64) -> Bool {
   print.member == elephant.member
     and identical(print.body, elephant.position)
@@ -84,7 +89,9 @@ fn Trail.track(edit self, elephant: Elephant, seconds: F64) {
   }
 }
 
-pub fn Trail.note(edit self, incident: Incident) { @incidents.push(incident) }
+pub fn Trail.note(edit self, mishap: Mishap, elephant: Elephant, seconds: F64) {
+  @incidents.push(Incident { mishap, member: elephant.member, place: elephant.position, seconds })
+}
 
 pub fn Trail.count(self, mishap: Mishap, member: Member) -> Size {
   @incidents.count(incident => incident.mishap == mishap and incident.member == member)

@@ -1,18 +1,21 @@
 // One walk to the river, from its first step to its last.
-import ./elephant {
-  Elephant, Intent, counted_the_step, crossed_no_wire, have_the_same_bodies, nimble, ponderous,
-}
+import ./elephant { Elephant, Intent, have_the_same_bodies, nimble, ponderous }
 import ./family { Member }
 import ./following
-import ./hives { Hive, were_only_sent_to }
+import ./hives { Hive }
 import ./land { Land }
 import ./mind { Scene }
-import ./nudge { Strength, spread }
+import ./promises {
+  has_missed_nobody, has_nudged, is_anyone_lit, ran_for_refuge, roused_what_it_met, shaken_only_by,
+  stay_taken, stayed_together, the_startled_ran, took_a_step, took_fright_or_comfort,
+}
 import ./refuge
+import ./sightings
 import ./temptation { Melon }
-import ./trail { Incident, Mishap, Trail }
+import ./touching
+import ./trail { Trail }
 import ./vector { Vector, approach, at }
-import ./watch { Noise, Watch, answered, is_lit_by, kept_to_their_yards }
+import ./watch { Noise, Watch, answered, kept_to_their_yards }
 
 // A longer step would make the elephants clumsy, so split the time into steps of at most this.
 pub const longest_step = 1.0 / 30.0
@@ -20,9 +23,6 @@ pub const longest_step = 1.0 / 30.0
 // A rumble takes hold quickly and wears off slowly. These are shares of its full effect, a second.
 const hush_rising = 3.0
 const hush_fading = 1.1
-
-// An elephant that goes on rubbing along a fence nudges it again this often, in seconds.
-const nudge_interval = 1.5
 
 pub type HerdSize = Int where 1 <= it <= 7
 
@@ -54,7 +54,7 @@ pub fn Trip.new(take land: Land, start: Vector, size: HerdSize) -> Trip {
   claim result.herd.size == size
   claim result.watch.alarm == :asleep
     and result.trail.sightings() == 0
-    and result.has_missed_nobody()
+    and has_missed_nobody(result)
 
   herd = List.filled_by(size, i => Elephant(Member.all[i], start - at(F64(i) * 66.0, 0.0)))
   Trip {
@@ -132,9 +132,9 @@ pub fn Trip.advance(edit self, order: Order, seconds: F64) {
   claim kept_to_their_yards(@land.fence, old @watch.farmers, @watch.farmers)
 
   // Someone has been seen exactly when someone has stood in a lit lantern's light.
-  claim if old @has_missed_nobody() {
-    @has_missed_nobody()
-      and (@trail.sightings() > 0) == (old @trail.sightings() > 0 or @is_anyone_lit())
+  claim if has_missed_nobody(old self) {
+    has_missed_nobody(self)
+      and (@trail.sightings() > 0) == (old @trail.sightings() > 0 or is_anyone_lit(self))
   }
 
   if @is_over() { return }
@@ -158,11 +158,17 @@ pub fn Trip.advance(edit self, order: Order, seconds: F64) {
   }
 
   @trail.track_all(@herd, @seconds)
-  @brush_all_wires()
-  @bump_all_wires(before)
+  touching.nudge_wires(before, edit @herd, @land, edit @hives, edit @trail, @seconds)
   hives.advance_all(edit @hives, seconds)
+
+  // No hive stops being counted, so lanterns that were lit at 10 hives still have their 10.
+  prove every i, hive in @hives {
+    if (old @hives)[i].is_disturbed() { hive.is_disturbed() }
+  }
+
+  prove @hives.count(hive => hive.is_disturbed()) >= (old @hives).count(hive => hive.is_disturbed())
   @watch.advance(@land.fence, @noise(), @leader().position, seconds, @seconds)
-  @note_sightings(before, lanterns_before)
+  sightings.note_new(before, lanterns_before, @herd, @watch, edit @trail, @seconds)
   prove have_the_same_bodies(before, old @herd) and have_the_same_bodies(walked, @herd)
 }
 
@@ -188,13 +194,19 @@ fn Trip.change_minds(edit self, seconds: F64) {
   swarms = hives.swarms(@hives, @land.fence)
   lanterns = @watch.lanterns()
   for rank in 1..@herd.size {
+    invariant have_the_same_bodies(@herd, old @herd)
+    invariant every later in rank..@herd.size { identical(@herd[later], (old @herd)[later]) }
+
     before = @herd[rank].mind.mood
     scene = Scene { land: @land, herd: @herd, swarms, lanterns, melons: @melons, hush: @hush }
     @herd[rank].mind = @herd[rank].mind.after(seconds, scene, rank)
-    if before != :startled and @herd[rank].mind.mood == :startled { @note(:took_fright, rank) }
+    if before != :startled and @herd[rank].mind.mood == :startled {
+      @trail.note(:took_fright, @herd[rank], @seconds)
+    }
+
     if @herd[rank].mind.prize() is some(melon) {
       @melons[melon].is_taken = true
-      @note(:took_a_melon, rank)
+      @trail.note(:took_a_melon, @herd[rank], @seconds)
     }
   }
 }
@@ -216,263 +228,6 @@ fn Trip.intent_of(self, rank: Size, order: Order) -> Intent {
     :following | :wary => {
       following.drink(@land, @herd, rank)
         else following.track(@land, elephant, @herd[rank - 1], @hush)
-    }
-  }
-}
-
-fn Trip.brush_all_wires(edit self) {
-  claim @trail.sightings() == old @trail.sightings()
-  claim shaken_only_by(@herd, @land, old @hives, @hives) and were_only_sent_to(old @hives, @hives)
-  claim every rank, elephant in @herd {
-    if elephant.is_moving() and @seconds >= (old @herd)[rank].next_nudge {
-      has_nudged(elephant, @land, @hives)
-    }
-  }
-
-  for rank in 0..@herd.size {
-    invariant every later in rank..@herd.size {
-      identical(@herd[later].next_nudge, (old @herd)[later].next_nudge)
-    }
-
-    // A later elephant's nudge takes nothing away from an earlier one's.
-    invariant every done in 0..rank {
-      if @herd[done].is_moving() and @seconds >= (old @herd)[done].next_nudge {
-        has_nudged(@herd[done], @land, @hives)
-      }
-    }
-
-    @brush_wires(rank)
-  }
-}
-
-// An elephant that walks along a fence nudges the nearest wire every so often.
-fn Trip.brush_wires(edit self, rank: Size) {
-  claim shaken_only_by(@herd, @land, old @hives, @hives) and were_only_sent_to(old @hives, @hives)
-
-  if @seconds < @herd[rank].next_nudge or not @herd[rank].is_moving() { return }
-  if @herd[rank].touched_wire(@land) is some(wire) { @nudge(rank, wire) }
-}
-
-fn Trip.bump_all_wires(edit self, before: [Elephant]) {
-  proved require before.size == @herd.size
-  claim @trail.sightings() == old @trail.sightings()
-  claim shaken_only_by(@herd, @land, old @hives, @hives) and were_only_sent_to(old @hives, @hives)
-  claim every rank, elephant in @herd {
-    roused_what_it_met(before[rank], elephant, @land, old @hives, @hives)
-  }
-
-  for rank in 0..@herd.size {
-    invariant every done in 0..rank {
-      roused_what_it_met(before[done], @herd[done], @land, old @hives, @hives)
-    }
-
-    @bump_wires(rank, before[rank])
-  }
-}
-
-// Coming up against a wire whose bees are in is always a nudge, even for one who was shoved there,
-// or who has only just nudged another.
-fn Trip.bump_wires(edit self, rank: Size, was: Elephant) {
-  claim @trail.sightings() == old @trail.sightings()
-  claim shaken_only_by(@herd, @land, old @hives, @hives) and were_only_sent_to(old @hives, @hives)
-  claim roused_what_it_met(was, @herd[rank], @land, old @hives, @hives)
-
-  touched = @herd[rank].touched_wires(@land)
-  for done, wire in touched {
-    invariant were_only_sent_to(old @hives, @hives)
-    invariant every met in touched[..done] {
-      was.touches(@land.fence.wires[met]) or @hives[met].is_roused()
-    }
-
-    if not @hives[wire].is_roused() and not was.touched_wires(@land).has(wire) {
-      @nudge(rank, wire)
-    }
-  }
-}
-
-fn Trip.nudge(edit self, rank: Size, wire: Size) {
-  hives.send_nudge(edit @hives, @land.fence, wire, @herd[rank].nudge_strength())
-  @herd[rank].next_nudge = @seconds + nudge_interval
-  @note(:nudged_a_wire, rank)
-}
-
-// It's one sighting, however long an elephant stays in the light.
-fn Trip.note_sightings(edit self, before: [Elephant], lanterns_before: [Vector]) {
-  proved require before.size == @herd.size
-  claim (@trail.sightings() > 0)
-    == (old @trail.sightings() > 0 or any rank in 0..@herd.size {
-      @watch.shines_on(@herd[rank].position)
-        and not is_lit_by(lanterns_before, before[rank].position)
-    })
-
-  lanterns = @watch.lanterns()
-  for rank in 0..@herd.size {
-    was_lit = is_lit_by(lanterns_before, before[rank].position)
-    if is_lit_by(lanterns, @herd[rank].position) and not was_lit { @note(:was_seen, rank) }
-  }
-}
-
-fn Trip.note(edit self, mishap: Mishap, rank: Size) {
-  elephant = @herd[rank]
-  @trail.note(Incident {
-    mishap,
-    member: elephant.member,
-    place: elephant.position,
-    seconds: @seconds,
-  })
-}
-
-// The rest of this file says what the claims above mean, and none of it runs.
-
-spec fn stayed_together(land: Land, before: [Elephant], after: [Elephant]) -> Bool {
-  after.size == before.size and every i in 0..after.size {
-    after[i].member == before[i].member
-      and crossed_no_wire(land, before[i].position, after[i].position)
-      and counted_the_step(before[i], after[i])
-  }
-}
-
-spec fn Trip.is_anyone_lit(self) -> Bool {
-  any elephant in @herd { @watch.shines_on(elephant.position) }
-}
-
-// This is true of a new trip, and each step keeps it true.
-spec fn Trip.has_missed_nobody(self) -> Bool {
-  if @is_anyone_lit() { @trail.sightings() > 0 }
-}
-
-spec fn stay_taken(before: [Melon], after: [Melon]) -> Bool {
-  after.size == before.size and every i, melon in before {
-    if melon.is_taken { after[i].is_taken }
-  }
-}
-
-spec fn took_fright_or_comfort(before: Trip, after: [Elephant]) -> Bool {
-  swarms = hives.swarms(before.hives, before.land.fence)
-  every rank in 1..before.herd.size {
-    (after[rank].mind.mood == :startled) == mind.is_afraid(
-      before.herd[rank].mind.mood,
-      before.herd[rank],
-      before.herd,
-      before.land,
-      swarms,
-      before.watch.shines_on(before.herd[rank].position),
-    )
-  }
-}
-
-// The walk is the middle of a step. Minds change before it and wires are nudged after it, but
-// neither of those moves anyone.
-spec fn the_startled_ran(land: Land, before: [Elephant], after: [Elephant], seconds: F64) -> Bool {
-  any standing: List<Elephant> {
-    any walked: List<Elephant> {
-      have_the_same_bodies(standing, before)
-        and have_the_same_bodies(walked, after)
-        and every rank in 1..after.size {
-          if after[rank].mind.mood == :startled {
-            ran_for_refuge(land, standing, walked, rank, seconds)
-          }
-        }
-    }
-  }
-}
-
-spec fn ran_for_refuge(
-  land: Land,
-  before: [Elephant],
-  after: [Elephant],
-  rank: Size,
-  seconds: F64,
-) -> Bool {
-  if refuge.nearest(land, before, before[rank].position) is some(safety) {
-    intent = Intent { aim: safety.route.stops[1], speed: mind.bolting_speed }
-    took_a_step(land, before, after, rank, intent, seconds)
-  }
-}
-
-// They walk in turn, so each is jostled by those ahead from where they've got to.
-spec fn took_a_step(
-  land: Land,
-  before: [Elephant],
-  after: [Elephant],
-  rank: Size,
-  intent: Intent,
-  seconds: F64,
-) -> Bool {
-  shove = following.jostle(after[..rank] + before[rank..], rank)
-  identical(after[rank], before[rank].walked(land, intent, nimble, shove, seconds))
-}
-
-spec fn shaken_only_by(herd: [Elephant], land: Land, before: [Hive], after: [Hive]) -> Bool {
-  after.size == before.size and every i, hive in after {
-    hive.hardest_shake >= before[i].hardest_shake
-      and hive.hardest_sent() >= before[i].hardest_sent()
-      and if hive.hardest_sent() > before[i].hardest_sent() {
-        any elephant in herd { sends(elephant, land, i, hive.hardest_sent()) }
-      }
-  }
-}
-
-// The elephant is touching a wire, and its nudge has this strength when it gets to this hive.
-spec fn sends(elephant: Elephant, land: Land, hive: Size, strength: Strength) -> Bool {
-  wires = land.fence.wires
-  any i, wire in wires {
-    elephant.touches(wire) and strength == spread(wires, i, elephant.nudge_strength())[hive]
-  }
-}
-
-spec fn has_nudged(elephant: Elephant, land: Land, hives: [Hive]) -> Bool {
-  if elephant.touched_wire(land) is some(wire) {
-    felt = spread(land.fence.wires, wire, elephant.nudge_strength())
-    every i, hive in hives { hive.hardest_sent() >= felt[i] }
-  }
-}
-
-// Each wire that the elephant has come to touch has its bees roused, unless they already were.
-spec fn roused_what_it_met(
-  was: Elephant,
-  elephant: Elephant,
-  land: Land,
-  before: [Hive],
-  after: [Hive],
-) -> Bool {
-  every i, wire in land.fence.wires {
-    if elephant.touches(wire) and not was.touches(wire) {
-      after[i].hardest_sent() >= hives.waking_strength
-        and (before[i].is_roused() or after[i].is_roused())
-    }
-  }
-}
-
-// A farm that's joined to no other is left in peace for as long as nobody touches it, whatever
-// happens to the fence next door. `Trip.advance` claims the first thing that this requires.
-pub proof fn leaves_in_peace(
-  herd: [Elephant],
-  land: Land,
-  before: [Hive],
-  after: [Hive],
-  farm: Set<Int>,
-  hive: Size,
-) {
-  require shaken_only_by(herd, land, before, after) and after.size == land.fence.wires.size
-  require nudge.stands_apart(land.fence.wires, farm) and farm.has(hive) and hive < after.size
-  require every i, wire in land.fence.wires {
-    if farm.has(i) {
-      every elephant in herd { not elephant.touches(wire) }
-    }
-  }
-
-  claim after[hive].hardest_sent() == before[hive].hardest_sent()
-
-  prove every elephant in herd {
-    if sends(elephant, land, hive, after[hive].hardest_sent()) { after[hive].hardest_sent() == 0 }
-  } by {
-    prove every i, wire in land.fence.wires {
-      farm.has(i) or spread(land.fence.wires, i, elephant.nudge_strength())[hive] == 0
-    } by {
-      if not farm.has(i) {
-        nudge.stays_out(land.fence.wires, i, elephant.nudge_strength(), farm, hive)
-      }
     }
   }
 }

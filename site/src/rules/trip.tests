@@ -1,6 +1,7 @@
 import ./land { Field }
 import ./mind { Mind, Mood }
 import ./walks { heading_for, trip_among, walk_for, walk_to, walk_until }
+import ./watch { is_lit_by }
 
 fn line_length(trip: Trip) -> F64 {
   trip.leader().position.distance_to(trip.herd[trip.herd.size - 1].position)
