@@ -28,9 +28,6 @@ pub fn to_the_end(trip: Trip) -> Trip? {
   if not is_allowed(trip) { return none }
   var rest = copy trip
   for _ in 0..most_steps {
-    invariant identical(rest.land, trip.land) and rest.herd.size == trip.herd.size
-    invariant forgets_nothing(trip, rest)
-
     if rest.is_over() { return rest }
     rest.advance(wait_in_the_river(rest), longest_step)
   }

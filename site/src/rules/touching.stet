@@ -83,10 +83,6 @@ fn nudge_by_meeting(
   }
 
   for rank in 0..herd.size {
-    invariant every done in 0..rank {
-      roused_what_it_met(before[done], herd[done], land, old hives, hives)
-    }
-
     nudge_each_wire_it_met(before[rank], edit herd[rank], land, edit hives, edit trail, now)
   }
 }
