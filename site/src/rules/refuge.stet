@@ -16,12 +16,7 @@ pub fn nearest(land: Land, herd: [Elephant], from: Vector) -> Refuge? {
   // No adult that it has a route to is nearer, and it stays put only if there's none.
   claim every other in herd { is_no_better(other, result, land, from) }
 
-  // It's never left alone while an adult stands in plain sight.
-  claim every other in herd {
-    if not other.member.is_calf and land.fence.is_clear(from, other.position) { result is not none }
-  }
-
-  // Nor is it left alone while there's a way round to one.
+  // It's never left alone while an adult is in plain sight, or there's a way round to one.
   claim every other in herd {
     if not other.member.is_calf and land.can_reach(from, other.position) { result is not none }
   }

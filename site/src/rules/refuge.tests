@@ -30,7 +30,7 @@ test "an adult round the end of a short fence is still the nearest" {
   expect refuge.adult == 0 and refuge.route.next_stop().y < 470.0
 }
 
-// README.md asks the owner about this. Squeezing past the post, it would be a walk of about 65.
+// Squeezing past the post, it would be a walk of about 65.
 test "the way round a post is measured wide of it, so an adult in plain sight can win" {
   land = Land(size, rows: [[at(515.0, 475.0), at(515.0, 955.0)]])
   for (gap, chosen) in [(115.0, 0), (125.0, 1)] {
