@@ -135,5 +135,5 @@ pub fn skip_to_the_map() {
 
 // The title leaves less room for the stage, so the camera moves in.
 fn wanted_camera(screen: Vector) -> Camera {
-  framing(@trip, screen, closeness: if screens.phase == :choosing { 1.35 } else { 1.0 })
+  framing(@trip, screen, shot: if screens.phase == :choosing { :close_up } else { :for_steering })
 }

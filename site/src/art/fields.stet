@@ -7,20 +7,28 @@ import ./pen { Pen, curve, disc, fill, glow, line, outline, oval, ring }
 import ../rules/land { Field, Planting }
 import ../rules/vector { Vector, at, toward }
 
-// The spacings are between rows, and between the plants of a row.
-table soil_of(planting: Planting) -> (Literal, F64, F64) {
-  :maize      => ("#2e3f47", 34.0, 23.0)
-  :melons     => ("#3a394e", 46.0, 34.0)
-  :beans      => ("#38344a", 30.0, 15.0)
-  :sunflowers => ("#30404a", 40.0, 33.0)
-  :homestead  => ("#54485f", 150.0, 150.0)
+table soil_of(planting: Planting) -> Literal {
+  :maize      => "#2e3f47"
+  :melons     => "#3a394e"
+  :beans      => "#38344a"
+  :sunflowers => "#30404a"
+  :homestead  => "#54485f"
+}
+
+// Between rows, and between the plants of a row. A homestead has no rows.
+table spacings_of(planting: Planting) -> (F64, F64)? {
+  :maize      => (34.0, 23.0)
+  :melons     => (46.0, 34.0)
+  :beans      => (30.0, 15.0)
+  :sunflowers => (40.0, 33.0)
+  :homestead  => none
 }
 
 pub fn paint(pen: Pen, field: Field, edit rng: Rng) {
-  (color, row_spacing, plant_spacing) = soil_of(field.planting)
   outline(pen, field.corners)
-  fill(pen, color)
-  if field.planting == :homestead { return paint_homestead(pen, field, edit rng) }
+  fill(pen, soil_of(field.planting))
+  (row_spacing, plant_spacing) =
+    spacings_of(field.planting) else return paint_homestead(pen, field, edit rng)
 
   rows = rows_of(field, row_spacing, plant_spacing, rng.chance(0.5))
   for row in rows { line(pen, row, row_spacing * 0.5, "rgb(14 16 36 / 0.26)") }

@@ -25,15 +25,20 @@ pub fn Camera.shows(self, place: Vector, margin: F64) -> Bool {
   (place.x - @center.x).abs() < half.x and (place.y - @center.y).abs() < half.y
 }
 
+pub table Shot | closeness: F64 {
+  for_steering | 1.0
+  close_up     | 1.35
+}
+
 // Looks a little ahead of the leader and back along the line, but never so far that she's lost, and
 // never past the edge of the land.
-pub fn framing(trip: Trip, screen: Vector, closeness: F64 = 1.0) -> Camera {
+pub fn framing(trip: Trip, screen: Vector, shot: Shot = :for_steering) -> Camera {
   size = trip.land.size
   least_zoom = max(screen.x / size.x, screen.y / size.y)
-  usual_zoom = (screen.x * screen.y).sqrt() / field_of_view * closeness
+  usual_zoom = (screen.x * screen.y).sqrt() / field_of_view * shot.closeness
 
   // Nobody steers by a close-up, so that needn't look ahead.
-  is_narrow = screen.x < screen.y and closeness == 1.0
+  is_narrow = screen.x < screen.y and shot == :for_steering
   zoom =
     max(if is_narrow { min(usual_zoom, screen.x / upright_width) } else { usual_zoom }, least_zoom)
   half = screen / (2.0 * zoom)
