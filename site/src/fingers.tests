@@ -112,7 +112,7 @@ type Other = nothing | ground | rumble | elsewhere | the_same_button
 
 test "each button of a trip or its pause acts once for a tap, whatever another finger is holding" {
   set_time_limit(10m)
-  (button, other) = (Button.all[each(0..Button.all.size)], Other.all[each(0..Other.all.size)])
+  (button, other) = (each(Button.all), each(Other.all))
   tab = set_out(width: 640, height: 360)
   hold(tab, "right", 1s)
   if other == :ground { tab.finger_down(ground, 400.0, 180.0) }
@@ -135,7 +135,7 @@ test "each button of a trip or its pause acts once for a tap, whatever another f
 
 test "a finger that slides off a button, or is interrupted, presses nothing" {
   set_time_limit(5m)
-  button = Button.all[each(0..Button.all.size)]
+  button = each(Button.all)
   tab = set_out(width: 640, height: 360)
   if button.is_in_pause { tab.press("escape") }
   before = tab.screen()

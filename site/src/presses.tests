@@ -207,7 +207,7 @@ fn Change.make(self, pointer: Pointer) -> BrowserTab {
 
 test "for half a second after any change of screen, no click or tap does anything, anywhere" {
   set_time_limit(10m)
-  (change, pointer) = (Change.all[each(0..Change.all.size)], each(Pointer.mouse, Pointer.finger))
+  (change, pointer) = (each(Change.all), each(Pointer.mouse, Pointer.finger))
   tab = change.make(pointer)
   (before, places) = (state_of(tab), places_to_press(tab))
   for delay in [0ms, 490ms] {

@@ -132,7 +132,7 @@ fn Outing.look_on_every_screen(edit self) {
 
 test "on every night and screen, no panel hides the family at the start, or Zuri in a corner" {
   set_time_limit(10m)
-  var outing = Outing(Chapter.all[each(0..Chapter.all.size)], 320, 240)
+  var outing = Outing(each(Chapter.all), 320, 240)
   outing.look_on_every_screen()
   southern_edge = outing.trip().land.size.y - 65.0
   outing.walk_until(south, place => place.y > southern_edge)

@@ -169,7 +169,7 @@ fn lead_to(edit trip: Trip, edit account: Account, goal: Vector, steps_a_second:
 
 test "the hives, the footprints and the calves of a clumsy trip agree with an onlooker's account" {
   set_time_limit(3m)
-  (chapter, seed) = (Chapter.all[each(0..6)], each(0..4))
+  (chapter, seed) = (each(Chapter.all), each(0..4))
   (trip, account) = blunder_along(chapter.night(seed), seed, if seed == 0 { 60 } else { 30 })
   expect trip.is_over() and trip.seconds == account.seconds
   expect trip.hives.map(hive => Int(hive.hardest_shake)) == account.shakes

@@ -24,7 +24,7 @@ test "on any screen, the leader is in view and the land fills it" {
 test "an upright phone shows 400 ahead of Zuri whenever she walks east, if there's that much land" {
   screen =
     each(at(320.0, 568.0), at(390.0, 664.0), at(390.0, 844.0), at(344.0, 882.0), at(768.0, 1024.0))
-  night = Chapter.all[each(0..6)].night(0)
+  night = each(Chapter.all).night(0)
   var trip = night.begin(), guide = Guide { path: night.old_path }
   var camera = framing(trip, screen)
   while not trip.is_over() {

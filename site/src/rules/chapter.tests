@@ -1,5 +1,6 @@
 import ./segment { Segment }
 import ./vector { Vector }
+import ./walks { by_hand }
 
 fn has_a_wire_at(night: Night, place: Vector) -> Bool {
   night.land.fence.wires.any(wire => wire.line.distance_to(place) < 2.0)
@@ -36,7 +37,7 @@ fn check_the_boundaries(night: Night) {
 }
 
 test "on every night, fields are wired all round, and wires share a post just where they meet" {
-  night = Chapter.all[each(0..5)].night(0)
+  night = each(by_hand).night(0)
   check_the_joins(night)
   check_the_boundaries(night)
 }

@@ -10,7 +10,7 @@ fn square_yard() -> Land {
 }
 
 // He's never held up, and never so much as brushes a wire.
-fn walk_for(edit farmer: Farmer, land: Land, seconds: Int, steps_a_second: Int = 5) {
+fn watch_him_for(edit farmer: Farmer, land: Land, seconds: Int, steps_a_second: Int = 5) {
   for _ in 0..seconds * steps_a_second {
     before = farmer.position
     farmer.walk(land.fence, 1.0 / F64(steps_a_second), 0.0)
@@ -29,13 +29,13 @@ fn Farmer.distance_patrolled(self) -> F64 {
 test "a farmer walks at 40 to the point nearest Zuri, and then clockwise, lap after lap" {
   (land, rate) = (square_yard(), each(30, 60, 144))
   var farmer = Farmer(land.fields[0])
-  walk_for(edit farmer, land, 2)
+  watch_him_for(edit farmer, land, 2)
   expect farmer.is_asleep() and farmer.is_at(200.0, 200.0)
   farmer.set_out(at(900.0, 200.0))
   for (seconds, x, y) in [
     (3, 320.0, 200.0), (2, 370.0, 230.0), (5, 310.0, 370.0), (68, 310.0, 370.0),
   ] {
-    walk_for(edit farmer, land, seconds, steps_a_second: rate)
+    watch_him_for(edit farmer, land, seconds, steps_a_second: rate)
     expect farmer.is_at(x, y)
   }
 }
@@ -44,15 +44,15 @@ test "he sets out again from where he is, and only what he walks with a light is
   land = square_yard()
   var farmer = Farmer(land.fields[0])
   farmer.set_out(at(900.0, 200.0))
-  walk_for(edit farmer, land, 4)
+  watch_him_for(edit farmer, land, 4)
   farmer.send_to_bed()
-  walk_for(edit farmer, land, 1)
+  watch_him_for(edit farmer, land, 1)
   expect farmer.is_at(320.0, 200.0) and not farmer.is_asleep()
   farmer.set_out(at(320.0, -100.0))
-  walk_for(edit farmer, land, 2)
+  watch_him_for(edit farmer, land, 2)
   expect farmer.is_at(320.0, 120.0)
   farmer.send_to_bed()
-  walk_for(edit farmer, land, 4)
+  watch_him_for(edit farmer, land, 4)
   expect farmer.is_at(200.0, 200.0) and farmer.is_asleep()
   expect farmer.distance_patrolled().is_near(160.0 + 80.0, 0.001)
 }
@@ -67,9 +67,9 @@ test "wherever Zuri stands, Melon Row's farmer stays inside on the way out, roun
 
       // The way out takes up to 12 seconds and a round about 58, and he turns back from all over
       // it.
-      walk_for(edit farmer, land, 72 + (x + y) % 59)
+      watch_him_for(edit farmer, land, 72 + (x + y) % 59)
       farmer.send_to_bed()
-      walk_for(edit farmer, land, 13)
+      watch_him_for(edit farmer, land, 13)
       expect farmer.is_asleep() and farmer.is_at(1957.0, 322.0)
     }
   }
@@ -86,9 +86,9 @@ test "so does any farmer, however often he's called out and sent back" (
     expect homestead.contains(farmer.position)
     for (x, y, out, back) in calls {
       farmer.set_out(at(F64(x) * land.size.x, F64(y) * land.size.y) / 255.0)
-      walk_for(edit farmer, land, out % 30)
+      watch_him_for(edit farmer, land, out % 30)
       farmer.send_to_bed()
-      walk_for(edit farmer, land, back % 8)
+      watch_him_for(edit farmer, land, back % 8)
     }
   }
 }

@@ -1,46 +1,31 @@
 import math
 import random
+import ./chapter { Chapter }
 import ./night { Guide }
 import ./trip { Order, Trip, longest_step }
-import ./walks { guided }
-
-type NightNumber = Int where 0 <= it < 5
-
-fn night_of(number: NightNumber) -> Night {
-  match number {
-    0 => wide_lane()
-    1 => melon_row()
-    2 => hairpins()
-    3 => two_ways()
-    else => village()
-  }
-}
-
-fn old_path_with(night: Night, is_rumbling: Bool) -> List<Leg> {
-  night.old_path.map(leg => Leg { ..leg, is_rumbling })
-}
+import ./walks { by_hand, guided, hurrying }
 
 test "each night can be walked without a mishap before sunrise, on a slow screen or a fast one" {
-  night = night_of(each(0..5))
+  night = each(by_hand).night(0)
   trip = guided(night, night.old_path, steps_a_second: each(30, 60, 144))
   expect trip.is_over() and trip.seconds < F64(night.sunrise)
   expect trip.trail.incidents.is_empty() and trip.hives_disturbed() == 0
 }
 
 test "rumbling all the way is too slow" {
-  night = night_of(each(0..5))
-  trip = guided(night, old_path_with(night, true))
+  night = each(by_hand).night(0)
+  trip = guided(night, night.old_path.map(leg => Leg { ..leg, is_rumbling: true }))
   expect trip.is_over() and trip.seconds > F64(night.sunrise)
 }
 
 test "after the first night, never rumbling wakes the bees" {
-  night = night_of(each(1..5))
-  trip = guided(night, old_path_with(night, false))
+  night = each(by_hand.filter(chapter => chapter != :wide_lane)).night(0)
+  trip = guided(night, hurrying(night).path)
   expect trip.is_over() and trip.hives_disturbed() > 0
 }
 
 test "every ripe melon is in a field, and every fence is well back from the river" {
-  land = night_of(each(0..5)).land
+  land = each(by_hand).night(0).land
   for melon in land.melons { expect land.fields.any(field => field.contains(melon)) }
   for post in land.fence.posts { expect post.x < land.bank_at(post.y) - 190.0 }
 }
@@ -70,7 +55,7 @@ fn blunder_to_the_river(edit trip: Trip) {
 
 test "however the family is mishandled, nobody gets into a field or is lost for good" {
   set_time_limit(3m)
-  night = night_of(each(0..5))
+  night = each(by_hand).night(0)
   var rng = random.new(each(0..12))
   var trip = night.begin(), guide = Guide { path: night.old_path }
   legs_first = rng.below(night.old_path.size)
@@ -91,20 +76,20 @@ fn is_summed_up_by(trip: Trip, seconds: F64, prints: Int, sum: F64) -> Bool {
 
 // The figures in these two tests were taken from the game before it had farmers.
 test "a quiet trip leaves the same footprints as ever, and takes as long" {
-  (number, seconds, prints, sum) = each(
-    (0, 40.833, 516, 1298358.551),
-    (1, 50.7, 785, 2236711.106),
-    (2, 78.3, 1226, 3248432.187),
-    (3, 58.8, 973, 2360867.264),
-    (4, 115.067, 2165, 6432329.412),
+  (chapter, seconds, prints, sum) = each(
+    (Chapter.wide_lane, 40.833, 516, 1298358.551),
+    (:melon_row, 50.7, 785, 2236711.106),
+    (:hairpins, 78.3, 1226, 3248432.187),
+    (:two_ways, 58.8, 973, 2360867.264),
+    (:village, 115.067, 2165, 6432329.412),
   )
-  night = night_of(number)
+  night = chapter.night(0)
   expect is_summed_up_by(guided(night, night.old_path), seconds, prints, sum)
 }
 
 test "so does one that passes a homestead with nine hives disturbed" {
   night = hairpins()
-  var trip = night.begin(), guide = Guide { path: old_path_with(night, false) }
+  var trip = night.begin(), guide = hurrying(night)
   for _ in 0..56 * 30 { trip.advance(guide.next_order(trip), longest_step) }
   expect trip.hives_disturbed() == 9 and is_summed_up_by(trip, 56.0, 1005, 2625401.069)
 }

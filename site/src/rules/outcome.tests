@@ -1,7 +1,7 @@
 import ./farms
 import ./land { Field, Land }
 import ./vector { Vector, at }
-import ./walks { follow, guided, heading_for, hurrying, trip_among, walk_until }
+import ./walks { follow, guided, heading_for, hurrying, trip_among, trip_past_a_melon, walk_until }
 
 test "there's no outcome while a calf is still on the bank, however late it is" {
   var trip = trip_among([], 4)
@@ -18,8 +18,7 @@ test "a trip that ends on the stroke of sunrise is in time" {
 }
 
 test "a melon and a hive each cost their own star" {
-  row: List<List<Vector>> = [[at(700.0, 590.0), at(1300.0, 590.0)]]
-  var greedy = trip_among(row, 4, temptations: [at(1000.0, 500.0)])
+  var greedy = trip_past_a_melon(4)
   follow(edit greedy, [])
   expect of(greedy, 99).map(outcome => outcome.stars()) == [:quiet, :early, :unseen]
 

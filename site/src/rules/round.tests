@@ -1,6 +1,6 @@
-import ./chapter { Chapter }
 import ./farms
 import ./vector { at }
+import ./walks { sample_night }
 
 fn square_yard(is_listed_clockwise: Bool = true) -> Round {
   corners: List<Vector> = [at(0.0, 0.0), at(400.0, 0.0), at(400.0, 400.0), at(0.0, 400.0)]
@@ -18,8 +18,7 @@ test "the nearest point may be a corner" {
 }
 
 test "on every land, each round is 30 inside its fence, or a little more at an inward corner" {
-  seed = each(0..25)
-  for homestead in Chapter.all[min(seed, 5)].night(seed).land.homesteads() {
+  for homestead in sample_night(each(0..25)).land.homesteads() {
     for side in sides_of(Round(homestead).corners) {
       for share in 0..50 {
         place = side.from.blend(side.to, F64(share) / 50.0)

@@ -47,7 +47,7 @@ test "wherever the panels are, none hides the family as it sets out" (
 }
 
 test "all the way to the river, Zuri is clear, the view never jumps, and it shows as far ahead" {
-  night = Chapter.all[each(0..6)].night(0)
+  night = each(Chapter.all).night(0)
   var trip = night.begin(), guide = Guide { path: night.old_path }
   var bare = framing(trip, phone)
   var camera = clear_view(bare, trip, phone_panels)

@@ -33,7 +33,7 @@ test "it's refused again once she has walked out, though others are still in" {
 
 test "on every night, a skipped trip is the very one that letting go and waiting gives" {
   set_time_limit(2m)
-  night = Chapter.all[each(0..6)].night(1)
+  night = each(Chapter.all).night(1)
   trip = led_to_the_river(night, each(Guide { path: night.old_path }, hurrying(night)))
   var waited = copy trip
   walk_until(edit waited, Order {}, now => now.is_over())
@@ -76,7 +76,7 @@ test "a skip finishes the trip though Zuri's weight is carrying her out of the r
 
 test "a skip finishes a rushed trip from wherever she wanders in the river" {
   set_time_limit(3m)
-  (chapter, seed) = (Chapter.all[each(0..6)], each(2, 3))
+  (chapter, seed) = (each(Chapter.all), each(2, 3))
   night = chapter.night(seed)
   var trip = led_to_the_river(night, hurrying(night)), rng = random.new(seed)
   for _ in 0..4 {

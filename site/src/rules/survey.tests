@@ -1,11 +1,11 @@
 // Walking distances that are measured by pacing over a fine grid. This knows nothing of posts,
 // corners or turning points, so it can tell when the route search has missed a way.
 import random
-import ./chapter { Chapter }
 import ./land { Land }
 import ./route { Route }
 import ./segment { Segment }
 import ./vector { Vector, at }
+import ./walks { sample_night }
 
 const spacing = 16.0
 
@@ -97,7 +97,7 @@ fn Survey.beside_the_wires(self, land: Land) -> List<Int> {
 test "on each land, there's a route just where pacing finds a way, and it's about as long" {
   set_time_limit(3m)
   seed = each(0..9)
-  night = Chapter.all[min(seed, 5)].night(seed)
+  night = sample_night(seed)
   survey = Survey(night.land)
   from_the_start = survey.distances_from(survey.spot_near(night.start))
   edges = survey.beside_the_wires(night.land)

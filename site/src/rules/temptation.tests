@@ -1,14 +1,8 @@
-import ./trip { Trip }
 import ./vector { at }
-import ./walks { heading_for, trip_among, walk_for, walk_to, walk_until }
-
-// The family walks east along y = 500, and a melon grows at (1000, `fence_y` + 24).
-fn past_a_melon(fence_y: F64) -> Trip {
-  trip_among([[at(700.0, fence_y), at(1300.0, fence_y)]], 4, temptations: [at(1000.0, 500.0)])
-}
+import ./walks { heading_for, trip_past_a_melon, walk_for, walk_to, walk_until }
 
 test "the first calf to pass takes the melon, and the family walks on" {
-  var trip = past_a_melon(590.0)
+  var trip = trip_past_a_melon(4)
   walk_to(edit trip, 1900.0, 500.0)
   expect trip.melons_taken() == 1 and trip.trail.count(:took_a_melon, :tumbo) == 1
   expect trip.hives_disturbed() == 0
@@ -16,19 +10,19 @@ test "the first calf to pass takes the melon, and the family walks on" {
 }
 
 test "a melon tempts nobody who's given it a wide berth" {
-  var trip = past_a_melon(630.0)
+  var trip = trip_past_a_melon(4, fence_y: 630.0)
   walk_to(edit trip, 1900.0, 500.0)
   expect trip.melons_taken() == 0
 }
 
 test "a rumble gets the family past a melon" {
-  var trip = past_a_melon(590.0)
+  var trip = trip_past_a_melon(4)
   walk_to(edit trip, 1900.0, 500.0, is_rumbling: true)
   expect trip.melons_taken() == 0
 }
 
 test "a rumble calls off a calf that's already reaching" {
-  var trip = past_a_melon(590.0)
+  var trip = trip_past_a_melon(4)
   walk_until(edit trip, heading_for(1900.0, 500.0), now => now.herd[1].mind.mood == :tempted(0))
   walk_for(edit trip, 1, heading_for(1900.0, 500.0))
   expect trip.herd[1].mind.mood == :tempted(0)

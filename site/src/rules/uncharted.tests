@@ -1,7 +1,7 @@
 import ./night { Guide }
 import ./outcome
 import ./trip { Order, longest_step }
-import ./walks { guided }
+import ./walks { guided, hurrying }
 
 test "farms laid out by chance can be passed quietly, but rumbling all the way misses the sunrise" {
   set_time_limit(3m)
@@ -12,7 +12,7 @@ test "farms laid out by chance can be passed quietly, but rumbling all the way m
 
 test "hurrying beats the sunrise" {
   chance = night(each(0..5))
-  trip = guided(chance, chance.old_path.map(leg => Leg { ..leg, is_rumbling: false }))
+  trip = guided(chance, hurrying(chance).path)
   expect trip.is_over() and trip.seconds < F64(chance.sunrise) - 10.0
 }
 

@@ -1,8 +1,14 @@
 // Helpers for tests that take a family for a walk.
+import ./chapter { Chapter }
 import ./land { Land }
 import ./night { Guide, Leg, Night }
 import ./trip { HerdSize, Order, Trip, longest_step }
 import ./vector { Vector, at }
+
+pub const by_hand: List<Chapter> = Chapter.all.filter(chapter => chapter != :uncharted)
+
+// The first seeds give each of the nights that are laid out by hand, and the rest uncharted farms.
+pub fn sample_night(seed: Int) -> Night { (by_hand.get(seed) else :uncharted).night(seed) }
 
 // The family starts at (500, 500), and the river begins at about x = 2050.
 pub fn trip_among(
@@ -11,6 +17,11 @@ pub fn trip_among(
   temptations: List<Vector> = [],
 ) -> Trip {
   Trip(Land(at(2400.0, 1600.0), rows: rows, temptations: temptations), at(500.0, 500.0), size)
+}
+
+// The family will pass along a fence, with a melon behind it at (1000, `fence_y` + 24).
+pub fn trip_past_a_melon(size: HerdSize, fence_y: F64 = 590.0) -> Trip {
+  trip_among([[at(700.0, fence_y), at(1300.0, fence_y)]], size, temptations: [at(1000.0, 500.0)])
 }
 
 pub fn walk_for(edit trip: Trip, seconds: Int, order: Order) {

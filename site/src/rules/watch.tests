@@ -9,8 +9,9 @@ fn listen(edit watch: Watch, hives_disturbed: Size, are_bees_out: Bool, now: F64
 }
 
 test "each homestead has one farmer, asleep at its middle" {
-  (number, count) = each((0, 1), (1, 1), (2, 1), (3, 2), (4, 2))
-  watch = Chapter.all[number].night(0).begin().watch
+  (chapter, count) =
+    each((Chapter.wide_lane, 1), (:melon_row, 1), (:hairpins, 1), (:two_ways, 2), (:village, 2))
+  watch = chapter.night(0).begin().watch
   expect watch.farmers.size == count and watch.lanterns().is_empty()
   expect watch.farmers.all(
     farmer => farmer.is_asleep() and farmer.position == farmer.homestead.middle()

@@ -1,7 +1,9 @@
 import ./farms
 import ./trip { Order, longest_step }
 import ./vector { at }
-import ./walks { follow, heading_for, hurrying, lead_until, trip_among, walk_for, walk_until }
+import ./walks {
+  follow, heading_for, hurrying, lead_until, trip_among, trip_past_a_melon, walk_for, walk_until,
+}
 
 test "the countdown rounds up, and ends with the sunrise" {
   var trip = trip_among([], 1)
@@ -11,8 +13,7 @@ test "the countdown rounds up, and ends with the sunrise" {
 }
 
 test "the news follows a melon from the first sniff, and then goes quiet" {
-  var trip =
-    trip_among([[at(700.0, 590.0), at(1300.0, 590.0)]], 2, temptations: [at(1000.0, 500.0)])
+  var trip = trip_past_a_melon(2)
   order = heading_for(1900.0, 500.0)
   walk_until(edit trip, order, now => news(now) is not none)
   expect news(trip) == "Tumbo smells a melon. Rumble!" and doing(trip, 1) == :tempted
@@ -35,8 +36,7 @@ test "at the river, the news counts who's missing" {
 }
 
 test "the account of a trip names each thing that went wrong" {
-  var trip =
-    trip_among([[at(700.0, 590.0), at(1300.0, 590.0)]], 2, temptations: [at(1000.0, 500.0)])
+  var trip = trip_past_a_melon(2)
   follow(edit trip, [])
   result = outcome.of(trip, 5) else panic("it never ended")
   expect verdict(result) == "Quiet, but sticky."
