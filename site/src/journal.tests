@@ -163,3 +163,30 @@ test "a hive turns red as the route is drawn, or at once if the browser asks for
   wait(4s)
   expect map_of_the_wide_lane(tab).color_at(hive).g == red
 }
+
+fn hold_until_the_clock_shows(tab: BrowserTab, key: Str, time: Str) {
+  tab.key_down(key)
+  expect becomes_true(15s, () => tally(tab).clock == time)
+  tab.key_up(key)
+}
+
+fn walk_by_the_clock(tab: BrowserTab, turn_north_at: Str, turn_east_at: Str) {
+  hold_until_the_clock_shows(tab, "right", turn_north_at)
+  hold_until_the_clock_shows(tab, "up", turn_east_at)
+  tab.key_down("right")
+  expect becomes_true(30s, () => shows_the_map(tab))
+  tab.key_up("right")
+}
+
+test "the first night goes as README.md says" {
+  set_time_limit(4m)
+  tab = set_out(width: 640, height: 360)
+  walk_by_the_clock(tab, "0:39", "0:33")
+  expect tab.texts(role(:heading))[0] == "Not a bee stirred." and stars(tab) == 4
+  expect accounts(tab)[2] == "Arrived at 0:32, with sunrise at 0:48"
+
+  let_the_screen_settle()
+  tab.click("Try again")
+  walk_by_the_clock(tab, "0:40", "0:34")
+  expect accounts(tab)[0] == "9 hives disturbed"
+}
