@@ -28,9 +28,6 @@ fn Outing.new(chapter: Chapter, width: Int, height: Int) -> Outing {
   }
 }
 
-fn Outing.trip(self) -> read Trip { @rehearsal.trip }
-fn Outing.camera(self) -> Camera { @rehearsal.camera }
-
 fn Outing.hold(edit self, arrows: Vector, time: Duration) {
   frames = List.filled(time.ms() / frame.ms(), arrows)
   perform(@tab, frames)
@@ -38,7 +35,7 @@ fn Outing.hold(edit self, arrows: Vector, time: Duration) {
 }
 
 fn Outing.walk_until(edit self, arrows: Vector, is_there: fn(Vector) -> Bool) {
-  while not is_there(@trip().leader().position) { @hold(arrows, 1s) }
+  while not is_there(@rehearsal.trip.leader().position) { @hold(arrows, 1s) }
 }
 
 fn is_adult_hide(color: TestColor) -> Bool {
@@ -51,12 +48,13 @@ fn is_hide_in_the_glow_of_bees(color: TestColor) -> Bool {
 
 // Where her middle is drawn.
 fn Outing.find_zuri(self) -> Vector {
-  zuri = @trip().leader().position
-  others = @trip().herd[1..].filter(other => not other.member.is_calf)
+  zuri = @rehearsal.trip.leader().position
+  others = @rehearsal.trip.herd[1..].filter(other => not other.member.is_calf)
   expect others.all(other => (other.position.x - zuri.x).abs() > 50.0)
-  (x, gap) = (@camera().to_screen(zuri).x, 7.0 * @camera().zoom)
-  column = List.filled_by((@camera().screen.y / gap).to_int_clamped(), row => F64(row) * gap)
-  has_bees = @trip().hives.any(hive => hive.swarming > 0.0)
+  (x, gap) = (@rehearsal.camera.to_screen(zuri).x, 7.0 * @rehearsal.camera.zoom)
+  column =
+    List.filled_by((@rehearsal.camera.screen.y / gap).to_int_clamped(), row => F64(row) * gap)
+  has_bees = @rehearsal.trip.hives.any(hive => hive.swarming > 0.0)
   found = column.filter(y => {
     color = @tab.color_at(css("#stage"), x, y)
     is_adult_hide(color) or (has_bees and is_hide_in_the_glow_of_bees(color))
@@ -70,10 +68,10 @@ fn Outing.expect_in_plain_view(self, elephants: [Elephant]) {
   panels = @tab.bounding_boxes(css(".hud .panel, .hud button, .hud canvas"))
   zuri = @find_zuri()
   for elephant in elephants {
-    middle = zuri + (elephant.position - @trip().leader().position) * @camera().zoom
+    middle = zuri + (elephant.position - @rehearsal.trip.leader().position) * @rehearsal.camera.zoom
 
     // That's from her middle to the tip of her tail.
-    reach = 1.8 * elephant.member.radius * @camera().zoom
+    reach = 1.8 * elephant.member.radius * @rehearsal.camera.zoom
     body = BoundingBox {
       x: middle.x - reach,
       y: middle.y - reach,
@@ -81,7 +79,7 @@ fn Outing.expect_in_plain_view(self, elephants: [Elephant]) {
       height: 2.0 * reach,
     }
 
-    expect body.y >= 0.0 and body.y + body.height <= @camera().screen.y
+    expect body.y >= 0.0 and body.y + body.height <= @rehearsal.camera.screen.y
     expect panels.filter(panel => panel.overlaps(body)) == []
   }
 }
@@ -89,8 +87,8 @@ fn Outing.expect_in_plain_view(self, elephants: [Elephant]) {
 fn Outing.expect_to_read(self, words: Str) {
   expect @tab.has_text(css(".news .panel"), words)
   news = @tab.bounding_box(css(".news .panel"))
-  expect news.x >= 0.0 and news.x + news.width <= @camera().screen.x
-  expect news.y >= 0.0 and news.y + news.height <= @camera().screen.y
+  expect news.x >= 0.0 and news.x + news.width <= @rehearsal.camera.screen.x
+  expect news.y >= 0.0 and news.y + news.height <= @rehearsal.camera.screen.y
   others = @tab.bounding_boxes(css(".family, .tally, .hud button, .minimap"))
   expect not others.any(other => other.overlaps(news))
 }
@@ -99,13 +97,13 @@ test "on a phone, The Hairpins begins with the family in view, and Zuri is seen 
   set_time_limit(4m)
   (width, height) = each((390, 800), (340, 640), (740, 360))
   var outing = Outing(:hairpins, width, height)
-  outing.expect_in_plain_view(outing.trip().herd)
+  outing.expect_in_plain_view(outing.rehearsal.trip.herd)
   outing.expect_to_read("Start rumbling before the turn.")
   outing.hold(east, 9500ms)
   expect tally(outing.tab).hives == "11"
   outing.expect_to_read("The farmers are awake!")
   outing.expect_to_read("Zuri nudged a wire")
-  outing.expect_in_plain_view([outing.trip().leader()])
+  outing.expect_in_plain_view([outing.rehearsal.trip.leader()])
 }
 
 test "on a phone, the small map doesn't hide Zuri in the southwest of The Hairpins" {
@@ -114,7 +112,7 @@ test "on a phone, the small map doesn't hide Zuri in the southwest of The Hairpi
   var outing = Outing(:hairpins, width, height)
   outing.hold(south, 6s)
   outing.hold(west, 5s)
-  outing.expect_in_plain_view([outing.trip().leader()])
+  outing.expect_in_plain_view([outing.rehearsal.trip.leader()])
 }
 
 // Until the first move that's the whole family, and after it Zuri.
@@ -125,8 +123,14 @@ fn Outing.look_on_every_screen(edit self) {
   ] {
     @tab.resize(width, height)
     @hold(still, frame)
-    @rehearsal.camera = framing(@trip(), at(F64(width), F64(height)))
-    @expect_in_plain_view(if @trip().seconds == 0.0 { @trip().herd[..] } else { @trip().herd[..1] })
+    @rehearsal.camera = framing(@rehearsal.trip, at(F64(width), F64(height)))
+    @expect_in_plain_view(
+      if @rehearsal.trip.seconds == 0.0 {
+        @rehearsal.trip.herd[..]
+      } else {
+        @rehearsal.trip.herd[..1]
+      }
+    )
   }
 }
 
@@ -134,7 +138,7 @@ test "on every night and screen, no panel hides the family at the start, or Zuri
   set_time_limit(10m)
   var outing = Outing(each(Chapter.all), 320, 240)
   outing.look_on_every_screen()
-  southern_edge = outing.trip().land.size.y - 65.0
+  southern_edge = outing.rehearsal.trip.land.size.y - 65.0
   outing.walk_until(south, place => place.y > southern_edge)
   outing.walk_until(west, place => place.x < 65.0)
   outing.look_on_every_screen()
